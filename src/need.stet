@@ -1,0 +1,176 @@
+// Works out how many custodians a building needs, and when it has fewer than that.
+import ./spans { Span }
+
+pub type Crowd = Int where 1 <= it <= 1_000_000
+
+// One booking on one date. The crowd is there for the `event`. The `stay` adds the time to open up
+// before it and to clean after it.
+pub data Visit { group: Text, crowd: Crowd, event: Span, stay: Span }
+  where stay.start <= event.start and event.end <= stay.end
+
+// A span in which a building has too few custodians, and nobody comes or goes.
+pub data Shortfall { span: Span, visits: List<Visit>, on_duty: Size, required: Int }
+
+pub spec fn crowd_at(visits: [Visit], minute: Int) -> Int {
+  visits.sum(visit => if visit.event.start <= minute < visit.event.end { visit.crowd } else { 0 })
+}
+
+// A building that's in use needs one custodian, and another for each limit that its crowd exceeds.
+pub spec fn required_at(visits: [Visit], crowd_limits: [Crowd], minute: Int) -> Int {
+  if visits.any(visit => visit.stay.start <= minute < visit.stay.end) {
+    1 + crowd_limits.count(limit => crowd_at(visits, minute) > limit)
+  } else {
+    0
+  }
+}
+
+pub spec fn on_duty_at(staff: [Span], minute: Int) -> Int {
+  staff.count(shift => shift.start <= minute < shift.end)
+}
+
+pub spec fn is_short_at(
+  visits: [Visit],
+  crowd_limits: [Crowd],
+  staff: [Span],
+  minute: Int,
+) -> Bool {
+  on_duty_at(staff, minute) < required_at(visits, crowd_limits, minute)
+}
+
+pub fn crowd(visits: [Visit], minute: Int) -> Int {
+  claim result == crowd_at(visits, minute)
+
+  visits.sum(visit => if visit.event.holds(minute) { Int(visit.crowd) } else { 0 })
+}
+
+pub fn required(visits: [Visit], crowd_limits: [Crowd], minute: Int) -> Int {
+  claim result == required_at(visits, crowd_limits, minute)
+
+  if not visits.any(visit => visit.stay.holds(minute)) { return 0 }
+  people = crowd(visits, minute)
+  1 + crowd_limits.count(limit => people > limit)
+}
+
+// Lists the minutes inside `window` at which a visit, an event or a shift starts or ends.
+fn changes_within(window: Span, visits: [Visit], staff: [Span]) -> List<Int> {
+  claim every minute in result { window.is_split_by(minute) }
+  claim if result.is_empty() {
+    (every visit in visits {
+      is_steady(visit.stay, window) and is_steady(visit.event, window)
+    }) and (every shift in staff { is_steady(shift, window) })
+  }
+
+  edges = visits.flat_map(visit => [
+    visit.stay.start,
+    visit.event.start,
+    visit.event.end,
+    visit.stay.end,
+  ]) + staff.flat_map(shift => [shift.start, shift.end])
+  edges.filter(minute => window.is_split_by(minute))
+}
+
+spec fn is_steady(span: Span, window: Span) -> Bool {
+  not window.is_split_by(span.start) and not window.is_split_by(span.end)
+}
+
+// Returns the shortfalls within `window`, in order. `staff` has a span for each custodian's shift.
+//
+// It halves the window until nothing changes inside it, and gives each half only what overlaps it.
+pub fn shortfalls(
+  window: Span,
+  visits: [Visit],
+  crowd_limits: [Crowd],
+  staff: [Span],
+) -> List<Shortfall> {
+  // No minute that's short of custodians is missed.
+  claim every minute in window.start..window.end {
+    if is_short_at(visits, crowd_limits, staff, minute) {
+      any found in result { found.span.holds(minute) }
+    }
+  }
+
+  // What's reported is true of every minute that it's reported for.
+  claim every found in result {
+    window.start <= found.span.start
+      and found.span.end <= window.end
+      and found.on_duty < found.required
+  }
+
+  claim every found in result {
+    every minute in found.span.start..found.span.end {
+      found.on_duty == on_duty_at(staff, minute)
+        and found.required == required_at(visits, crowd_limits, minute)
+    }
+  }
+
+  claim every found in result {
+    every visit in found.visits { visits.has(visit) and visit.stay.holds(found.span.start) }
+  }
+
+  claim every i in 1..result.size { result[i - 1].span.end <= result[i].span.start }
+
+  present = visits.filter(visit => visit.stay.overlaps(window))
+  working = staff.filter(shift => shift.overlaps(window))
+  prove every minute in window.start..window.end {
+    required_at(present, crowd_limits, minute) == required_at(visits, crowd_limits, minute)
+      and on_duty_at(working, minute) == on_duty_at(staff, minute)
+  } by {
+    only_overlaps_count(window, visits, crowd_limits, staff, minute)
+  }
+
+  if present.is_empty() { return [] }
+
+  changes = changes_within(window, present, working).sorted()
+  if changes.is_empty() {
+    prove every minute in window.start..window.end {
+      required_at(present, crowd_limits, minute) == required_at(present, crowd_limits, window.start)
+        and on_duty_at(working, minute) == working.size
+    } by {
+      nothing_changes(window, present, crowd_limits, working, minute)
+    }
+
+    needed = required(present, crowd_limits, window.start)
+    if working.size >= needed { return [] }
+    return [Shortfall { span: window, visits: present, on_duty: working.size, required: needed }]
+  }
+
+  middle = changes[changes.size / 2]
+  shortfalls(Span { ..window, end: middle }, present, crowd_limits, working)
+    + shortfalls(Span { ..window, start: middle }, present, crowd_limits, working)
+}
+
+proof fn only_overlaps_count(
+  window: Span,
+  visits: [Visit],
+  crowd_limits: [Crowd],
+  staff: [Span],
+  minute: Int,
+) {
+  require window.start <= minute < window.end
+
+  spec present = visits.filter(visit => visit.stay.overlaps(window))
+  claim required_at(present, crowd_limits, minute) == required_at(visits, crowd_limits, minute)
+  claim on_duty_at(staff.filter(shift => shift.overlaps(window)), minute)
+    == on_duty_at(staff, minute)
+
+  prove crowd_at(present, minute) == crowd_at(visits, minute)
+}
+
+proof fn nothing_changes(
+  window: Span,
+  visits: [Visit],
+  crowd_limits: [Crowd],
+  staff: [Span],
+  minute: Int,
+) {
+  require window.start <= minute < window.end
+  require every visit in visits {
+    is_steady(visit.stay, window) and is_steady(visit.event, window)
+  }
+
+  require every shift in staff { is_steady(shift, window) and shift.overlaps(window) }
+  claim required_at(visits, crowd_limits, minute) == required_at(visits, crowd_limits, window.start)
+  claim on_duty_at(staff, minute) == staff.size
+
+  prove crowd_at(visits, minute) == crowd_at(visits, window.start)
+}

@@ -1,0 +1,23 @@
+// Stretches of time, in whole minutes since the start of 1970 in UTC. Clock changes don't affect
+// them, so a span's length is always the time that really passes.
+
+// Includes the minute `start`, but not the minute `end`.
+pub data Span { start: Int, end: Int } where start < end
+
+pub const all_time = Span { start: Int.min_value(), end: Int.max_value() }
+
+pub fn Span.minutes(self) -> Int { @end - @start }
+
+pub fn Span.holds(self, minute: Int) -> Bool { @start <= minute < @end }
+
+pub fn Span.overlaps(self, other: Span) -> Bool { @start < other.end and other.start < @end }
+
+// Returns true if a cut at `minute` would leave some of the span on each side.
+pub fn Span.is_split_by(self, minute: Int) -> Bool { @start < minute < @end }
+
+test "spans that only touch don't overlap" {
+  first = Span { start: 0, end: 60 }
+  expect first.holds(0) and first.holds(59) and not first.holds(60)
+  expect not first.overlaps(Span { start: 60, end: 90 })
+  expect first.overlaps(Span { start: 59, end: 90 })
+}
