@@ -1,6 +1,14 @@
 // Short ways to write the values that many tests need.
 import ./need { Crowd, Visit }
+import ./overtime { Terms }
 import ./spans { Span }
+
+pub const usual_terms = Terms {
+  extension_rate: 36.00,
+  max_extension_minutes: 120,
+  call_in_rate: 45.00,
+  min_call_in_minutes: 180,
+}
 
 pub fn span(start: Int, end: Int) -> Span { Span { start, end } }
 

@@ -1,0 +1,57 @@
+// The district's overtime terms, and what an extra shift costs under them.
+import json { Json }
+import ./spans { Span }
+
+pub type Usd = Decimal(2)
+pub type HourlyRate = Usd where 0.01 <= it <= 1000
+
+// A length of time that the district sets, up to a day.
+pub type Minutes = Int where 0 <= it <= 1440
+
+pub data Terms {
+  extension_rate: HourlyRate,
+  max_extension_minutes: Minutes,  // at each end of a regular shift
+  call_in_rate: HourlyRate,
+  min_call_in_minutes: Minutes,
+}
+
+Terms is Json
+
+pub type Kind = come_early(custodian: Text) | stay_late(custodian: Text) | call_in
+
+// Time that one custodian works outside the regular shifts.
+pub data Shift { kind: Kind, span: Span }
+
+pub fn Terms.rate(self, kind: Kind) -> HourlyRate {
+  match kind {
+    :come_early(_) | :stay_late(_) => @extension_rate
+    :call_in => @call_in_rate
+  }
+}
+
+pub fn Terms.paid_minutes(self, shift: Shift) -> Int {
+  match shift.kind {
+    :come_early(_) | :stay_late(_) => shift.span.minutes()
+    :call_in => max(shift.span.minutes(), @min_call_in_minutes)
+  }
+}
+
+// True if `cost` is the pay for the whole shift, or for the minimum period if that's longer and
+// it's a call-in. It's rounded to the nearest cent, and half a cent goes to the custodian.
+pub spec fn Terms.is_pay_for(self, shift: Shift, cost: Usd) -> Bool {
+  worked = shift.span.end - shift.span.start
+  sixtieths_of_a_cent = if shift.kind is :call_in {
+    @call_in_rate.units * max(worked, @min_call_in_minutes)
+  } else {
+    @extension_rate.units * worked
+  }
+
+  -30 < cost.units * 60 - sixtieths_of_a_cent <= 30
+}
+
+pub fn Terms.cost(self, shift: Shift) -> Usd {
+  claim @is_pay_for(shift, result)
+  claim result >= 0
+
+  (@rate(shift.kind) * @paid_minutes(shift)).div(60, :half_up)
+}
