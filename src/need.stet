@@ -11,6 +11,8 @@ pub data Visit { group: Text, crowd: Crowd, event: Span, stay: Span }
 // A span in which a building has too few custodians, and nobody comes or goes.
 pub data Shortfall { span: Span, visits: List<Visit>, on_duty: Size, required: Int }
 
+pub fn Shortfall.missing(self) -> Int { @required - @on_duty }
+
 pub spec fn crowd_at(visits: [Visit], minute: Int) -> Int {
   visits.sum(visit => if visit.event.start <= minute < visit.event.end { visit.crowd } else { 0 })
 }

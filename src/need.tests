@@ -4,8 +4,7 @@ const limits: List<Crowd> = [100, 300]
 
 // Returns each shortfall's span, and how many custodians it's missing.
 fn missing(visits: [Visit], staff: [Span]) -> List<(Span, Int)> {
-  shortfalls(spans.all_time, visits, limits, staff)
-    .map(found => (found.span, found.required - found.on_duty))
+  shortfalls(spans.all_time, visits, limits, staff).map(found => (found.span, found.missing()))
 }
 
 test "a crowd needs another custodian only when it's above a limit" {

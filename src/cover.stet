@@ -1,0 +1,185 @@
+// Chooses the cheapest extensions and call-ins that make up a building's shortfalls.
+//
+// This is a minimum-cost flow along a line of time. If at most N custodians are missing at once, N
+// units flow from the first minute to the last. Where M are missing, only N - M units can pass for
+// free, so the other M have to take edges that stand for paid shifts.
+import graph
+import ./need { Shortfall }
+import ./overtime { Kind, Shift, Terms }
+import ./spans { Span }
+
+// Edges cost sixtieths of a cent, which is cents an hour times minutes. Each shift adds a token
+// amount, so that a tie goes to fewer shifts, or to an extension before a call-in.
+const extension_token = 2
+const call_in_token = 3
+
+const unlimited = u32.max_value()
+
+// `shortfalls` are in order. Each of the `offers` is the longest that one extension may be.
+//
+// The shifts that it returns cover every shortfall. A call-in may begin or end with time that isn't
+// needed, but only within its minimum period.
+pub fn cheapest(shortfalls: [Shortfall], offers: [Shift], terms: Terms) -> List<Shift> {
+  require every offer in offers { offer.span.minutes() <= terms.max_extension_minutes }
+
+  // An extension can't reach across a gap this long, and two call-ins cost no more than one that
+  // waits through it. So the runs of shortfalls between such gaps don't affect each other.
+  long_gap = max(terms.max_extension_minutes, 2 * terms.min_call_in_minutes)
+
+  var shifts = List<Shift>(), first = 0
+  for i, shortfall in shortfalls {
+    if shortfalls.get(i + 1) is some(next) and next.span.start - shortfall.span.end <= long_gap {
+      continue
+    }
+
+    shifts += cheapest_for_run(shortfalls[first..i + 1], offers, terms)
+    first = i + 1
+  }
+
+  shifts
+}
+
+fn cheapest_for_run(run: [Shortfall], offers: [Shift], terms: Terms) -> List<Shift> {
+  window = Span { start: run[0].span.start, end: run[run.size - 1].span.end }
+  nearby = offers.filter(offer => offer.span.overlaps(window))
+  peak = run.map(shortfall => shortfall.missing()).max() else panic("a run isn't empty")
+
+  var network = Network.new(handover_times(window, run, nearby, terms))
+  network.add_free_edges(run, peak)
+  call_ins = network.add_call_ins(terms)
+  var extensions = List<Choice>()
+  for offer in nearby { extensions += network.add_extension(offer, window, terms) }
+
+  flows = network.solve(peak)
+  extensions.filter(choice => flows[choice.edge] > 0).map(choice => choice.shift)
+    + chosen_call_ins(call_ins, flows)
+}
+
+// Lists the only times at which a cheapest shift has to start or end: where the need changes, where
+// an extension begins or runs out, and one minimum period before or after any of those.
+fn handover_times(window: Span, run: [Shortfall], offers: [Shift], terms: Terms) -> List<Int> {
+  minimum = terms.min_call_in_minutes
+  var times = (run.map(shortfall => shortfall.span) + offers.map(offer => offer.span))
+    .flat_map(span => [span.start, span.end])
+    .flat_map(time => [time - minimum, time, time + minimum])
+    .filter(time => window.start <= time <= window.end)
+  times.sort()
+  times.dedup()
+  times
+}
+
+// Node i stands for `times[i]`, and any other nodes come after those. An edge's number is its
+// position in `edges`.
+type Network { times: List<Int>, node_count: Size, edges: List<Edge> }
+type Edge { from: Int, to: Int, capacity: u32, cost: u32 }
+
+// An extension that's worked if its edge carries a unit.
+type Choice { shift: Shift, edge: Int }
+
+// The edges whose flows count the call-ins that start and end at a time.
+type CallInEdges { time: Int, starting: Int, ending: Int }
+
+fn Network.new(take times: List<Int>) -> Network {
+  Network { node_count: times.size, times, edges: [] }
+}
+
+// Returns the first of the new nodes.
+fn Network.add_nodes(edit self, count: Size) -> Int {
+  @node_count += count
+  @node_count - count
+}
+
+fn Network.add_edge(edit self, from: Int, to: Int, capacity: u32, cost: Int) -> Int {
+  @edges.push(Edge { from, to, capacity, cost: u32(cost) })
+  @edges.size - 1
+}
+
+// Returns the node of the last time that isn't after `minute`.
+fn Network.node_at(self, minute: Int) -> Int { @times.partition_point(time => time <= minute) - 1 }
+
+fn Network.add_free_edges(edit self, run: [Shortfall], peak: Int) {
+  var missing = List.filled(@times.size - 1, 0)
+  for shortfall in run {
+    for i in @node_at(shortfall.span.start)..@node_at(shortfall.span.end) {
+      missing[i] = shortfall.missing()
+    }
+  }
+
+  for i, count in missing {
+    _ = @add_edge(i, i + 1, u32(peak - count), 0)
+    _ = @add_edge(i + 1, i, unlimited, 0)  // This lets more custodians work than are needed.
+  }
+}
+
+// A call-in pays for its minimum period by jumping to a second line of nodes. It moves along that
+// line at the hourly rate, and can leave at any time. That takes far fewer edges than one for each
+// start and end.
+fn Network.add_call_ins(edit self, terms: Terms) -> List<CallInEdges> {
+  rate = terms.call_in_rate.units
+  minimum = terms.min_call_in_minutes
+  working = @add_nodes(@times.size)
+
+  var edges = List<CallInEdges>()
+  for i in 0..@times.size {
+    time = @times[i]
+    if i > 0 {
+      _ = @add_edge(working + i - 1, working + i, unlimited, rate * (time - @times[i - 1]))
+    }
+
+    after_minimum = working + @node_at(time + minimum)
+    starting = @add_edge(i, after_minimum, unlimited, rate * minimum + call_in_token)
+    ending = @add_edge(working + i, i, unlimited, 0)
+    edges.push(CallInEdges { time, starting, ending })
+  }
+
+  edges
+}
+
+// There's an edge for each length that the extension could have. They share a node that only one
+// unit can pass through, since only one custodian is on offer.
+fn Network.add_extension(edit self, offer: Shift, window: Span, terms: Terms) -> List<Choice> {
+  first = @node_at(max(offer.span.start, window.start))
+  last = @node_at(offer.span.end)
+  custodian = @add_nodes(1)
+  is_early = offer.kind is :come_early(_)
+  _ = if is_early { @add_edge(custodian, last, 1, 0) } else { @add_edge(first, custodian, 1, 0) }
+
+  var choices = List<Choice>()
+  for i in first..last {
+    (from, to, span) = if is_early {
+      (i, custodian, Span { ..offer.span, start: @times[i] })
+    } else {
+      (custodian, i + 1, Span { ..offer.span, end: @times[i + 1] })
+    }
+
+    edge = @add_edge(from, to, 1, terms.extension_rate.units * span.minutes() + extension_token)
+    choices.push(Choice { shift: Shift { kind: offer.kind, span }, edge })
+  }
+
+  choices
+}
+
+// Sends `units` from the first time to the last, and returns how many each edge carries.
+fn Network.solve(self, units: Int) -> List<u32> {
+  linked = graph.Network.from_edges(@node_count, @edges.map(edge => (edge.from, edge.to)))
+    else panic("every edge joins two nodes")
+  capacities = @edges.map(edge => edge.capacity)
+  linked.min_cost_flow(
+    0,
+    @times.size - 1,
+    capacities,
+    @edges.map(edge => edge.cost),
+    units,
+  ).edge_flows
+}
+
+// Pairs each end with the earliest start that's still open. They've all had their minimum periods
+// by then, which another pairing wouldn't ensure.
+fn chosen_call_ins(edges: [CallInEdges], flows: [u32]) -> List<Shift> {
+  starts = edges.flat_map(at => List.filled(flows[at.starting], at.time))
+  ends = edges.flat_map(at => List.filled(flows[at.ending], at.time))
+  List.filled_by(starts.size, i => Shift {
+    kind: :call_in,
+    span: Span { start: starts[i], end: ends[i] },
+  })
+}

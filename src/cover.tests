@@ -1,0 +1,140 @@
+import random
+import ./overtime { HourlyRate, Minutes, Usd }
+import ./samples { hours, span, usual_terms }
+
+fn short(when: Span, missing: Int = 1) -> Shortfall {
+  Shortfall { span: when, visits: [], on_duty: 0, required: missing }
+}
+
+fn call_in(when: Span) -> Shift { Shift { kind: :call_in, span: when } }
+
+fn late(when: Span) -> Shift { Shift { kind: :stay_late("Ana"), span: when } }
+
+fn early(when: Span) -> Shift { Shift { kind: :come_early("Ben"), span: when } }
+
+test "nothing is bought when nothing is short" {
+  expect cheapest([], [late(hours(18, 20))], usual_terms) == []
+}
+
+test "a shift is extended only as far as it's needed" {
+  expect cheapest([short(hours(18, 19))], [late(hours(18, 20))], usual_terms)
+    == [late(hours(18, 19))]
+  expect cheapest([short(hours(5, 6))], [early(hours(4, 6))], usual_terms) == [early(hours(5, 6))]
+}
+
+test "an extension includes the wait for a later booking" {
+  expect cheapest([short(hours(19, 20))], [late(hours(18, 20))], usual_terms)
+    == [late(hours(18, 20))]
+}
+
+test "one custodian's extension isn't counted twice" {
+  expect cheapest([short(hours(18, 20), 2)], [late(hours(18, 20))], usual_terms)
+    == [late(hours(18, 20)), call_in(hours(18, 20))]
+}
+
+test "an extension stops where a minimum period can take over" {
+  expect cheapest([short(hours(18, 22))], [late(hours(18, 20))], usual_terms)
+    == [late(hours(18, 19)), call_in(hours(19, 22))]
+}
+
+test "a call-in waits through a short gap, but not a long one" {
+  expect cheapest([short(hours(9, 10)), short(hours(13, 14))], [], usual_terms)
+    == [call_in(hours(9, 14))]
+  expect cheapest([short(hours(9, 10)), short(hours(15, 16))], [], usual_terms).size == 2
+}
+
+test "a tie goes to fewer shifts, and then to an extension" {
+  terms = Terms { ..usual_terms, extension_rate: 45.00, max_extension_minutes: 180 }
+  offers = [late(hours(18, 21))]
+  expect cheapest([short(hours(18, 24))], offers, terms) == [call_in(hours(18, 24))]
+  expect cheapest([short(hours(18, 21))], offers, terms) == [late(hours(18, 21))]
+}
+
+test "the highest rate and the longest periods fit the network's costs" {
+  terms = Terms {
+    extension_rate: 1000,
+    max_extension_minutes: 1440,
+    call_in_rate: 1000,
+    min_call_in_minutes: 1440,
+  }
+
+  shifts = cheapest([short(hours(0, 25)), short(hours(73, 98))], [late(hours(0, 24))], terms)
+  expect shifts.sum(shift => terms.cost(shift)) == 50_000
+}
+
+// The lowest cost in cents of covering `missing`, which has a count for each minute. It tries every
+// shift that could cover the first minute that's short.
+fn lowest_cost(missing: [Int], offers: [Shift], terms: Terms, edit known: Map<Text, Int>) -> Int {
+  minute = missing.find_where(count => count > 0) else return 0
+  key = "{missing} {offers}"
+  if known.get(key) is some(cents) { return cents }
+
+  var costs = List<Int>()
+  for end in minute + 1..=missing.size {
+    pay = max(end - minute, terms.min_call_in_minutes) * terms.call_in_rate.units / 60
+    costs.push(pay + lowest_cost(less_one(missing, span(minute, end)), offers, terms, edit known))
+  }
+
+  for i, offer in offers {
+    for length in 1..=offer.span.end - offer.span.start {
+      worked = if offer.kind is :stay_late(_) {
+        span(offer.span.start, offer.span.start + length)
+      } else {
+        span(offer.span.end - length, offer.span.end)
+      }
+
+      if not (worked.start <= minute < worked.end) { continue }
+      others = offers[..i] + offers[i + 1..]
+      pay = length * terms.extension_rate.units / 60
+      costs.push(pay + lowest_cost(less_one(missing, worked), others, terms, edit known))
+    }
+  }
+
+  lowest = costs.min() else panic("a call-in is always possible")
+  known[key] = lowest
+  lowest
+}
+
+fn less_one(missing: [Int], worked: Span) -> List<Int> {
+  List.filled_by(
+    missing.size,
+    i => max(0, missing[i] - if worked.start <= i < worked.end { 1 } else { 0 }),
+  )
+}
+
+test "no other choice of shifts is cheaper" (seed: u32) {
+  var rng = random.new(seed)
+  terms = Terms {
+    // These rates are whole dollars a minute, so nothing is rounded.
+    extension_rate: HourlyRate(Usd(60 * (1 + rng.below(4)))),
+    max_extension_minutes: 5,
+    call_in_rate: HourlyRate(Usd(60 * (1 + rng.below(4)))),
+    min_call_in_minutes: Minutes(rng.below(6)),
+  }
+
+  var missing = List<Int>(), shortfalls = List<Shortfall>(), offers = List<Shift>()
+  while missing.size < 12 {
+    count = if rng.below(3) == 0 { 0 } else { 1 + rng.below(3) }
+    length = 1 + rng.below(if count == 0 { 9 } else { 5 })
+    if count > 0 {
+      shortfalls.push(short(span(missing.size, missing.size + length), count))
+    }
+
+    missing += List.filled(length, count)
+  }
+
+  for _ in 0..rng.below(4) {
+    start = rng.below(missing.size + 3) - 3
+    reach = span(start, start + 1 + rng.below(5))
+    offers.push(if rng.below(2) == 0 { late(reach) } else { early(reach) })
+  }
+
+  shifts = cheapest(shortfalls, offers, terms)
+  for minute, count in missing {
+    expect shifts.count(shift => shift.span.holds(minute)) >= count
+  }
+
+  var known = Map<Text, Int>()
+  expect shifts.sum(shift => terms.cost(shift)).units
+    == lowest_cost(missing, offers, terms, edit known)
+}
