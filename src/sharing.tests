@@ -1,0 +1,49 @@
+import ./samples { hours, visit }
+import ./spans { Span }
+
+const limits: List<Crowd> = [100]
+
+// Divides `cost` for a shift that supplies the next custodian wherever `staff` are too few.
+fn divide(cost: Usd, visits: [Visit], staff: [Span]) -> Text {
+  duties = need.shortfalls(spans.all_time, visits, limits, staff)
+  shares(cost, duties, limits).map(share => "{share.group} {share.amount}").join(", ")
+}
+
+test "groups that each need the building open share those minutes equally" {
+  visits = [visit("Scouts", 10, hours(9, 12)), visit("Choir", 80, hours(11, 12))]
+  expect divide(120.00, visits, []) == "Choir 20.00, Scouts 100.00"
+}
+
+test "a group with two rooms counts once" {
+  visits = [
+    visit("Scouts", 10, hours(9, 12)),
+    visit("Scouts", 10, hours(9, 12)),
+    visit("Choir", 10, hours(9, 12)),
+  ]
+  expect divide(120.00, visits, []) == "Choir 60.00, Scouts 60.00"
+}
+
+test "a small group doesn't pay for a large group's second custodian" {
+  visits = [visit("Scouts", 10, hours(18, 20)), visit("League", 200, hours(18, 20))]
+  expect divide(135.00, visits, [hours(14, 22)]) == "League 135.00"
+}
+
+test "groups that are only too many together share by head count" {
+  visits = [visit("Scouts", 30, hours(18, 20)), visit("League", 90, hours(18, 20))]
+  expect divide(100.00, visits, [hours(14, 22)]) == "League 75.00, Scouts 25.00"
+}
+
+test "a group that has left doesn't pay for the crowd while its room is cleaned" {
+  visits = [
+    Visit { group: "Chess", crowd: 50, event: hours(17, 18), stay: hours(17, 19) },
+    visit("Scouts", 60, hours(18, 19)),
+    visit("League", 60, hours(18, 19)),
+  ]
+  expect divide(100.00, visits, [hours(14, 22)]) == "League 50.00, Scouts 50.00"
+}
+
+test "the odd cent doesn't depend on the order of the bookings" {
+  names = each(["A", "B", "C"], ["C", "B", "A"], ["B", "C", "A"])
+  visits = names.map(name => visit(name, 5, hours(9, 10)))
+  expect divide(100.00, visits, []) == "A 33.34, B 33.33, C 33.33"
+}
