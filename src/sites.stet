@@ -1,0 +1,130 @@
+// Plans one building's extra shifts: finds its shortfalls, covers them and divides the cost.
+import ./cover
+import ./need { Crowd, Shortfall, Visit }
+import ./overtime { Shift, Terms, Usd }
+import ./sharing { Share }
+import ./spans { Span }
+
+// A building's timetable. `regular` has a span for each regular shift, and each of the `offers` is
+// the longest that one of those may be extended at one end.
+pub data Site { building: Text, visits: List<Visit>, regular: List<Span>, offers: List<Shift> }
+
+pub type ExtraShift {
+  pub readonly building: Text,
+  pub readonly shift: Shift,
+  pub readonly cost: Usd,
+  pub readonly shares: List<Share>,
+}
+  // The groups' shares add up to the cost, to the cent, and nobody gains by one.
+  claim @shares.sum(share => share.amount.units) == @cost.units
+  claim every share in @shares { share.amount >= 0 }
+
+// True if the regular staff and the extra shifts are enough at every minute.
+pub spec fn Site.is_covered_by(self, extras: [ExtraShift], crowd_limits: [Crowd]) -> Bool {
+  every minute: Int {
+    need.on_duty_at(@regular, minute)
+        + need.on_duty_at(extras.map(extra => extra.shift.span), minute)
+      >= need.required_at(@visits, crowd_limits, minute)
+  }
+}
+
+// True if the group has the building at some minute of `span` when the regular staff are too few.
+pub spec fn Site.is_short_for(self, group: Text, span: Span, crowd_limits: [Crowd]) -> Bool {
+  any minute in span.start..span.end {
+    need.is_short_at(@visits, crowd_limits, @regular, minute)
+      and @visits.any(visit => visit.group == group and visit.stay.start <= minute < visit.stay.end)
+  }
+}
+
+// True if the shift is paid by the terms, and only by groups that the regular staff fell short of.
+pub spec fn Site.is_rightly_charged(
+  self,
+  extra: ExtraShift,
+  crowd_limits: [Crowd],
+  terms: Terms,
+) -> Bool {
+  extra.building == @building
+    and terms.is_pay_for(extra.shift, extra.cost)
+    and every share in extra.shares { @is_short_for(share.group, extra.shift.span, crowd_limits) }
+}
+
+// Returns the extra shifts, in order of their starts.
+pub fn Site.extra_shifts(self, crowd_limits: [Crowd], terms: Terms) -> List<ExtraShift> {
+  claim @is_covered_by(result, crowd_limits)
+  claim every extra in result { @is_rightly_charged(extra, crowd_limits, terms) }
+
+  shortfalls = need.shortfalls(spans.all_time, @visits, crowd_limits, @regular)
+
+  // Longer shifts take their duties first. So the custodian who is there all day is the one who
+  // keeps the building open, and one who comes for a peak is the one that its crowd pays for.
+  chosen = cover.cheapest(shortfalls, @offers, terms).sorted_by(shift => -shift.span.minutes())
+
+  var extras = List<ExtraShift>(), staff = copy @regular
+  for shift in chosen {
+    invariant staff == @regular + extras.map(extra => extra.shift.span)
+    invariant every extra in extras { @is_rightly_charged(extra, crowd_limits, terms) }
+
+    extra = @charge(shift, staff, crowd_limits, terms)
+    staff.push(extra.shift.span)
+    extras.push(extra)
+  }
+
+  // The search for the cheapest shifts isn't proved, so its answer is checked.
+  if not need.shortfalls(spans.all_time, @visits, crowd_limits, staff).is_empty() {
+    panic("the extra shifts leave a booking short of custodians")
+  }
+
+  extras.sorted_by(extra => extra.shift.span.start)
+}
+
+// Gives the shift whatever duties `staff` leave during it, and charges the groups that cause those.
+fn Site.charge(
+  self,
+  planned: Shift,
+  staff: [Span],
+  crowd_limits: [Crowd],
+  terms: Terms,
+) -> ExtraShift {
+  proved require every minute: Int {
+    need.on_duty_at(staff, minute) >= need.on_duty_at(@regular, minute)
+  }
+
+  claim @is_rightly_charged(result, crowd_limits, terms)
+
+  duties = need.shortfalls(planned.span, @visits, crowd_limits, staff)
+  shift = trimmed(planned, duties)
+  cost = terms.cost(shift)
+  shares = sharing.shares(cost, duties, crowd_limits)
+  prove every duty in duties {
+    every visit in duty.visits { @is_short_for(visit.group, shift.span, crowd_limits) }
+  } by {
+    prove need.is_short_at(@visits, crowd_limits, staff, duty.span.start)
+    short_for_visitors(self, duty.visits, shift.span, crowd_limits, duty.span.start)
+  }
+
+  ExtraShift { building: @building, shift, cost, shares }
+}
+
+// A call-in runs from its first duty to its last, though it may be paid for longer. An extension
+// has to join its regular shift, so it stays as it is.
+fn trimmed(shift: Shift, duties: [Shortfall]) -> Shift {
+  require every duty in duties { shift.span.holds(duty.span.start) }
+  claim every duty in duties { result.span.holds(duty.span.start) }
+
+  if shift.kind is not :call_in { return shift }
+  start = duties.map(duty => duty.span.start).min() else panic("a cheapest shift has a duty")
+  end = duties.map(duty => duty.span.end).max() else panic("a cheapest shift has a duty")
+  Shift { kind: :call_in, span: Span { start, end } }
+}
+
+proof fn short_for_visitors(
+  site: Site,
+  present: [Visit],
+  span: Span,
+  crowd_limits: [Crowd],
+  minute: Int,
+) {
+  require span.holds(minute), need.is_short_at(site.visits, crowd_limits, site.regular, minute)
+  require every visit in present { site.visits.has(visit) and visit.stay.holds(minute) }
+  claim every visit in present { site.is_short_for(visit.group, span, crowd_limits) }
+}
