@@ -1,0 +1,56 @@
+// Converts between the district's wall clocks and spans of real minutes.
+import time { Date }
+import zone { Zone }
+import ./spans { Span }
+
+// A time of day, written as HH:MM. The midnight at the end of a day is 24:00.
+pub data ClockTime { minutes: MinuteOfDay }
+
+type MinuteOfDay = Int where 0 <= it <= 1440
+
+pub ClockTime is Shown {
+  fn text(self) -> Text {
+    "{(@minutes / 60).zero_pad(2)}:{(@minutes % 60).zero_pad(2)}"
+  }
+}
+
+pub ClockTime is FromText {
+  misfit = "must be a time from 00:00 to 24:00"
+
+  fn read(text: Str) -> ClockTime? {
+    (hour, some(minute)) = text.cut(':') else return none
+    if hour.size > 2 or minute.size != 2 { return none }
+    hours = try hour.parse_digits(10)
+    minutes = try minute.parse_digits(10)
+    if minutes > 59 { return none }
+    ClockTime { minutes: try MinuteOfDay.of(hours * 60 + minutes) }
+  }
+}
+
+// Returns the real time between two clock times, which ends on the next day if `to` is before
+// `from`. Returns none if no time passes, as when the clocks skip all of it.
+pub fn span_on(date: Date, from: ClockTime, to: ClockTime, clocks: Zone) -> Span? {
+  start = minute_at(date, from.minutes, clocks)
+  end = minute_at(
+    date,
+    if to.minutes < from.minutes { to.minutes + 1440 } else { to.minutes },
+    clocks,
+  )
+  if start < end { Span { start, end } } else { none }
+}
+
+// A time that the clocks show twice is the first, and one that they skip is the moment when they
+// jump. So a later clock time is never an earlier minute, and shifts that meet on paper really do.
+fn minute_at(date: Date, minutes_after_midnight: Int, clocks: Zone) -> Int {
+  as_utc = date.start_of_day() + 1m * minutes_after_midnight
+  wall = zone.LocalTime { date: time.date(as_utc), time: time.time_of_day(as_utc) }
+  instant = match clocks.to_moment(wall) {
+    :unique(only) => only
+    :ambiguous(first, _) => first
+    :skipped(before, _) => clocks.next_change(before) else panic("the clocks jump after this")
+  }
+
+  instant.seconds().floor_div(60)
+}
+
+pub fn moment(minute: Int) -> Moment { Moment.from_seconds(minute * 60) }
