@@ -1,4 +1,6 @@
 // Short ways to write the values that many tests need.
+import json
+import ./district { District }
 import ./need { Crowd, Visit }
 import ./overtime { Terms }
 import ./spans { Span }
@@ -17,4 +19,14 @@ pub fn hours(start: Int, end: Int) -> Span { span(start * 60, end * 60) }
 // A visit that takes no time to open up for or to clean after.
 pub fn visit(group: Str, crowd: Crowd, event: Span) -> Visit {
   Visit { group, crowd, event, stay: event }
+}
+
+pub const example_json: [u8] = embed "../examples/district.json"
+
+pub fn example() -> District { json.decode_strict<District>(example_json) }
+
+// The example district, with each `before` in its JSON replaced by `after`.
+pub fn example_with(before: Str, after: Str) -> District {
+  expect example_json.contains(before)
+  json.decode_strict<District>(example_json.replace(before, after))
 }

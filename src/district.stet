@@ -1,0 +1,62 @@
+// What the district supplies. Each of these types can be read from JSON.
+import json { Json }
+import time { Date }
+import unicode
+import ./clocks { ClockTime }
+import ./need { Crowd }
+import ./overtime { Minutes, Terms }
+
+pub data District {
+  time_zone: Text,  // an IANA name, such as America/Chicago
+  school_terms: List<SchoolTerm>,  // Every other day is vacation.
+  holidays: List<Date> = [],  // No regular shift starts on these.
+  crowd_limits: List<Crowd>,  // A building needs another custodian for each that its crowd exceeds.
+  overtime: Terms,
+  buildings: Map<Text, Building>,
+  bookings: List<Booking>,
+}
+
+pub District is Json
+
+// Includes both dates.
+pub data SchoolTerm { from: Date, to: Date } where from <= to, "ends before it starts"
+
+pub data Building {
+  opening_minutes: Minutes,
+  rooms: Map<Text, Room>,
+  term_shifts: List<RegularShift>,
+  vacation_shifts: List<RegularShift>,
+}
+
+pub data Room { cleaning_minutes: Minutes }
+
+// `days` are those on which the shift starts. It ends on the next day if `to` is before `from`.
+pub data RegularShift { custodian: Name, days: List<Weekday>, from: ClockTime, to: ClockTime }
+  where from.minutes - to.minutes is not 0 | 1440, "starts and ends at the same time"
+
+pub type Weekday = mon | tue | wed | thu | fri | sat | sun
+
+// It ends on the next day if `to` is before `from`.
+pub data Booking {
+  group: Name,
+  building: Text,
+  room: Text,
+  dates: List<BookingDate>,
+  from: ClockTime,
+  to: ClockTime,
+  crowd: Crowd,
+}
+
+// This leaves room in the calendar for the shifts on the days around a booking.
+pub type BookingDate = Date where 1 <= it.year <= 9998, "must be in the years 1 to 9998"
+
+pub type Name = Text where not unicode.trim(it).is_empty(), "can't be blank"
+
+// Returns the building's regular shifts that start on `date`.
+pub fn District.shifts_on(self, building: Building, date: Date) -> List<RegularShift> {
+  if @holidays.has(date) { return [] }
+  is_term_time = @school_terms.any(term => term.from <= date <= term.to)
+  roster = if is_term_time { building.term_shifts } else { building.vacation_shifts }
+  weekday = Weekday.all[date.weekday() - 1]
+  roster.filter(shift => shift.days.has(weekday))
+}

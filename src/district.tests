@@ -1,0 +1,36 @@
+import ./samples { example_with }
+
+fn custodians_on(date: Str) -> List<Text> {
+  given = samples.example()
+  building = given.buildings.get("Lincoln") else panic("the example has it")
+  given.shifts_on(building, Date.parse(date) else panic("that's a date"))
+    .map(shift => shift.custodian)
+}
+
+test "a day's shifts go by the term, the weekday and the holidays" {
+  expect custodians_on(each("2027-01-04", "2027-03-19")) == ["Ana", "Ben"]
+  expect custodians_on(each("2027-01-01", "2027-03-22")) == ["Ana"]
+  expect custodians_on(each("2027-01-16", "2027-01-17", "2027-01-18")).is_empty()
+}
+
+fn refusal(before: Str, after: Str) -> Text {
+  _ = example_with(before, after) catch e { return "{e}" }
+  "accepted"
+}
+
+test "a value that makes no sense is refused, with its place" {
+  expect refusal(`"crowd": 12`, `"crowd": 0`) == `"bookings[0].crowd": must be 1 to 1000000`
+  expect refusal(`36.00`, `-36.00`) == `"overtime.extension_rate": must be 0.01 to 1000`
+  expect refusal(`36.00`, `36.005`)
+    == `"overtime.extension_rate": must have at most 2 digits after the point`
+  expect refusal(`"18:00"`, `"6pm"`) == `"bookings[0].from": must be a time from 00:00 to 24:00`
+  expect refusal(`"14:00"`, `"06:00"`)
+    == `"buildings.*.term_shifts[0], line 17": starts and ends at the same time`
+  expect refusal(`2027-03-19`, `2026-03-19`) == `"school_terms[0]": ends before it starts`
+  expect refusal(`2027-01-16`, `9999-12-31`)
+    == `"bookings[2].dates[0]": must be in the years 1 to 9998`
+  expect refusal(`Chess Club`, ` `) == `"bookings[0].group": can't be blank`
+  expect refusal(`"holidays"`, `"holiday"`)
+    == `line 4: holiday isn't allowed here. Did you mean holidays?`
+  expect refusal(`"Library": {`, `"Gym": {`) == `"buildings.*.rooms.*, line 15": appears twice`
+}
