@@ -1,0 +1,163 @@
+// Lays a district's bookings and weekly shifts out in real time, building by building.
+import time { Date }
+import tzdata
+import unicode
+import zone { Zone }
+import ./clocks
+import ./district { Booking, District }
+import ./need { Visit }
+import ./overtime { Shift }
+import ./sites { Site }
+import ./spans { Span }
+
+// Why a district can't be planned. `booking` is a position in its list, from 0.
+pub type Problem =
+  | unknown_time_zone(name: Text)
+  | unknown_building(booking: Int, name: Text)
+  | unknown_room(booking: Int, name: Text)
+  | repeated_date(booking: Int, date: Date)
+  | takes_no_time(booking: Int, date: Date)
+  | overlapping_shifts(custodian: Text, date: Date)
+
+pub Problem is Shown {
+  fn text(self) -> Text {
+    match self {
+      :unknown_time_zone(name) => "there's no time zone named \"{name}\""
+      :unknown_building(at, name) => "bookings[{at}]: there's no building named \"{name}\""
+      :unknown_room(at, name) => "bookings[{at}]: its building has no room named \"{name}\""
+      :repeated_date(at, date) => "bookings[{at}]: {date} is listed twice"
+      :takes_no_time(at, date) =>
+        "bookings[{at}]: no time passes between its start and end on {date}"
+      :overlapping_shifts(custodian, date) => "{custodian} has two shifts at once on {date}"
+    }
+  }
+}
+
+// There's a site for each building, in the order that they were given.
+pub data Timetable { clocks: Zone, sites: List<Site> }
+
+// A regular shift on one date.
+data Worked { custodian: Text, building: Text, date: Date, span: Span }
+
+// The shifts that matter to a booking start within this many days of it. Opening up, an event,
+// cleaning, an extension and a shift take up to a day each, and an extension stops at the next
+// shift.
+const nearby_days = 7
+
+pub fn lay_out(given: District) -> Timetable {
+  local = tzdata.load(given.time_zone) else fail Problem.unknown_time_zone(given.time_zone)
+  var sites = Map<Text, Site>(), groups = Spellings {}
+  for name, _ in given.buildings {
+    sites[name] = Site { building: name, visits: [], regular: [], offers: [] }
+  }
+
+  for position, booking in given.bookings {
+    booked = visits(given, position, groups.usual(booking.group), local)
+    site_named(edit sites, booking.building).visits += booked
+  }
+
+  for _, own in regular_shifts(given, local).group_by(worked => worked.custodian) {
+    add_custodian(
+      edit sites,
+      own.sorted_by(worked => worked.span.start),
+      given.overtime.max_extension_minutes,
+    )
+  }
+
+  Timetable { clocks: local, sites: sites.values() }
+}
+
+fn site_named(edit sites: Map<Text, Site>, name: Str) -> edit Site {
+  sites.get(name) else panic("every building has a site")
+}
+
+// Treats names that differ only in case or in the spaces around them as the first that was seen.
+type Spellings { by_key: Map<Text, Text> = Map() }
+
+fn Spellings.usual(edit self, name: Str) -> Text {
+  @by_key.get_or_insert(unicode.name_key(name), unicode.trim(name))
+}
+
+fn visits(given: District, position: Int, group: Str, local: Zone) -> List<Visit> {
+  booking = given.bookings[position]
+  building = given.buildings.get(booking.building)
+    else fail Problem.unknown_building(position, booking.building)
+  room = building.rooms.get(booking.room) else fail Problem.unknown_room(position, booking.room)
+
+  var seen = Set<Date>(), found = List<Visit>()
+  for date in booking.dates {
+    if not seen.add(date) { fail Problem.repeated_date(position, date) }
+    event = clocks.span_on(date, booking.from, booking.to, local)
+      else fail Problem.takes_no_time(position, date)
+    stay = Span {
+      start: event.start - building.opening_minutes,
+      end: event.end + room.cleaning_minutes,
+    }
+
+    found.push(Visit { group, crowd: booking.crowd, event, stay })
+  }
+
+  found
+}
+
+// Lists every building's regular shifts on the dates that are near a booking.
+fn regular_shifts(given: District, local: Zone) -> List<Worked> {
+  var dates = Set<Date>()
+  for booked in Set.of(given.bookings.flat_map(booking => booking.dates)) {
+    for days in -nearby_days..=nearby_days {
+      dates.add(booked.plus_days(days) else panic("a booking isn't in the first or last year"))
+    }
+  }
+
+  var found = List<Worked>(), custodians = Spellings {}
+  for name, building in given.buildings {
+    for date in dates {
+      for shift in given.shifts_on(building, date) {
+        // A shift that falls wholly in an hour that the clocks skip isn't worked.
+        span = clocks.span_on(date, shift.from, shift.to, local) else continue
+        found.push(Worked {
+          custodian: custodians.usual(shift.custodian),
+          building: name,
+          date,
+          span,
+        })
+      }
+    }
+  }
+
+  found
+}
+
+// Adds one custodian's shifts, which are in order, and offers to extend each as far as the limit or
+// the shift beside it.
+fn add_custodian(edit sites: Map<Text, Site>, own: [Worked], max_extension: Int) {
+  for i, worked in own {
+    Span { start, end } = worked.span
+    var earliest = start - max_extension, latest = end + max_extension
+    if own.get(i - 1) is some(previous) {
+      if previous.span.end > start {
+        fail Problem.overlapping_shifts(worked.custodian, worked.date)
+      }
+
+      earliest = max(earliest, previous.span.end)
+    }
+
+    if own.get(i + 1) is some(next) { latest = min(latest, next.span.start) }
+
+    edit site = site_named(edit sites, worked.building)
+    site.regular.push(worked.span)
+    if earliest < start {
+      site.offers.push(Shift {
+        kind: :come_early(worked.custodian),
+        span: Span { start: earliest, end: start },
+      })
+    }
+
+    if end < latest {
+      site.offers.push(Shift {
+        kind: :stay_late(worked.custodian),
+        span: Span { start: end, end: latest },
+      })
+    }
+  }
+}
