@@ -1,0 +1,78 @@
+// Gathers the shares of the extra shifts into one bill for each group.
+import ./overtime { Shift, Usd }
+import ./sites { ExtraShift }
+
+// A group's share of one extra shift.
+pub data Line { group: Text, building: Text, shift: Shift, amount: Usd }
+
+pub data Bill { group: Text, lines: List<Line>, total: Usd }
+
+pub spec fn cents_owed(group: Text, extras: [ExtraShift]) -> Int {
+  extras.sum(extra => extra.shares.sum(share => if share.group == group {
+    share.amount.units
+  } else {
+    0
+  }))
+}
+
+// Returns the bills in order of name. Each of the `groups` gets one, even if it owes nothing.
+pub fn bills(groups: [Text], extras: [ExtraShift]) -> List<Bill> {
+  // A bill is the group's own shares, and the bills add up to what the shifts cost.
+  claim every bill in result { bill.total.units == cents_owed(bill.group, extras) }
+  claim result.sum(bill => bill.total.units) == extras.sum(extra => extra.cost.units)
+
+  all_lines = lines_of(extras)
+  by_group = all_lines.group_by(line => line.group)
+  owing = by_group.entry_list().map(entry => bill_of(entry.key, entry.value))
+  clear =
+    Set.of(groups).keys().filter(group => not by_group.has(group)).map(group => bill_of(group, []))
+  proof sum_by_groups(all_lines, line => line.group, by_group, line => line.amount.units)
+  prove owing.sum(bill => bill.total.units) == all_lines.sum(line => line.amount.units)
+  prove every bill in clear { bill.total == 0 and not by_group.has(bill.group) }
+  prove clear.sum(bill => bill.total.units) == 0
+  prove every bill in owing {
+    bill.lines == all_lines.filter(line => line.group == bill.group)
+  }
+
+  prove every bill in clear {
+    bill.lines == all_lines.filter(line => line.group == bill.group)
+  }
+
+  prove every bill in owing + clear { bill.total.units == cents_owed(bill.group, extras) } by {
+    total_of_own_lines(all_lines, bill.group)
+  }
+
+  (owing + clear).sorted_by(bill => bill.group[..])
+}
+
+fn bill_of(group: Text, lines: [Line]) -> Bill {
+  claim result.group == group and result.lines == lines
+  claim result.total.units == lines.sum(line => line.amount.units)
+
+  Bill { group, lines, total: lines.sum(line => line.amount) }
+}
+
+proof fn total_of_own_lines(lines: [Line], group: Text) {
+  claim lines.filter(line => line.group == group).sum(line => line.amount.units)
+    == lines.sum(line => if line.group == group { line.amount.units } else { 0 })
+}
+
+fn lines_of(extras: [ExtraShift]) -> List<Line> {
+  claim result.sum(line => line.amount.units) == extras.sum(extra => extra.cost.units)
+  claim every group: Text {
+    result.sum(line => if line.group == group { line.amount.units } else { 0 })
+      == cents_owed(group, extras)
+  }
+
+  var lines = List<Line>()
+  for extra in extras {
+    lines += extra.shares.map(share => Line {
+      group: share.group,
+      building: extra.building,
+      shift: extra.shift,
+      amount: share.amount,
+    })
+  }
+
+  lines
+}

@@ -1,0 +1,49 @@
+// The library's entry point. `plan` takes what a district supplies, and returns the extra shifts
+// and each group's bill. It uses no files, clock or network.
+import zone { Zone }
+import ./billing { Bill }
+import ./district { District }
+import ./overtime { Usd }
+import ./schedule { BuildingPlan }
+import ./sites { ExtraShift }
+import ./timetable
+
+// `clocks` is the district's zone, for showing a span as local times.
+pub data Plan { clocks: Zone, buildings: List<BuildingPlan>, bills: List<Bill> }
+
+pub fn Plan.extra_shifts(self) -> List<ExtraShift> { all_extra_shifts(@buildings) }
+
+pub fn Plan.cost(self) -> Usd { @extra_shifts().sum(extra => extra.cost) }
+
+pub fn plan(given: District) -> Plan fails timetable.Problem uses nothing {
+  // A district whose timetable can be laid out gets a plan that covers it and charges it rightly.
+  claim if timetable.lay_out(given) returns laid_out {
+    succeeds
+      and schedule.is_right_for(
+        result.buildings, laid_out.sites, given.crowd_limits, given.overtime,
+      )
+  }
+
+  claim if succeeds {
+    every bill in result.bills {
+      bill.total.units == billing.cents_owed(bill.group, result.extra_shifts())
+    }
+  }
+
+  claim if succeeds {
+    result.bills.sum(bill => bill.total.units) == result.cost().units
+  }
+
+  table = timetable.lay_out(given)
+  buildings = schedule.plan_buildings(table.sites, given.crowd_limits, given.overtime)
+  groups = table.sites.flat_map(site => site.visits.map(visit => visit.group))
+  Plan {
+    clocks: table.clocks,
+    buildings,
+    bills: billing.bills(groups, all_extra_shifts(buildings)),
+  }
+}
+
+fn all_extra_shifts(buildings: [BuildingPlan]) -> List<ExtraShift> {
+  buildings.flat_map(building => building.extra_shifts)
+}

@@ -1,0 +1,24 @@
+import ./samples { example, example_with }
+
+fn totals(given: District) -> List<Text> {
+  plan(given).bills.map(bill => "{bill.group} {bill.total}")
+}
+
+// Tuesday: Ben stays 45 minutes to clean the gym, for 27.00.
+// Saturday: a call-in of 5 hours, of which the troop shares 2, and one of 4 hours for the crowd.
+// The holiday: a call-in of 2 hours for the troop, which is paid as 3.
+test "the example's bills are as worked out by hand" {
+  expect totals(example()) == ["Basketball League 387.00", "Chess Club 0.00", "Troop 12 180.00"]
+  expect plan(example()).cost() == 567.00
+  expect plan(example()).bills[2].lines.map(line => line.amount) == [45.00, 135.00]
+}
+
+test "an evening that's free in term time is charged in a vacation" {
+  expect totals(example_with("2027-01-04", "2027-01-13"))
+    == ["Basketball League 461.25", "Chess Club 78.75", "Troop 12 180.00"]
+}
+
+test "a district with no bookings has no extra shifts and no bills" {
+  empty = plan(District { ..example(), bookings: [] })
+  expect empty.extra_shifts().is_empty() and empty.bills.is_empty()
+}
