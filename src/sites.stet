@@ -12,6 +12,7 @@ pub data Site { building: Text, visits: List<Visit>, regular: List<Span>, offers
 pub type ExtraShift {
   pub readonly building: Text,
   pub readonly shift: Shift,
+  pub readonly paid_minutes: Int,
   pub readonly cost: Usd,
   pub readonly shares: List<Share>,
 }
@@ -102,7 +103,7 @@ fn Site.charge(
     short_for_visitors(self, duty.visits, shift.span, crowd_limits, duty.span.start)
   }
 
-  ExtraShift { building: @building, shift, cost, shares }
+  ExtraShift { building: @building, shift, paid_minutes: terms.paid_minutes(shift), cost, shares }
 }
 
 // A call-in runs from its first duty to its last, though it may be paid for longer. An extension

@@ -1,0 +1,63 @@
+// Writes a plan out for people to read.
+import unicode
+import zone { Zone }
+import ./billing { Bill }
+import ./charges { Plan }
+import ./clocks
+import ./overtime { Kind, Usd }
+import ./spans { Span }
+
+pub fn text(plan: Plan) -> Text { "{shifts_table(plan)}\n{bills_table(plan)}" }
+
+fn shifts_table(plan: Plan) -> Text {
+  extras = plan.extra_shifts()
+  if extras.is_empty() { return "No extra shifts are needed.\n" }
+
+  var rows: List<List<Text>> = [["Extra shifts", "When", "Who", "Paid for", "Cost"]]
+  for extra in extras {
+    rows.push([
+      extra.building,
+      when(extra.shift.span, plan.clocks),
+      who(extra.shift.kind),
+      "{extra.paid_minutes / 60}:{(extra.paid_minutes % 60).zero_pad(2)}",
+      money(extra.cost),
+    ])
+  }
+
+  rows.push(["Total", "", "", "", money(plan.cost())])
+  unicode.format_table(rows, [:left, :left, :left, :right, :right])
+}
+
+fn bills_table(plan: Plan) -> Text {
+  if plan.bills.is_empty() { return "There are no bookings to bill.\n" }
+  plan.bills.map(bill => bill_table(bill, plan.clocks)).join("\n")
+}
+
+fn bill_table(bill: Bill, local: Zone) -> Text {
+  heading = unicode.format_table([["Bill for {bill.group}: {money(bill.total)}"]], [])
+  rows: List<List<Text>> = bill.lines.map(line => [
+    "  {line.building}",
+    when(line.shift.span, local),
+    who(line.shift.kind),
+    money(line.amount),
+  ])
+  heading + unicode.format_table(rows, [:left, :left, :left, :right])
+}
+
+// The end has a date of its own only if that's different.
+fn when(span: Span, local: Zone) -> Text {
+  (start, end) = (clocks.moment(span.start), clocks.moment(span.end))
+  is_one_day = local.to_local(start).date == local.to_local(end).date
+  end_pattern = if is_one_day { "%H:%M" } else { "%a %F %H:%M" }
+  "{local.format("%a %F %H:%M", start)} to {local.format(end_pattern, end)}"
+}
+
+fn who(kind: Kind) -> Text {
+  match kind {
+    :come_early(custodian) => "{custodian} comes early"
+    :stay_late(custodian) => "{custodian} stays late"
+    :call_in => "call-in"
+  }
+}
+
+fn money(amount: Usd) -> Text { "${amount.text().with_commas()}" }
