@@ -56,12 +56,11 @@ pub fn lay_out(given: District) -> Timetable {
     site_named(edit sites, booking.building).visits += booked
   }
 
-  for _, own in regular_shifts(given, local).group_by(worked => worked.custodian) {
-    add_custodian(
-      edit sites,
-      own.sorted_by(worked => worked.span.start),
-      given.overtime.max_extension_minutes,
-    )
+  // The offers' order settles ties between custodians, so it mustn't depend on the bookings.
+  all_shifts =
+    regular_shifts(given, local).sorted_by(worked => (worked.custodian[..], worked.span.start))
+  for own in all_shifts.chunks_by(worked => worked.custodian[..]) {
+    add_custodian(edit sites, own, given.overtime.max_extension_minutes)
   }
 
   Timetable { clocks: local, sites: sites.values() }

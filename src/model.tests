@@ -1,0 +1,250 @@
+// Checks whole plans for random districts against the rules, a minute at a time. It works from the
+// district as it's given, and calls nothing of the library's but `plan`.
+import random { Rng }
+import time { Date }
+import ./charges
+import ./clocks { ClockTime }
+import ./district { Booking, Building, District, RegularShift, Room, SchoolTerm, Weekday }
+import ./need { Crowd }
+import ./overtime { HourlyRate, Minutes, Terms, Usd }
+import ./sites { ExtraShift }
+import ./spans { Span }
+
+// Bookings are on days 2 to 4 from this Wednesday, so they reach a weekend. The zone is UTC.
+const first_date = Date { year: 2027, month: 1, day: 6 }
+const day_count = 8
+
+fn date_of(day: Int) -> Date { first_date.plus_days(day) else panic("that's a date") }
+
+fn midnight(date: Date) -> Int { date.day_number() * 1440 }
+
+fn pick<T: Copy>(edit rng: Rng, choices: [T]) -> T { choices[rng.below(choices.size)] }
+
+// Times are mostly on the hour, so that things often meet exactly.
+fn random_clock(edit rng: Rng, hour: Int) -> ClockTime {
+  ClockTime { minutes: (hour * 60 + pick(edit rng, [0, 0, 0, 30, 7])).floor_mod(1440) }
+}
+
+// Each custodian has two shifts with a short break, and each shift is in either building.
+fn add_random_shifts(edit rng: Rng, edit rosters: [List<RegularShift>; 2]) {
+  for custodian in ["Ana", "Ben"] {
+    var hour = 5 + rng.below(12)
+    for _ in 0..2 {
+      from = random_clock(edit rng, hour)
+      hour += 1 + rng.below(5)
+      days = Weekday.all.filter(_ => rng.below(4) > 0)
+      to = ClockTime { minutes: (hour * 60).floor_mod(1440) }
+      rosters[rng.below(2)].push(RegularShift { custodian, days, from, to })
+      hour += rng.below(3)
+    }
+  }
+}
+
+fn random_booking(edit rng: Rng) -> Booking {
+  hour = 6 + rng.below(18)
+  Booking {
+    group: pick(edit rng, ["Choir", "League", "Scouts"]),
+    building: pick(edit rng, ["0", "1"]),
+    room: pick(edit rng, ["Gym", "Hall"]),
+    dates: [date_of(2 + pick(edit rng, [0, 0, 0, 1, 2]))],
+    from: random_clock(edit rng, hour),
+    to: random_clock(edit rng, hour + 1 + rng.below(5)),
+    crowd: Crowd(pick(edit rng, [1, 40, 50, 100, 101, 250])),
+  }
+}
+
+fn random_district(seed: u32) -> District {
+  var rng = random.new(seed), rosters: [List<RegularShift>; 2] = [[], []]
+  add_random_shifts(edit rng, edit rosters)
+
+  var buildings = Map<Text, Building>()
+  for i, roster in rosters {
+    var rooms = Map<Text, Room>()
+    for name in ["Gym", "Hall"] {
+      rooms[name] = Room { cleaning_minutes: Minutes(pick(edit rng, [0, 20, 60])) }
+    }
+
+    buildings["{i}"] = Building {
+      opening_minutes: Minutes(pick(edit rng, [0, 15])),
+      rooms,
+      term_shifts: roster,
+      vacation_shifts: roster.filter(shift => shift.custodian == "Ana"),
+    }
+  }
+
+  District {
+    time_zone: "UTC",
+    school_terms: [SchoolTerm { from: first_date, to: date_of(rng.below(5)) }],
+    holidays: [date_of(rng.below(day_count))],
+    crowd_limits: [200, 100],
+    overtime: Terms {
+      extension_rate: HourlyRate(Usd.units(1 + rng.below(6000))),
+      max_extension_minutes: Minutes(pick(edit rng, [0, 45, 120, 240])),
+      call_in_rate: HourlyRate(Usd.units(1 + rng.below(6000))),
+      min_call_in_minutes: Minutes(pick(edit rng, [0, 100, 180, 240])),
+    },
+    buildings,
+    bookings: List.filled_by(rng.below(9), _ => random_booking(edit rng)),
+  }
+}
+
+fn between(date: Date, from: ClockTime, to: ClockTime) -> Span {
+  start = midnight(date) + from.minutes
+  Span { start, end: start + (to.minutes - from.minutes).floor_mod(1440) }
+}
+
+fn has(span: Span, minute: Int) -> Bool { span.start <= minute < span.end }
+
+data Work { custodian: Text, building: Text, span: Span }
+
+fn regular_work(given: District) -> List<Work> {
+  var found = List<Work>()
+  for day in 0..day_count {
+    date = date_of(day)
+    if date == given.holidays[0] { continue }
+    for name, building in given.buildings {
+      roster = if date <= given.school_terms[0].to {
+        building.term_shifts
+      } else {
+        building.vacation_shifts
+      }
+
+      for shift in roster.filter(shift => shift.days.has(Weekday.all[(2 + day) % 7])) {
+        found.push(Work {
+          custodian: shift.custodian,
+          building: name,
+          span: between(date, shift.from, shift.to),
+        })
+      }
+    }
+  }
+
+  found
+}
+
+// How many custodians some bookings of one building need.
+fn needed(bookings: [Booking], building: Building, minute: Int) -> Int {
+  var is_open = false, people = 0
+  for booking in bookings {
+    event = between(booking.dates[0], booking.from, booking.to)
+    room = building.rooms.get(booking.room) else panic("every room exists")
+    if event.start - building.opening_minutes <= minute < event.end + room.cleaning_minutes {
+      is_open = true
+    }
+
+    if has(event, minute) { people += booking.crowd }
+  }
+
+  if not is_open { 0 } else if people <= 100 { 1 } else if people <= 200 { 2 } else { 3 }
+}
+
+// The groups that the regular staff aren't enough for, and those in a crowd that needs more
+// custodians than any one group would.
+fn causes(bookings: [Booking], building: Building, on_duty: Int, minute: Int) -> List<Text> {
+  alone = bookings.map(
+    one => needed(bookings.filter(other => other.group == one.group), building, minute)
+  )
+  is_joint = alone.all(count => count < needed(bookings, building, minute))
+  var groups = List<Text>()
+  for i, booking in bookings {
+    is_in_crowd = has(between(booking.dates[0], booking.from, booking.to), minute)
+    if alone[i] > on_duty or (is_joint and is_in_crowd) { groups.push(booking.group) }
+  }
+
+  groups
+}
+
+fn check_building(given: District, name: Str, regular: [Work], extras: [ExtraShift]) {
+  building = given.buildings.get(name) else panic("every building exists")
+  bookings = given.bookings.filter(booking => booking.building == name)
+  staff = regular.filter(work => work.building == name)
+  var essential = Set<Int>(), justified = Set<(Int, Text)>()
+  for minute in midnight(date_of(2))..midnight(date_of(6)) {
+    on_duty = staff.count(work => has(work.span, minute))
+    missing = needed(bookings, building, minute) - on_duty
+    if missing <= 0 { continue }
+    working = extras.count(extra => has(extra.shift.span, minute))
+    expect working >= missing
+
+    for i, extra in extras {
+      if not has(extra.shift.span, minute) { continue }
+      if working == missing { essential.add(i) }
+      for group in causes(bookings, building, on_duty, minute) { justified.add((i, group)) }
+    }
+  }
+
+  for i, extra in extras {
+    expect essential.has(i)
+    for share in extra.shares { expect justified.has((i, share.group)) }
+  }
+}
+
+fn check_pay(extra: ExtraShift, terms: Terms) {
+  worked = extra.shift.span.end - extra.shift.span.start
+  (rate, paid) = if extra.shift.kind is :call_in {
+    (terms.call_in_rate, max(worked, terms.min_call_in_minutes))
+  } else {
+    (terms.extension_rate, worked)
+  }
+
+  expect extra.paid_minutes == paid
+  expect extra.cost.units == (rate.units * paid + 30) / 60
+  expect extra.shares.sum(share => share.amount) == extra.cost
+}
+
+fn check_extensions(extras: [ExtraShift], regular: [Work], terms: Terms) {
+  var all_work = copy regular
+  for extra in extras {
+    span = extra.shift.span
+    (custodian, is_early) = match extra.shift.kind {
+      :come_early(name) => (name, true)
+      :stay_late(name) => (name, false)
+      :call_in => continue
+    }
+
+    expect span.end - span.start <= terms.max_extension_minutes
+    expect regular.any(work => {
+      joins = if is_early { work.span.start == span.end } else { work.span.end == span.start }
+      joins and work.custodian == custodian and work.building == extra.building
+    })
+
+    expect not all_work.any(work => {
+      work.custodian == custodian and work.span.start < span.end and span.start < work.span.end
+    })
+
+    all_work.push(Work { custodian, building: extra.building, span })
+  }
+}
+
+test "a plan keeps the rules at every minute" (seed: u32) {
+  given = random_district(seed)
+  plan = charges.plan(given)
+  regular = regular_work(given)
+  for building in plan.buildings {
+    check_building(given, building.building, regular, building.extra_shifts)
+  }
+
+  extras = plan.buildings.flat_map(building => building.extra_shifts)
+  for extra in extras { check_pay(extra, given.overtime) }
+  check_extensions(extras, regular, given.overtime)
+
+  groups = Set.of(given.bookings.map(booking => booking.group)).keys().sorted()
+  expect plan.bills.map(bill => bill.group) == groups
+  for bill in plan.bills {
+    own = extras.flat_map(extra => extra.shares).filter(share => share.group == bill.group)
+    expect bill.lines.map(line => line.amount) == own.map(share => share.amount)
+    expect bill.total == own.sum(share => share.amount)
+  }
+}
+
+test "the order of the bookings doesn't change a bill" (seed: u32) { check_reversed(seed) }
+
+test "the order of the bookings doesn't settle a tie between two custodians" {
+  check_reversed(2502854628)
+}
+
+fn check_reversed(seed: u32) {
+  given = random_district(seed)
+  expect charges.plan(District { ..given, bookings: given.bookings.reversed() }).bills
+    == charges.plan(given).bills
+}
