@@ -1,3 +1,4 @@
+import ./clocks
 import ./samples { example, example_with }
 
 fn totals(given: District) -> List<Text> {
@@ -21,4 +22,26 @@ test "an evening that's free in term time is charged in a vacation" {
 test "a district with no bookings has no extra shifts and no bills" {
   empty = plan(District { ..example(), bookings: [] })
   expect empty.extra_shifts().is_empty() and empty.bills.is_empty()
+}
+
+test "the first and last dates can be booked, with the longest times that are allowed" {
+  var given = example_with("2027-01-12", each("0001-01-01", "9998-12-31"))
+  given.overtime = overtime.Terms {
+    ..given.overtime,
+    max_extension_minutes: 1440,
+    min_call_in_minutes: 1440,
+  }
+
+  edit building = given.buildings.get("Lincoln") else panic("the example has it")
+  building.opening_minutes = 1440
+  for _, edit room in building.rooms { room.cleaning_minutes = 1440 }
+  for edit booking in given.bookings { booking.crowd = 1_000_000 }
+  expect plan(given).bills.all(bill => bill.total > 0)
+}
+
+test "a night when the clocks go back is paid for its extra hour" {
+  var given = example_with("2027-01-12", "2027-11-06")
+  given.bookings.truncate(1)
+  given.bookings[0].to = clocks.ClockTime { minutes: 6 * 60 }
+  expect plan(given).extra_shifts().map(extra => extra.paid_minutes) == [15 + 13 * 60 + 15]
 }

@@ -64,3 +64,14 @@ test "what can't be laid out is refused" {
   expect lay_out(example_with("20:00", "18:00")) fails :takes_no_time(0, _)
   expect lay_out(example_with("Ben", "Ana")) fails :overlapping_shifts("Ana", _)
 }
+
+test "a refusal says what's wrong and where" {
+  day = Date { year: 2027, month: 1, day: 16 }
+  expect Problem.unknown_time_zone("Mars").text() == `there's no time zone named "Mars"`
+  expect Problem.unknown_building(2, "Adams").text()
+    == `bookings[2]: there's no building named "Adams"`
+  expect Problem.repeated_date(2, day).text() == "bookings[2]: 2027-01-16 is listed twice"
+  expect Problem.takes_no_time(2, day).text()
+    == "bookings[2]: no time passes between its start and end on 2027-01-16"
+  expect Problem.overlapping_shifts("Ana", day).text() == "Ana has two shifts at once on 2027-01-16"
+}
