@@ -21,4 +21,30 @@
 4. A group's bill is its shares and nothing else, so the bills add up to what the district pays.
 5. A custodian is paid for the whole shift, and for at least the minimum period when called in.
 6. No shift is extended past the limit, or into the same custodian's other work.
-7. The extra shifts are the cheapest that keep these rules, apart from rounding each to the cent.
+7. The extra shifts are the cheapest that keep these rules, apart from rounding each to the cent, and
+   from the rule below on a short break.
+
+## Other rules
+- A custodian covers only the building that the shift is in.
+- Opening up and cleaning need one custodian, whatever the crowd.
+- An extension has no minimum, and includes any wait between the regular shift and the booking.
+- A call-in is listed from the first minute that it's needed to the last, and is paid for at least
+  the minimum. It waits through a gap, or through a regular shift, if that's cheaper than two.
+- Of two plans that cost the same, one with fewer shifts is preferred, or an extension to a call-in.
+- If staying late and coming early would overlap in one custodian's short break, the late stay is
+  kept, and the rest is covered another way. That may not be the cheapest way to divide the break.
+- Where extra shifts overlap, the longer one counts as the custodian who keeps the building open.
+- Half a cent of pay is rounded up. A shift's odd cents go to the shares that rounding down would cut
+  the most, and in a tie to the name that sorts first.
+- Every group that has a booked date gets a bill, even for $0.00.
+- Names of groups and custodians ignore case and the spaces around them. Two custodians anywhere in
+  the district need different names. Names of buildings and rooms have to match exactly.
+- Two bookings may have the same room at once, and their crowds add up.
+- A clock time that happens twice means the first, and one that's skipped means the moment of the jump.
+- A booking or a shift can't be longer than from one clock time to the same on the next day. A whole
+  day is 00:00 to 24:00.
+- These are refused: an unknown field, zone, building or room, a date that a booking lists twice, a
+  booking or shift with the same start and end, and one custodian's overlapping shifts within a week
+  of a booking.
+- Rates are $0.01 to $1,000 an hour, lengths of time are 0 to 1,440 minutes, a crowd is 1 to
+  1,000,000, and bookings are in the years 1 to 9998.
