@@ -31,7 +31,8 @@ pub fn plan(given: District) -> Plan fails timetable.Problem uses nothing {
   }
 
   claim if succeeds {
-    result.bills.sum(bill => bill.total.units) == result.cost().units
+    result.bills.sum(bill => bill.total.units)
+      == result.extra_shifts().sum(extra => extra.cost.units)
   }
 
   table = timetable.lay_out(given)
