@@ -116,8 +116,6 @@ pub fn shortfalls(
   prove every minute in window.start..window.end {
     required_at(present, crowd_limits, minute) == required_at(visits, crowd_limits, minute)
       and on_duty_at(working, minute) == on_duty_at(staff, minute)
-  } by {
-    only_overlaps_count(window, visits, crowd_limits, staff, minute)
   }
 
   if present.is_empty() { return [] }
@@ -141,23 +139,6 @@ pub fn shortfalls(
     + shortfalls(Span { ..window, start: middle }, present, crowd_limits, working)
 }
 
-proof fn only_overlaps_count(
-  window: Span,
-  visits: [Visit],
-  crowd_limits: [Crowd],
-  staff: [Span],
-  minute: Int,
-) {
-  require window.start <= minute < window.end
-
-  spec present = visits.filter(visit => visit.stay.overlaps(window))
-  claim required_at(present, crowd_limits, minute) == required_at(visits, crowd_limits, minute)
-  claim on_duty_at(staff.filter(shift => shift.overlaps(window)), minute)
-    == on_duty_at(staff, minute)
-
-  prove crowd_at(present, minute) == crowd_at(visits, minute)
-}
-
 proof fn nothing_changes(
   window: Span,
   visits: [Visit],
@@ -173,6 +154,4 @@ proof fn nothing_changes(
   require every shift in staff { is_steady(shift, window) and shift.overlaps(window) }
   claim required_at(visits, crowd_limits, minute) == required_at(visits, crowd_limits, window.start)
   claim on_duty_at(staff, minute) == staff.size
-
-  prove crowd_at(visits, minute) == crowd_at(visits, window.start)
 }

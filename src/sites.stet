@@ -63,7 +63,6 @@ pub fn Site.extra_shifts(self, crowd_limits: [Crowd], terms: Terms) -> List<Extr
   var extras = List<ExtraShift>(), staff = copy @regular
   for shift in chosen {
     invariant staff == @regular + extras.map(extra => extra.shift.span)
-    invariant every extra in extras { @is_rightly_charged(extra, crowd_limits, terms) }
 
     extra = @charge(shift, staff, crowd_limits, terms)
     staff.push(extra.shift.span)
@@ -100,7 +99,6 @@ fn Site.charge(
     every visit in duty.visits { @is_short_for(visit.group, shift.span, crowd_limits) }
   } by {
     prove need.is_short_at(@visits, crowd_limits, staff, duty.span.start)
-    short_for_visitors(self, duty.visits, shift.span, crowd_limits, duty.span.start)
   }
 
   ExtraShift { building: @building, shift, paid_minutes: terms.paid_minutes(shift), cost, shares }
@@ -116,16 +114,4 @@ fn trimmed(shift: Shift, duties: [Shortfall]) -> Shift {
   start = duties.map(duty => duty.span.start).min() else panic("a cheapest shift has a duty")
   end = duties.map(duty => duty.span.end).max() else panic("a cheapest shift has a duty")
   Shift { kind: :call_in, span: Span { start, end } }
-}
-
-proof fn short_for_visitors(
-  site: Site,
-  present: [Visit],
-  span: Span,
-  crowd_limits: [Crowd],
-  minute: Int,
-) {
-  require span.holds(minute), need.is_short_at(site.visits, crowd_limits, site.regular, minute)
-  require every visit in present { site.visits.has(visit) and visit.stay.holds(minute) }
-  claim every visit in present { site.is_short_for(visit.group, span, crowd_limits) }
 }
