@@ -34,6 +34,7 @@
 - If staying late and coming early would overlap in one custodian's short break, the late stay is
   kept, and the rest is covered another way. That may not be the cheapest way to divide the break.
 - Where extra shifts overlap, the longer one counts as the custodian who keeps the building open.
+  That goes by the times that are listed, and in a tie to an extension, and then to the earlier start.
 - Half a cent of pay is rounded up. A shift's odd cents go to the shares that rounding down would cut
   the most, and in a tie to the name that sorts first.
 - Every group that has a booked date gets a bill, even for $0.00.

@@ -17,8 +17,8 @@ const unlimited = u32.max_value()
 
 // `shortfalls` are in order. Each of the `offers` is the longest that one extension may be.
 //
-// The shifts that it returns cover every shortfall. A call-in may begin or end with time that isn't
-// needed, but only within its minimum period.
+// The shifts that it returns cover every shortfall. A call-in runs from the first minute that it's
+// needed to the last, though it may be paid for longer.
 pub fn cheapest(shortfalls: [Shortfall], offers: [Shift], terms: Terms) -> List<Shift> {
   require every offer in offers { offer.span.minutes() <= terms.max_extension_minutes }
 
@@ -45,14 +45,15 @@ fn cheapest_for_run(run: [Shortfall], offers: [Shift], terms: Terms) -> List<Shi
   peak = run.map(shortfall => shortfall.missing()).max() else panic("a run isn't empty")
 
   var network = Network.new(handover_times(window, run, nearby, terms))
-  network.add_free_edges(run, peak)
+  missing = network.missing_counts(run)
+  network.add_free_edges(missing, peak)
   call_ins = network.add_call_ins(terms)
   var extensions = List<Choice>()
   for offer in nearby { extensions += network.add_extension(offer, window, terms) }
 
   flows = network.solve(peak)
-  extensions.filter(choice => flows[choice.edge] > 0).map(choice => choice.shift)
-    + chosen_call_ins(call_ins, flows)
+  extended = extensions.filter(choice => flows[choice.edge] > 0).map(choice => choice.shift)
+  extended + network.trimmed(chosen_call_ins(call_ins, flows), extended, missing)
 }
 
 // Lists the only times at which a cheapest shift has to start or end: where the need changes, where
@@ -97,7 +98,8 @@ fn Network.add_edge(edit self, from: Int, to: Int, capacity: u32, cost: Int) -> 
 // Returns the node of the last time that isn't after `minute`.
 fn Network.node_at(self, minute: Int) -> Int { @times.partition_point(time => time <= minute) - 1 }
 
-fn Network.add_free_edges(edit self, run: [Shortfall], peak: Int) {
+// Returns how many custodians are missing between each time and the next.
+fn Network.missing_counts(self, run: [Shortfall]) -> List<Int> {
   var missing = List.filled(@times.size - 1, 0)
   for shortfall in run {
     for i in @node_at(shortfall.span.start)..@node_at(shortfall.span.end) {
@@ -105,6 +107,10 @@ fn Network.add_free_edges(edit self, run: [Shortfall], peak: Int) {
     }
   }
 
+  missing
+}
+
+fn Network.add_free_edges(edit self, missing: [Int], peak: Int) {
   for i, count in missing {
     _ = @add_edge(i, i + 1, u32(peak - count), 0)
     _ = @add_edge(i + 1, i, unlimited, 0)  // This lets more custodians work than are needed.
@@ -182,4 +188,32 @@ fn chosen_call_ins(edges: [CallInEdges], flows: [u32]) -> List<Shift> {
     kind: :call_in,
     span: Span { start: starts[i], end: ends[i] },
   })
+}
+
+// A minimum period can begin or end with time that the other shifts already cover. This cuts that
+// off, from the shortest call-in first. An extension has to join its regular shift, so it isn't
+// cut.
+fn Network.trimmed(self, call_ins: [Shift], extensions: [Shift], missing: [Int]) -> List<Shift> {
+  var spare = missing.map(count => -count)
+  for shift in extensions + call_ins {
+    for i in max(@node_at(shift.span.start), 0)..@node_at(shift.span.end) { spare[i] += 1 }
+  }
+
+  var shifts = List<Shift>()
+  for shift in reverse call_ins.sorted_by(shift => -shift.span.minutes()) {
+    var first = @node_at(shift.span.start), last = @node_at(shift.span.end)
+    while spare[first] > 0 {
+      spare[first] -= 1
+      first += 1
+    }
+
+    while spare[last - 1] > 0 {
+      spare[last - 1] -= 1
+      last -= 1
+    }
+
+    shifts.push(Shift { kind: :call_in, span: Span { start: @times[first], end: @times[last] } })
+  }
+
+  shifts
 }

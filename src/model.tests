@@ -1,5 +1,6 @@
 // Checks whole plans for random districts against the rules, a minute at a time. It works from the
 // district as it's given, and calls nothing of the library's but `plan`.
+import big { Integer }
 import random { Rng }
 import time { Date }
 import ./charges
@@ -7,6 +8,7 @@ import ./clocks { ClockTime }
 import ./district { Booking, Building, District, RegularShift, Room, SchoolTerm, Weekday }
 import ./need { Crowd }
 import ./overtime { HourlyRate, Minutes, Terms, Usd }
+import ./sharing { Share }
 import ./sites { ExtraShift }
 import ./spans { Span }
 
@@ -158,7 +160,7 @@ fn check_building(given: District, name: Str, regular: [Work], extras: [ExtraShi
   building = given.buildings.get(name) else panic("every building exists")
   bookings = given.bookings.filter(booking => booking.building == name)
   staff = regular.filter(work => work.building == name)
-  var essential = Set<Int>(), justified = Set<(Int, Text)>()
+  var essential = Set<(Int, Int)>(), justified = Set<(Int, Text)>()
   for minute in midnight(date_of(2))..midnight(date_of(6)) {
     on_duty = staff.count(work => has(work.span, minute))
     missing = needed(bookings, building, minute) - on_duty
@@ -168,14 +170,96 @@ fn check_building(given: District, name: Str, regular: [Work], extras: [ExtraShi
 
     for i, extra in extras {
       if not has(extra.shift.span, minute) { continue }
-      if working == missing { essential.add(i) }
+      if working == missing { essential.add((i, minute)) }
       for group in causes(bookings, building, on_duty, minute) { justified.add((i, group)) }
     }
   }
 
+  // No shift could start later or end sooner, except where it joins a regular one.
   for i, extra in extras {
-    expect essential.has(i)
+    span = extra.shift.span
+    if extra.shift.kind is not :stay_late(_) { expect essential.has((i, span.start)) }
+    if extra.shift.kind is not :come_early(_) { expect essential.has((i, span.end - 1)) }
     for share in extra.shares { expect justified.has((i, share.group)) }
+  }
+}
+
+// A group's part of one minute, which is `count` out of `whole`.
+data Portion { group: Text, count: Int, whole: Int }
+
+// Divides one minute of the custodian who comes after `others`, as README.md says.
+fn portions(bookings: [Booking], building: Building, others: Int, minute: Int) -> List<Portion> {
+  if needed(bookings, building, minute) <= others { return [] }
+  alone = Set.of(bookings.map(booking => booking.group)).keys().filter(group => {
+    needed(bookings.filter(booking => booking.group == group), building, minute) > others
+  })
+
+  if not alone.is_empty() {
+    return alone.map(group => Portion { group, count: 1, whole: alone.size })
+  }
+
+  crowd =
+    bookings.filter(booking => has(between(booking.dates[0], booking.from, booking.to), minute))
+  whole = crowd.sum(booking => Int(booking.crowd))
+  crowd.map(booking => Portion { group: booking.group, count: booking.crowd, whole })
+}
+
+// Divides `cost` in proportion to the portions, with no rounding until the cents are handed out.
+fn exact_shares(cost: Usd, all_portions: [Portion], minutes: Int) -> List<Share> {
+  var scale = Integer.from_int(1)
+  for whole in Set.of(all_portions.map(portion => portion.whole)) { scale = scale.mul_int(whole) }
+
+  var shares = List<Share>(), cuts = List<Integer>()
+  for group in Set.of(all_portions.map(portion => portion.group)).keys().sorted() {
+    var weight = Integer.from_int(0)
+    for whole, own in all_portions.filter(one => one.group == group).group_by(one => one.whole) {
+      unit = divide(scale, Integer.from_int(whole)).quotient
+      weight = weight.add(unit.mul_int(own.sum(portion => portion.count)))
+    }
+
+    exact = divide(weight.mul_int(cost.units), scale.mul_int(minutes))
+    cents = exact.quotient.to_int() else panic("a share is no more than the cost")
+    shares.push(Share { group, amount: Usd.units(cents) })
+    cuts.push(exact.remainder)
+  }
+
+  while shares.sum(share => share.amount) < cost {
+    var most = 0
+    for i, cut in cuts {
+      if cut.compare(cuts[most]) > 0 { most = i }
+    }
+
+    shares[most].amount += 0.01
+    cuts[most] = Integer.from_int(0)
+  }
+
+  shares
+}
+
+fn divide(number: Integer, divisor: Integer) -> big.Division {
+  number.div_rem_floor(divisor) else panic("a shift has a needed minute")
+}
+
+fn check_shares(given: District, name: Str, regular: [Work], extras: [ExtraShift]) {
+  building = given.buildings.get(name) else panic("every building exists")
+  bookings = given.bookings.filter(booking => booking.building == name)
+  var staff = regular.filter(work => work.building == name).map(work => work.span)
+  ranked = extras.sorted_by(extra => {
+    Span { start, end } = extra.shift.span
+    (start - end, extra.shift.kind is :call_in, start)
+  })
+
+  for extra in ranked {
+    span = extra.shift.span
+    by_minute = List
+      .filled_by(span.end - span.start, i => {
+        others = staff.count(other => has(other, span.start + i))
+        portions(bookings, building, others, span.start + i)
+      })
+      .filter(minute => not minute.is_empty())
+    expect extra.shares
+      == exact_shares(extra.cost, by_minute.flat_map(minute => minute), by_minute.size)
+    staff.push(span)
   }
 }
 
@@ -247,4 +331,20 @@ fn check_reversed(seed: u32) {
   given = random_district(seed)
   expect charges.plan(District { ..given, bookings: given.bookings.reversed() }).bills
     == charges.plan(given).bills
+}
+
+test "each share is the size that README.md and NOTES.md give it" (seed: u32) {
+  check_all_shares(seed)
+}
+
+test "overlapping call-ins are ranked by the time that's listed for them" {
+  check_all_shares(each(1207, 1026037877))
+}
+
+fn check_all_shares(seed: u32) {
+  given = random_district(seed)
+  regular = regular_work(given)
+  for building in charges.plan(given).buildings {
+    check_shares(given, building.building, regular, building.extra_shifts)
+  }
 }

@@ -58,7 +58,8 @@ pub fn Site.extra_shifts(self, crowd_limits: [Crowd], terms: Terms) -> List<Extr
 
   // Longer shifts take their duties first. So the custodian who is there all day is the one who
   // keeps the building open, and one who comes for a peak is the one that its crowd pays for.
-  chosen = cover.cheapest(shortfalls, @offers, terms).sorted_by(shift => -shift.span.minutes())
+  chosen = cover.cheapest(shortfalls, @offers, terms)
+    .sorted_by(shift => (-shift.span.minutes(), shift.kind is :call_in, shift.span.start))
 
   var extras = List<ExtraShift>(), staff = copy @regular
   for shift in chosen {
@@ -80,7 +81,7 @@ pub fn Site.extra_shifts(self, crowd_limits: [Crowd], terms: Terms) -> List<Extr
 // Gives the shift whatever duties `staff` leave during it, and charges the groups that cause those.
 fn Site.charge(
   self,
-  planned: Shift,
+  shift: Shift,
   staff: [Span],
   crowd_limits: [Crowd],
   terms: Terms,
@@ -91,8 +92,7 @@ fn Site.charge(
 
   claim @is_rightly_charged(result, crowd_limits, terms)
 
-  duties = need.shortfalls(planned.span, @visits, crowd_limits, staff)
-  shift = trimmed(planned, duties)
+  duties = need.shortfalls(shift.span, @visits, crowd_limits, staff)
   cost = terms.cost(shift)
   shares = sharing.shares(cost, duties, crowd_limits)
   prove every duty in duties {
@@ -102,16 +102,4 @@ fn Site.charge(
   }
 
   ExtraShift { building: @building, shift, paid_minutes: terms.paid_minutes(shift), cost, shares }
-}
-
-// A call-in runs from its first duty to its last, though it may be paid for longer. An extension
-// has to join its regular shift, so it stays as it is.
-fn trimmed(shift: Shift, duties: [Shortfall]) -> Shift {
-  require every duty in duties { shift.span.holds(duty.span.start) }
-  claim every duty in duties { result.span.holds(duty.span.start) }
-
-  if shift.kind is not :call_in { return shift }
-  start = duties.map(duty => duty.span.start).min() else panic("a cheapest shift has a duty")
-  end = duties.map(duty => duty.span.end).max() else panic("a cheapest shift has a duty")
-  Shift { kind: :call_in, span: Span { start, end } }
 }

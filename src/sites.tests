@@ -54,3 +54,16 @@ test "a wait between two bookings is shared as the needed time is" {
   visits = [visit("Scouts", 10, hours(1, 2)), visit("Choir", 10, hours(3, 6))]
   expect plan(visits) == ["call-in 1:00-6:00: Choir 168.75, Scouts 56.25"]
 }
+
+// Both are paid for three hours, but the first is only needed for two.
+test "the call-in that's listed for longer is the one that keeps the building open" {
+  visits = [
+    visit("Scouts", 10, hours(1, 3)),
+    visit("League", 200, hours(2, 3)),
+    visit("Choir", 10, hours(4, 5)),
+  ]
+  expect plan(visits) == [
+    "call-in 1:00-3:00: League 67.50, Scouts 67.50",
+    "call-in 2:00-5:00: Choir 67.50, League 33.75, Scouts 33.75",
+  ]
+}
