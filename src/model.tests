@@ -3,12 +3,12 @@
 import big { Integer }
 import random { Rng }
 import time { Date }
+import ./cents { Share }
 import ./charges
 import ./clocks { ClockTime }
 import ./district { Booking, Building, District, RegularShift, Room, SchoolTerm, Weekday }
 import ./need { Crowd }
 import ./overtime { HourlyRate, Minutes, Terms, Usd }
-import ./sharing { Share }
 import ./sites { ExtraShift }
 import ./spans { Span }
 
@@ -339,6 +339,10 @@ test "each share is the size that README.md and NOTES.md give it" (seed: u32) {
 
 test "overlapping call-ins are ranked by the time that's listed for them" {
   check_all_shares(each(1207, 1026037877))
+}
+
+test "a tie for an odd cent goes to the first name, whatever the head counts" {
+  check_all_shares(6069)
 }
 
 fn check_all_shares(seed: u32) {

@@ -3,16 +3,13 @@
 // A shift's duties are the shortfalls in which its custodian is the next one that the building
 // needs. Each minute of a duty is divided among the groups that caused it, and a group pays for the
 // shift in proportion to its minutes.
+import big { Nat }
+import ./cents { Share, Weight }
 import ./need { Crowd, Shortfall, Visit }
 import ./overtime { Usd }
 
-pub data Share { group: Text, amount: Usd }
-
-// A group's part of a duty, in `parts_per_minute`.
-data Stake { group: Text, parts: Int }
-
-// Every number up to 16 divides this, so an equal division is almost always exact.
-const parts_per_minute = 720_720
+// A group's part of a duty, which is `parts / divisor` minutes.
+data Stake { group: Text, parts: Int, divisor: Int }
 
 // True if the group would need this custodian even if it had the building to itself.
 spec fn needs_alone(group: Text, duty: Shortfall, crowd_limits: [Crowd]) -> Bool {
@@ -48,8 +45,13 @@ fn stakes(duty: Shortfall, crowd_limits: [Crowd]) -> List<Stake> {
     every stake in result { needs_alone(stake.group, duty, crowd_limits) }
   }
 
+  // Every minute of the duty is divided in full.
+  claim every stake in result {
+    result.sum(other => other.parts) == (duty.span.end - duty.span.start) * stake.divisor
+  }
+
   minute = duty.span.start
-  parts = duty.span.minutes() * parts_per_minute
+  minutes = duty.span.minutes()
   groups = unique_names(duty.visits.map(visit => visit.group))
   alone = groups.filter(group => would_need_alone(group, duty, crowd_limits))
   prove every visit in duty.visits {
@@ -58,14 +60,49 @@ fn stakes(duty: Shortfall, crowd_limits: [Crowd]) -> List<Stake> {
   }
 
   if not alone.is_empty() {
-    return alone.map(group => Stake { group, parts: parts.ceil_div(alone.size) })
+    return alone.map(group => Stake { group, parts: minutes, divisor: alone.size })
   }
 
   people = need.crowd(duty.visits, minute)
+  proof head_counts_add_up(duty.visits, minute, minutes)
   duty.visits
     .filter(visit => visit.event.holds(minute))
-    .map(visit => Stake { group: visit.group, parts: (parts * visit.crowd).ceil_div(people) })
+    .map(visit => Stake { group: visit.group, parts: minutes * visit.crowd, divisor: people })
 }
+
+proof fn head_counts_add_up(visits: [Visit], minute: Int, minutes: Int) {
+  claim visits
+      .filter(visit => visit.event.start <= minute < visit.event.end)
+      .sum(visit => minutes * visit.crowd)
+    == minutes * need.crowd_at(visits, minute)
+}
+
+// Adds up each group's stakes, in order of name. They're brought to a common divisor first, since
+// any rounding here could move an odd cent to the wrong group.
+fn weights(all_stakes: [Stake]) -> List<Weight> {
+  claim every weight in result { all_stakes.any(stake => stake.group == weight.group) }
+
+  var common = natural(1)
+  for divisor in Set.of(all_stakes.map(stake => stake.divisor)) {
+    common = common.mul(natural(divisor))
+  }
+
+  unique_names(all_stakes.map(stake => stake.group))
+    .map(group => Weight { group, size: weight_of(group, all_stakes, common) })
+}
+
+fn weight_of(group: Text, all_stakes: [Stake], common: Nat) -> Nat {
+  var total = Nat.zero()
+  for stake in all_stakes {
+    if stake.group != group { continue }
+    scale = common.div_rem(natural(stake.divisor)) else panic("somebody shares every duty")
+    total = total.add(scale.quotient.mul(natural(stake.parts)))
+  }
+
+  total
+}
+
+fn natural(number: Int) -> Nat { Nat.from_u64(u64(number)) }
 
 // Returns the shares in order of the groups' names. Odd cents go to the shares that rounding down
 // would cut the most, and in a tie to the earlier name.
@@ -82,9 +119,5 @@ pub fn shares(cost: Usd, duties: [Shortfall], crowd_limits: [Crowd]) -> List<Sha
     duties.any(duty => duty.visits.any(visit => visit.group == stake.group))
   }
 
-  groups = unique_names(all_stakes.map(stake => stake.group))
-  weights =
-    groups.map(group => all_stakes.sum(stake => if stake.group == group { stake.parts } else { 0 }))
-  amounts = cost.split_by_weights(weights) else panic("some group causes every duty")
-  List.filled_by(groups.size, i => Share { group: groups[i], amount: amounts[i] })
+  cents.split(cost, weights(all_stakes))
 }

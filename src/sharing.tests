@@ -47,3 +47,17 @@ test "the odd cent doesn't depend on the order of the bookings" {
   visits = names.map(name => visit(name, 5, hours(9, 10)))
   expect divide(100.00, visits, []) == "A 33.34, B 33.33, C 33.33"
 }
+
+test "a group's two rooms don't win it an odd cent that's tied" {
+  visits = [
+    visit("A", 51, hours(18, 19)),
+    visit("B", 25, hours(18, 19)),
+    visit("B", 26, hours(18, 19)),
+  ]
+  expect divide(100.01, visits, [hours(14, 22)]) == "A 50.01, B 50.00"
+}
+
+test "a long duty counts in full" {
+  visits = [visit("Scouts", 10, hours(0, 23)), visit("Choir", 10, hours(23, 24))]
+  expect divide(240.00, visits, []) == "Choir 10.00, Scouts 230.00"
+}

@@ -1,8 +1,9 @@
 // Plans one building's extra shifts: finds its shortfalls, covers them and divides the cost.
+import ./cents { Share }
 import ./cover
 import ./need { Crowd, Shortfall, Visit }
 import ./overtime { Shift, Terms, Usd }
-import ./sharing { Share }
+import ./sharing
 import ./spans { Span }
 
 // A building's timetable. `regular` has a span for each regular shift, and each of the `offers` is

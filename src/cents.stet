@@ -1,0 +1,81 @@
+// Divides money in proportion to weights of any size, and rounds only to the cent.
+import big { Nat }
+import ./overtime { Usd }
+
+pub data Weight { group: Text, size: Nat }
+
+pub data Share { group: Text, amount: Usd }
+
+// A share that has been rounded down, and a measure of how much that cut from it.
+data Rounded { share: Share, cut: Nat }
+
+spec fn total_of(weights: [Weight]) -> Int { weights.sum(weight => weight.size.value()) }
+
+// True if the share is its exact part of `cost` rounded down, or one cent more.
+pub spec fn is_in_proportion(share: Share, cost: Usd, weights: [Weight]) -> Bool {
+  whole = total_of(weights)
+  whole > 0 and any weight in weights {
+    weight.group == share.group
+      and 0 <= share.amount.units - cost.units * weight.size.value() / whole <= 1
+  }
+}
+
+// Returns the shares in order of the groups' names. Odd cents go to the shares that rounding down
+// would cut the most, and in a tie to the earlier weight.
+pub fn split(cost: Usd, weights: [Weight]) -> List<Share> {
+  require cost >= 0, not weights.is_empty()
+  claim result.sum(share => share.amount.units) == cost.units
+  claim every share in result { share.amount >= 0 and is_in_proportion(share, cost, weights) }
+
+  var rounded = rounded_down(cost, weights)
+  rounded.sort_with((a, b) => a.cut.compare(b.cut) > 0)
+  var odd_cents = cost.units - rounded.sum(one => one.share.amount.units), shares = List<Share>()
+  for i, one in rounded {
+    invariant 0 <= odd_cents <= rounded.size - i
+    invariant shares.sum(share => share.amount.units) + odd_cents
+      == cost.units - rounded[i..].sum(rest => rest.share.amount.units)
+
+    extra = if odd_cents > 0 { 1 } else { 0 }
+    odd_cents -= extra
+    shares.push(Share { ..one.share, amount: Usd.units(one.share.amount.units + extra) })
+  }
+
+  shares.sorted_by(share => share.group[..])
+}
+
+fn rounded_down(cost: Usd, weights: [Weight]) -> List<Rounded> {
+  require cost >= 0, not weights.is_empty()
+  claim total_of(weights) > 0
+  claim 0 <= cost.units - result.sum(one => one.share.amount.units) <= result.size
+  claim every one in result {
+    one.share.amount >= 0 and any weight in weights {
+      weight.group == one.share.group
+        and one.share.amount.units == cost.units * weight.size.value() / total_of(weights)
+    }
+  }
+
+  var whole = Nat.zero()
+  for i, weight in weights {
+    invariant whole.value() == total_of(weights[..i])
+
+    whole = whole.add(weight.size)
+  }
+
+  all_cents = Nat.from_u64(u64(cost.units))
+  var rounded = List<Rounded>()
+  spec var cuts = 0
+  for i, weight in weights {
+    invariant rounded.size == i and (i == 0 or whole.value() > 0)
+    invariant 0 <= cuts <= i * whole.value()
+    invariant rounded.sum(one => one.share.amount.units) * whole.value() + cuts
+      == cost.units * total_of(weights[..i])
+
+    exact = all_cents.mul(weight.size).div_rem(whole) else panic("some weight isn't zero")
+    cents = exact.quotient.to_u64() else panic("a share is no more than the cost")
+    spec cuts += exact.remainder.value()
+    share = Share { group: weight.group, amount: Usd.units(Int(cents)) }
+    rounded.push(Rounded { share, cut: exact.remainder })
+  }
+
+  rounded
+}
