@@ -190,30 +190,29 @@ fn chosen_call_ins(edges: [CallInEdges], flows: [u32]) -> List<Shift> {
   })
 }
 
-// A minimum period can begin or end with time that the other shifts already cover. This cuts that
-// off, from the shortest call-in first. An extension has to join its regular shift, so it isn't
-// cut.
+// Puts the shifts in the order in which they take their duties, which is longest first. So the
+// custodian who is there all day is the one who keeps the building open, and one who comes for a
+// peak is the one that its crowd pays for.
+pub fn ranked(shifts: [Shift]) -> List<Shift> {
+  shifts.sorted_by(shift => (-shift.span.minutes(), shift.kind is :call_in, shift.span.start))
+}
+
+// Cuts each call-in down to run from its first duty to its last. That can change its rank, and so
+// its duties, so this is repeated until nothing is cut.
 fn Network.trimmed(self, call_ins: [Shift], extensions: [Shift], missing: [Int]) -> List<Shift> {
-  var spare = missing.map(count => -count)
-  for shift in extensions + call_ins {
-    for i in max(@node_at(shift.span.start), 0)..@node_at(shift.span.end) { spare[i] += 1 }
-  }
-
-  var shifts = List<Shift>()
-  for shift in reverse call_ins.sorted_by(shift => -shift.span.minutes()) {
-    var first = @node_at(shift.span.start), last = @node_at(shift.span.end)
-    while spare[first] > 0 {
-      spare[first] -= 1
-      first += 1
+  var left = copy missing, shifts = List<Shift>(), is_cut = false
+  for shift in ranked(extensions + call_ins) {
+    var first = max(@node_at(shift.span.start), 0), last = @node_at(shift.span.end)
+    if shift.kind is :call_in {
+      while left[first] <= 0 { first += 1 }
+      while left[last - 1] <= 0 { last -= 1 }
+      span = Span { start: @times[first], end: @times[last] }
+      if span != shift.span { is_cut = true }
+      shifts.push(Shift { kind: :call_in, span })
     }
 
-    while spare[last - 1] > 0 {
-      spare[last - 1] -= 1
-      last -= 1
-    }
-
-    shifts.push(Shift { kind: :call_in, span: Span { start: @times[first], end: @times[last] } })
+    for i in first..last { left[i] -= 1 }
   }
 
-  shifts
+  if is_cut { @trimmed(shifts, extensions, missing) } else { shifts }
 }

@@ -160,7 +160,7 @@ fn check_building(given: District, name: Str, regular: [Work], extras: [ExtraShi
   building = given.buildings.get(name) else panic("every building exists")
   bookings = given.bookings.filter(booking => booking.building == name)
   staff = regular.filter(work => work.building == name)
-  var essential = Set<(Int, Int)>(), justified = Set<(Int, Text)>()
+  var essential = Set<Int>(), justified = Set<(Int, Text)>()
   for minute in midnight(date_of(2))..midnight(date_of(6)) {
     on_duty = staff.count(work => has(work.span, minute))
     missing = needed(bookings, building, minute) - on_duty
@@ -170,16 +170,13 @@ fn check_building(given: District, name: Str, regular: [Work], extras: [ExtraShi
 
     for i, extra in extras {
       if not has(extra.shift.span, minute) { continue }
-      if working == missing { essential.add((i, minute)) }
+      if working == missing { essential.add(i) }
       for group in causes(bookings, building, on_duty, minute) { justified.add((i, group)) }
     }
   }
 
-  // No shift could start later or end sooner, except where it joins a regular one.
   for i, extra in extras {
-    span = extra.shift.span
-    if extra.shift.kind is not :stay_late(_) { expect essential.has((i, span.start)) }
-    if extra.shift.kind is not :come_early(_) { expect essential.has((i, span.end - 1)) }
+    expect essential.has(i)
     for share in extra.shares { expect justified.has((i, share.group)) }
   }
 }
@@ -251,14 +248,17 @@ fn check_shares(given: District, name: Str, regular: [Work], extras: [ExtraShift
 
   for extra in ranked {
     span = extra.shift.span
-    by_minute = List
-      .filled_by(span.end - span.start, i => {
-        others = staff.count(other => has(other, span.start + i))
-        portions(bookings, building, others, span.start + i)
-      })
-      .filter(minute => not minute.is_empty())
-    expect extra.shares
-      == exact_shares(extra.cost, by_minute.flat_map(minute => minute), by_minute.size)
+    by_minute = List.filled_by(span.end - span.start, i => {
+      others = staff.count(other => has(other, span.start + i))
+      portions(bookings, building, others, span.start + i)
+    })
+
+    // A shift is needed at both of its ends, except where it joins a regular one.
+    expect extra.shift.kind is :stay_late(_) or not by_minute[0].is_empty()
+    expect extra.shift.kind is :come_early(_) or not by_minute[by_minute.size - 1].is_empty()
+
+    minutes = by_minute.count(minute => not minute.is_empty())
+    expect extra.shares == exact_shares(extra.cost, by_minute.flat_map(minute => minute), minutes)
     staff.push(span)
   }
 }

@@ -56,11 +56,7 @@ pub fn Site.extra_shifts(self, crowd_limits: [Crowd], terms: Terms) -> List<Extr
   claim every extra in result { @is_rightly_charged(extra, crowd_limits, terms) }
 
   shortfalls = need.shortfalls(spans.all_time, @visits, crowd_limits, @regular)
-
-  // Longer shifts take their duties first. So the custodian who is there all day is the one who
-  // keeps the building open, and one who comes for a peak is the one that its crowd pays for.
-  chosen = cover.cheapest(shortfalls, @offers, terms)
-    .sorted_by(shift => (-shift.span.minutes(), shift.kind is :call_in, shift.span.start))
+  chosen = cover.ranked(cover.cheapest(shortfalls, @offers, terms))
 
   var extras = List<ExtraShift>(), staff = copy @regular
   for shift in chosen {
