@@ -26,6 +26,10 @@ pub spec fn required_at(visits: [Visit], crowd_limits: [Crowd], minute: Int) -> 
   }
 }
 
+pub spec fn present_at(visits: [Visit], minute: Int) -> [Visit] {
+  visits.filter(visit => visit.stay.start <= minute < visit.stay.end)
+}
+
 pub spec fn on_duty_at(staff: [Span], minute: Int) -> Int {
   staff.count(shift => shift.start <= minute < shift.end)
 }
@@ -37,6 +41,35 @@ pub spec fn is_short_at(
   minute: Int,
 ) -> Bool {
   on_duty_at(staff, minute) < required_at(visits, crowd_limits, minute)
+}
+
+// How many custodians the group would need if it had the building to itself.
+pub spec fn required_alone_at(
+  group: Text,
+  visits: [Visit],
+  crowd_limits: [Crowd],
+  minute: Int,
+) -> Int {
+  required_at(visits.filter(visit => visit.group == group), crowd_limits, minute)
+}
+
+// True if the group is a reason why `on_duty` custodians are too few. Either they'd be too few for
+// it alone, or they'd be enough for any one group, and it's in the combined crowd.
+pub spec fn is_cause_at(
+  group: Text,
+  visits: [Visit],
+  crowd_limits: [Crowd],
+  on_duty: Int,
+  minute: Int,
+) -> Bool {
+  on_duty < required_at(visits, crowd_limits, minute)
+    and (required_alone_at(group, visits, crowd_limits, minute) > on_duty
+      or (visits.any(
+        visit => visit.group == group and visit.event.start <= minute < visit.event.end
+      )
+        and every other in visits {
+          required_alone_at(other.group, visits, crowd_limits, minute) <= on_duty
+        }))
 }
 
 pub fn crowd(visits: [Visit], minute: Int) -> Int {
@@ -109,6 +142,8 @@ pub fn shortfalls(
     every visit in found.visits { visits.has(visit) and visit.stay.holds(found.span.start) }
   }
 
+  claim every found in result { found.visits == present_at(visits, found.span.start) }
+
   claim every i in 1..result.size { result[i - 1].span.end <= result[i].span.start }
 
   present = visits.filter(visit => visit.stay.overlaps(window))
@@ -116,6 +151,10 @@ pub fn shortfalls(
   prove every minute in window.start..window.end {
     required_at(present, crowd_limits, minute) == required_at(visits, crowd_limits, minute)
       and on_duty_at(working, minute) == on_duty_at(staff, minute)
+  }
+
+  prove every minute in window.start..window.end {
+    present_at(present, minute) == present_at(visits, minute)
   }
 
   if present.is_empty() { return [] }
@@ -154,4 +193,53 @@ proof fn nothing_changes(
   require every shift in staff { is_steady(shift, window) and shift.overlaps(window) }
   claim required_at(visits, crowd_limits, minute) == required_at(visits, crowd_limits, window.start)
   claim on_duty_at(staff, minute) == staff.size
+}
+
+// A small group that the regular staff are enough for is never the cause of a custodian whom a
+// large group would need anyway.
+pub proof fn small_group_is_no_cause(
+  small: Text,
+  large: Visit,
+  visits: [Visit],
+  crowd_limits: [Crowd],
+  regular: Int,
+  minute: Int,
+) {
+  require visits.has(large)
+  require required_alone_at(small, visits, crowd_limits, minute) <= regular
+  require required_alone_at(large.group, visits, crowd_limits, minute)
+    >= required_at(visits, crowd_limits, minute)
+  claim every others: Int {
+    if others >= regular { not is_cause_at(small, visits, crowd_limits, others, minute) }
+  }
+}
+
+// Visits that haven't begun, or are over, make no difference to who causes a shortfall.
+pub proof fn only_those_present_matter(
+  group: Text,
+  visits: [Visit],
+  crowd_limits: [Crowd],
+  on_duty: Int,
+  minute: Int,
+) {
+  require on_duty >= 0
+
+  spec present = present_at(visits, minute)
+  claim required_at(present, crowd_limits, minute) == required_at(visits, crowd_limits, minute)
+  claim if is_cause_at(group, present, crowd_limits, on_duty, minute) {
+    is_cause_at(group, visits, crowd_limits, on_duty, minute)
+  }
+
+  same_need_alone(group, visits, crowd_limits, minute)
+  prove every other in visits {
+    required_alone_at(other.group, visits, crowd_limits, minute)
+      == required_alone_at(other.group, present, crowd_limits, minute)
+  } by {
+    same_need_alone(other.group, visits, crowd_limits, minute)
+  }
+}
+
+proof fn same_need_alone(group: Text, visits: [Visit], crowd_limits: [Crowd], minute: Int) {
+  claim required_alone_at(group, present_at(visits, minute), crowd_limits, minute)
+    == required_alone_at(group, visits, crowd_limits, minute)
 }

@@ -13,8 +13,16 @@ data Stake { group: Text, parts: Int, divisor: Int }
 
 // True if the group would need this custodian even if it had the building to itself.
 spec fn needs_alone(group: Text, duty: Shortfall, crowd_limits: [Crowd]) -> Bool {
-  own = duty.visits.filter(visit => visit.group == group)
-  need.required_at(own, crowd_limits, duty.span.start) > duty.on_duty
+  need.required_alone_at(group, duty.visits, crowd_limits, duty.span.start) > duty.on_duty
+}
+
+pub spec fn causes(group: Text, duty: Shortfall, crowd_limits: [Crowd]) -> Bool {
+  need.is_cause_at(group, duty.visits, crowd_limits, duty.on_duty, duty.span.start)
+}
+
+// True if the duty's visits do need more custodians than are there.
+pub spec fn is_needed(duty: Shortfall, crowd_limits: [Crowd]) -> Bool {
+  duty.on_duty < need.required_at(duty.visits, crowd_limits, duty.span.start)
 }
 
 fn would_need_alone(group: Text, duty: Shortfall, crowd_limits: [Crowd]) -> Bool {
@@ -43,6 +51,10 @@ fn stakes(duty: Shortfall, crowd_limits: [Crowd]) -> List<Stake> {
   // for.
   claim if duty.visits.any(visit => needs_alone(visit.group, duty, crowd_limits)) {
     every stake in result { needs_alone(stake.group, duty, crowd_limits) }
+  }
+
+  claim if is_needed(duty, crowd_limits) {
+    every stake in result { causes(stake.group, duty, crowd_limits) }
   }
 
   // Every minute of the duty is divided in full.
@@ -108,15 +120,22 @@ fn natural(number: Int) -> Nat { Nat.from_u64(u64(number)) }
 // would cut the most, and in a tie to the earlier name.
 pub fn shares(cost: Usd, duties: [Shortfall], crowd_limits: [Crowd]) -> List<Share> {
   require cost >= 0
+  proved require every duty in duties { is_needed(duty, crowd_limits) }
   claim result.sum(share => share.amount.units) == cost.units
   claim every share in result { share.amount >= 0 }
   claim every share in result {
-    duties.any(duty => duty.visits.any(visit => visit.group == share.group))
+    duties.any(duty => {
+      duty.visits.any(visit => visit.group == share.group)
+        and causes(share.group, duty, crowd_limits)
+    })
   }
 
   all_stakes = duties.flat_map(duty => stakes(duty, crowd_limits))
   prove every stake in all_stakes {
-    duties.any(duty => duty.visits.any(visit => visit.group == stake.group))
+    duties.any(duty => {
+      duty.visits.any(visit => visit.group == stake.group)
+        and causes(stake.group, duty, crowd_limits)
+    })
   }
 
   cents.split(cost, weights(all_stakes))

@@ -38,6 +38,18 @@ pub spec fn Site.is_short_for(self, group: Text, span: Span, crowd_limits: [Crow
   }
 }
 
+// True if, at some minute of `span`, the group is a reason for a custodian beyond the regular
+// staff. `others` counts the custodians who come before that one, so the regular staff are all
+// among them.
+pub spec fn Site.is_caused_by(self, group: Text, span: Span, crowd_limits: [Crowd]) -> Bool {
+  any minute in span.start..span.end {
+    any others: Int {
+      others >= need.on_duty_at(@regular, minute)
+        and need.is_cause_at(group, @visits, crowd_limits, others, minute)
+    }
+  }
+}
+
 // True if the shift is paid by the terms, and only by groups that the regular staff fell short of.
 pub spec fn Site.is_rightly_charged(
   self,
@@ -48,6 +60,7 @@ pub spec fn Site.is_rightly_charged(
   extra.building == @building
     and terms.is_pay_for(extra.shift, extra.cost)
     and every share in extra.shares { @is_short_for(share.group, extra.shift.span, crowd_limits) }
+    and every share in extra.shares { @is_caused_by(share.group, extra.shift.span, crowd_limits) }
 }
 
 // Returns the extra shifts, in order of their starts.
@@ -91,7 +104,23 @@ fn Site.charge(
 
   duties = need.shortfalls(shift.span, @visits, crowd_limits, staff)
   cost = terms.cost(shift)
+  prove every duty in duties { sharing.is_needed(duty, crowd_limits) } by {
+    need.only_those_present_matter("", @visits, crowd_limits, duty.on_duty, duty.span.start)
+  }
+
   shares = sharing.shares(cost, duties, crowd_limits)
+  prove every share in shares {
+    every duty in duties {
+      if sharing.causes(share.group, duty, crowd_limits) {
+        @is_caused_by(share.group, shift.span, crowd_limits)
+      }
+    }
+  } by {
+    need.only_those_present_matter(
+      share.group, @visits, crowd_limits, duty.on_duty, duty.span.start,
+    )
+  }
+
   prove every duty in duties {
     every visit in duty.visits { @is_short_for(visit.group, shift.span, crowd_limits) }
   } by {
