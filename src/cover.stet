@@ -22,10 +22,7 @@ const unlimited = u32.max_value()
 pub fn cheapest(shortfalls: [Shortfall], offers: [Shift], terms: Terms) -> List<Shift> {
   require every offer in offers { offer.span.minutes() <= terms.max_extension_minutes }
 
-  // An extension can't reach across a gap this long, and two call-ins cost no more than one that
-  // waits through it. So the runs of shortfalls between such gaps don't affect each other.
-  long_gap = max(terms.max_extension_minutes, 2 * terms.min_call_in_minutes)
-
+  long_gap = longest_useful_wait(terms)
   var shifts = List<Shift>(), first = 0
   for i, shortfall in shortfalls {
     if shortfalls.get(i + 1) is some(next) and next.span.start - shortfall.span.end <= long_gap {
@@ -38,6 +35,26 @@ pub fn cheapest(shortfalls: [Shortfall], offers: [Shift], terms: Terms) -> List<
 
   shifts
 }
+
+// The runs of shortfalls on each side of a longer gap don't affect each other.
+fn longest_useful_wait(terms: Terms) -> Int {
+  // No extension reaches across such a gap.
+  claim result >= terms.max_extension_minutes
+
+  // Two call-ins are paid for no longer than one that waits through it.
+  claim every before: Span {
+    every after: Span {
+      if after.start - before.end > result {
+        paid_for(terms, before.end - before.start) + paid_for(terms, after.end - after.start)
+          <= paid_for(terms, after.end - before.start)
+      }
+    }
+  }
+
+  max(terms.max_extension_minutes, 2 * terms.min_call_in_minutes)
+}
+
+spec fn paid_for(terms: Terms, worked: Int) -> Int { max(worked, terms.min_call_in_minutes) }
 
 fn cheapest_for_run(run: [Shortfall], offers: [Shift], terms: Terms) -> List<Shift> {
   window = Span { start: run[0].span.start, end: run[run.size - 1].span.end }

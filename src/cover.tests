@@ -1,4 +1,5 @@
 import random
+import ./exhaustive { lowest_cost }
 import ./overtime { HourlyRate, Minutes, Usd }
 import ./samples { hours, span, usual_terms }
 
@@ -43,6 +44,18 @@ test "a call-in waits through a short gap, but not a long one" {
   expect cheapest([short(hours(9, 10)), short(hours(15, 16))], [], usual_terms).size == 2
 }
 
+test "a call-in waits for as long as that's cheaper than two minimum periods" {
+  gap = each(0..=400)
+  shifts = cheapest([short(span(0, 1)), short(span(1 + gap, 2 + gap))], [], usual_terms)
+  expect shifts.size == if gap + 2 <= 360 { 1 } else { 2 }
+}
+
+test "one extension serves two bookings that are nearly its limit apart" {
+  terms = Terms { ..usual_terms, min_call_in_minutes: 0, extension_rate: 0.01 }
+  expect cheapest([short(span(0, 1)), short(span(119, 120))], [late(hours(0, 2))], terms)
+    == [late(hours(0, 2))]
+}
+
 test "a tie goes to fewer shifts, and then to an extension" {
   terms = Terms { ..usual_terms, extension_rate: 45.00, max_extension_minutes: 180 }
   offers = [late(hours(18, 21))]
@@ -62,52 +75,19 @@ test "the highest rate and the longest periods fit the network's costs" {
   expect shifts.sum(shift => terms.cost(shift)) == 50_000
 }
 
-// The lowest cost in cents of covering `missing`, which has a count for each minute. It tries every
-// shift that could cover the first minute that's short.
-fn lowest_cost(missing: [Int], offers: [Shift], terms: Terms, edit known: Map<Text, Int>) -> Int {
-  minute = missing.find_where(count => count > 0) else return 0
-  key = "{missing} {offers}"
-  if known.get(key) is some(cents) { return cents }
+test "no other choice of shifts is cheaper" (seed: u32) { check_cheapest(seed, longest_need: 5) }
 
-  var costs = List<Int>()
-  for end in minute + 1..=missing.size {
-    pay = max(end - minute, terms.min_call_in_minutes) * terms.call_in_rate.units / 60
-    costs.push(pay + lowest_cost(less_one(missing, span(minute, end)), offers, terms, edit known))
-  }
-
-  for i, offer in offers {
-    for length in 1..=offer.span.end - offer.span.start {
-      worked = if offer.kind is :stay_late(_) {
-        span(offer.span.start, offer.span.start + length)
-      } else {
-        span(offer.span.end - length, offer.span.end)
-      }
-
-      if not (worked.start <= minute < worked.end) { continue }
-      others = offers[..i] + offers[i + 1..]
-      pay = length * terms.extension_rate.units / 60
-      costs.push(pay + lowest_cost(less_one(missing, worked), others, terms, edit known))
-    }
-  }
-
-  lowest = costs.min() else panic("a call-in is always possible")
-  known[key] = lowest
-  lowest
+// Waiting through a gap pays best when the needs on each side of it are brief.
+test "no other choice is cheaper for brief needs" (seed: u32) {
+  check_cheapest(seed, longest_need: 1)
 }
 
-fn less_one(missing: [Int], worked: Span) -> List<Int> {
-  List.filled_by(
-    missing.size,
-    i => max(0, missing[i] - if worked.start <= i < worked.end { 1 } else { 0 }),
-  )
-}
-
-test "no other choice of shifts is cheaper" (seed: u32) {
+fn check_cheapest(seed: u32, longest_need: Int) {
   var rng = random.new(seed)
   terms = Terms {
     // These rates are whole dollars a minute, so nothing is rounded.
     extension_rate: HourlyRate(Usd(60 * (1 + rng.below(4)))),
-    max_extension_minutes: 5,
+    max_extension_minutes: Minutes(if rng.below(2) == 0 { 5 } else { 1 + rng.below(4) }),
     call_in_rate: HourlyRate(Usd(60 * (1 + rng.below(4)))),
     min_call_in_minutes: Minutes(rng.below(6)),
   }
@@ -115,7 +95,7 @@ test "no other choice of shifts is cheaper" (seed: u32) {
   var missing = List<Int>(), shortfalls = List<Shortfall>(), offers = List<Shift>()
   while missing.size < 12 {
     count = if rng.below(3) == 0 { 0 } else { 1 + rng.below(3) }
-    length = 1 + rng.below(if count == 0 { 9 } else { 5 })
+    length = 1 + rng.below(if count == 0 { 11 } else { longest_need })
     if count > 0 {
       shortfalls.push(short(span(missing.size, missing.size + length), count))
     }
@@ -125,7 +105,7 @@ test "no other choice of shifts is cheaper" (seed: u32) {
 
   for _ in 0..rng.below(4) {
     start = rng.below(missing.size + 3) - 3
-    reach = span(start, start + 1 + rng.below(5))
+    reach = span(start, start + 1 + rng.below(terms.max_extension_minutes))
     offers.push(if rng.below(2) == 0 { late(reach) } else { early(reach) })
   }
 
@@ -134,7 +114,5 @@ test "no other choice of shifts is cheaper" (seed: u32) {
     expect shifts.count(shift => shift.span.holds(minute)) >= count
   }
 
-  var known = Map<Text, Int>()
-  expect shifts.sum(shift => terms.cost(shift)).units
-    == lowest_cost(missing, offers, terms, edit known)
+  expect shifts.sum(shift => terms.cost(shift)).units == lowest_cost(missing, offers, terms)
 }
