@@ -72,11 +72,22 @@ fn anchor(extension: Shift) -> Anchor {
 
 // Cuts an offer short at its handover, if it has one. Returns none if that leaves nothing.
 fn narrowed(offer: Shift, handovers: Map<Anchor, Int>) -> Shift? {
+  // It keeps every minute on its own side of the handover, and no others.
+  claim every minute: Int {
+    (result is some(kept) and kept.span.holds(minute))
+      == (offer.span.holds(minute)
+        and if handovers.get(anchor(offer)) is some(cut) {
+          if offer.kind is :come_early(_) { minute >= cut } else { minute < cut }
+        } else {
+          true
+        })
+  }
+
   handover = handovers.get(anchor(offer)) else return offer
   (start, end) = if offer.kind is :come_early(_) {
-    (handover, offer.span.end)
+    (max(handover, offer.span.start), offer.span.end)
   } else {
-    (offer.span.start, handover)
+    (offer.span.start, min(handover, offer.span.end))
   }
 
   if start < end { Shift { kind: offer.kind, span: Span { start, end } } } else { none }

@@ -1,4 +1,7 @@
+import random { Rng }
+import ./exhaustive { lowest_cost }
 import ./need { Visit }
+import ./overtime { HourlyRate, Minutes, Usd }
 import ./samples { hours, span, usual_terms, visit }
 
 // Ana works until 10:00 and again from 12:00.
@@ -9,8 +12,8 @@ fn site(building: Str, visits: [Visit], offers: [Shift]) -> Site {
   Site { building, visits, regular: [], offers }
 }
 
-fn shifts(all_sites: [Site]) -> List<Shift> {
-  plan_buildings(all_sites, [100], usual_terms)
+fn shifts(all_sites: [Site], terms: Terms = usual_terms) -> List<Shift> {
+  plan_buildings(all_sites, [100], terms)
     .flat_map(plan => plan.extra_shifts.map(extra => extra.shift))
 }
 
@@ -32,4 +35,72 @@ test "a custodian isn't in two buildings at once" {
   ])
   expect planned
     == [Shift { ..late, span: span(600, 690) }, Shift { kind: :call_in, span: span(630, 720) }]
+}
+
+test "an early start that clashes still works what the late stay leaves of the break" {
+  terms = Terms { ..usual_terms, min_call_in_minutes: 0 }
+  planned = shifts(
+    [
+      site("Lincoln", [visit("Scouts", 10, span(600, 690))], [late]),
+      site("Adams", [visit("Choir", 10, span(630, 720))], [early]),
+    ],
+    terms,
+  )
+  expect planned == [
+    Shift { ..late, span: span(600, 690) },
+    Shift { kind: :call_in, span: span(630, 690) },
+    Shift { ..early, span: span(690, 720) },
+  ]
+}
+
+// How many custodians a building is missing in each of 12 minutes.
+fn random_need(edit rng: Rng) -> List<Int> {
+  var missing = List<Int>()
+  while missing.size < 12 { missing += List.filled(1 + rng.below(4), rng.below(3)) }
+  missing[..12]
+}
+
+fn visits_for(missing: [Int]) -> List<Visit> {
+  var visits = List<Visit>()
+  for minute, count in missing {
+    if count > 0 {
+      visits.push(visit("Scouts", Crowd(count * 100), span(minute, minute + 1)))
+    }
+  }
+
+  visits
+}
+
+test "a late stay is the cheapest for its building, and an early start for what's left" (
+  seed: u32,
+) {
+  var rng = random.new(seed)
+  terms = Terms {
+    extension_rate: HourlyRate(Usd(60 * (1 + rng.below(3)))),
+    max_extension_minutes: 8,
+    call_in_rate: HourlyRate(Usd(60 * (2 + rng.below(3)))),
+    min_call_in_minutes: Minutes(rng.below(5)),
+  }
+
+  // Ana leaves Lincoln at minute 2, and is due at Adams at minute 10.
+  stay = Shift { ..late, span: span(2, 10) }
+  start = Shift { ..early, span: span(2, 10) }
+  (lincoln, adams) = (random_need(edit rng), random_need(edit rng))
+  plans = plan_buildings(
+    [site("Lincoln", visits_for(lincoln), [stay]), site("Adams", visits_for(adams), [start])],
+    [100],
+    terms,
+  )
+  costs = plans.map(plan => plan.extra_shifts.sum(extra => extra.cost.units))
+  expect costs[0] == lowest_cost(lincoln, [stay], terms)
+
+  kept = plans[0].extra_shifts.first_where(extra => extra.shift.kind == stay.kind)
+  free_from = kept?.shift.span.end else 2
+  rest: List<Shift> = if free_from < 10 {
+    [Shift { ..start, span: span(free_from, 10) }]
+  } else {
+    []
+  }
+
+  expect costs[1] == lowest_cost(adams, rest, terms)
 }
