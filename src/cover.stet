@@ -21,6 +21,7 @@ const unlimited = u32.max_value()
 // needed to the last, though it may be paid for longer.
 pub fn cheapest(shortfalls: [Shortfall], offers: [Shift], terms: Terms) -> List<Shift> {
   require every offer in offers { offer.span.minutes() <= terms.max_extension_minutes }
+  claim every shift in result { shift.is_on_offer(offers) }
 
   long_gap = longest_useful_wait(terms)
   var shifts = List<Shift>(), first = 0
@@ -57,6 +58,8 @@ fn longest_useful_wait(terms: Terms) -> Int {
 spec fn paid_for(terms: Terms, worked: Int) -> Int { max(worked, terms.min_call_in_minutes) }
 
 fn cheapest_for_run(run: [Shortfall], offers: [Shift], terms: Terms) -> List<Shift> {
+  claim every shift in result { shift.is_on_offer(offers) }
+
   window = Span { start: run[0].span.start, end: run[run.size - 1].span.end }
   nearby = offers.filter(offer => offer.span.overlaps(window))
   peak = run.map(shortfall => shortfall.missing()).max() else panic("a run isn't empty")
@@ -66,7 +69,11 @@ fn cheapest_for_run(run: [Shortfall], offers: [Shift], terms: Terms) -> List<Shi
   network.add_free_edges(missing, peak)
   call_ins = network.add_call_ins(terms)
   var extensions = List<Choice>()
-  for offer in nearby { extensions += network.add_extension(offer, window, terms) }
+  for offer in nearby {
+    invariant every choice in extensions { choice.shift.is_on_offer(offers) }
+
+    extensions += network.add_extension(offer, window, terms)
+  }
 
   flows = network.solve(peak)
   extended = extensions.filter(choice => flows[choice.edge] > 0).map(choice => choice.shift)
@@ -76,11 +83,19 @@ fn cheapest_for_run(run: [Shortfall], offers: [Shift], terms: Terms) -> List<Shi
 // Lists the only times at which a cheapest shift has to start or end: where the need changes, where
 // an extension begins or runs out, and one minimum period before or after any of those.
 fn handover_times(window: Span, run: [Shortfall], offers: [Shift], terms: Terms) -> List<Int> {
+  proved require run.size > 0 and run[0].span.start == window.start
+  claim result.is_sorted() and result.has(window.start)
+  claim every offer in offers {
+    if window.start <= offer.span.start <= window.end { result.has(offer.span.start) }
+  }
+
   minimum = terms.min_call_in_minutes
-  var times = (run.map(shortfall => shortfall.span) + offers.map(offer => offer.span))
-    .flat_map(span => [span.start, span.end])
-    .flat_map(time => [time - minimum, time, time + minimum])
-    .filter(time => window.start <= time <= window.end)
+  edges = (run.map(shortfall => shortfall.span) + offers.map(offer => offer.span)).flat_map(
+    span => [span.start, span.end]
+  )
+  prove edges.has(window.start) and every offer in offers { edges.has(offer.span.start) }
+  shifted = edges.map(time => time - minimum) + edges.map(time => time + minimum)
+  var times = (edges + shifted).filter(time => window.start <= time <= window.end)
   times.sort()
   times.dedup()
   times
@@ -161,6 +176,9 @@ fn Network.add_call_ins(edit self, terms: Terms) -> List<CallInEdges> {
 // There's an edge for each length that the extension could have. They share a node that only one
 // unit can pass through, since only one custodian is on offer.
 fn Network.add_extension(edit self, offer: Shift, window: Span, terms: Terms) -> List<Choice> {
+  proved require @times.is_sorted() and @times.has(max(offer.span.start, window.start))
+  claim every choice in result { choice.shift.is_part_of(offer) }
+
   first = @node_at(max(offer.span.start, window.start))
   last = @node_at(offer.span.end)
   custodian = @add_nodes(1)
@@ -217,6 +235,8 @@ pub fn ranked(shifts: [Shift]) -> List<Shift> {
 // Cuts each call-in down to run from its first duty to its last. That can change its rank, and so
 // its duties, so this is repeated until nothing is cut.
 fn Network.trimmed(self, call_ins: [Shift], extensions: [Shift], missing: [Int]) -> List<Shift> {
+  claim every shift in result { shift.kind is :call_in }
+
   var left = copy missing, shifts = List<Shift>(), is_cut = false
   for shift in ranked(extensions + call_ins) {
     var first = max(@node_at(shift.span.start), 0), last = @node_at(shift.span.end)

@@ -22,6 +22,21 @@ pub type Kind = come_early(custodian: Text) | stay_late(custodian: Text) | call_
 // Time that one custodian works outside the regular shifts.
 pub data Shift { kind: Kind, span: Span }
 
+// True if this is the `offer`, or the offer cut short at the end that's away from its regular
+// shift.
+pub spec fn Shift.is_part_of(self, offer: Shift) -> Bool {
+  @kind == offer.kind
+    and if @kind is :come_early(_) {
+      @span.start >= offer.span.start and @span.end == offer.span.end
+    } else {
+      @span.start == offer.span.start and @span.end <= offer.span.end
+    }
+}
+
+pub spec fn Shift.is_on_offer(self, offers: [Shift]) -> Bool {
+  @kind is :call_in or offers.any(offer => @is_part_of(offer))
+}
+
 pub fn Terms.rate(self, kind: Kind) -> HourlyRate {
   match kind {
     :come_early(_) | :stay_late(_) => @extension_rate

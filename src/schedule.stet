@@ -13,7 +13,8 @@ pub data BuildingPlan { building: Text, extra_shifts: List<ExtraShift> }
 // Identifies an extension whatever its length, by the minute at which it joins its regular shift.
 data Anchor { kind: Kind, minute: Int }
 
-// True if each site has a plan that covers it, and that charges only for what it's short of.
+// True if each site has a plan that covers it, that extends shifts only as they're offered, and
+// that charges only for what it's short of.
 pub spec fn is_right_for(
   plans: [BuildingPlan],
   all_sites: [Site],
@@ -25,6 +26,7 @@ pub spec fn is_right_for(
       and all_sites[i].is_covered_by(plans[i].extra_shifts, crowd_limits)
       and every extra in plans[i].extra_shifts {
         all_sites[i].is_rightly_charged(extra, crowd_limits, terms)
+          and extra.shift.is_on_offer(all_sites[i].offers)
       }
   }
 }
@@ -57,6 +59,7 @@ fn plan_building(
 ) -> BuildingPlan {
   claim result.building == site.building and site.is_covered_by(result.extra_shifts, crowd_limits)
   claim every extra in result.extra_shifts { site.is_rightly_charged(extra, crowd_limits, terms) }
+  claim every extra in result.extra_shifts { extra.shift.is_on_offer(site.offers) }
 
   offers = site.offers.filter_map(offer => narrowed(offer, handovers))
   BuildingPlan {
@@ -72,6 +75,8 @@ fn anchor(extension: Shift) -> Anchor {
 
 // Cuts an offer short at its handover, if it has one. Returns none if that leaves nothing.
 fn narrowed(offer: Shift, handovers: Map<Anchor, Int>) -> Shift? {
+  claim if result is some(kept) { kept.is_part_of(offer) }
+
   // It keeps every minute on its own side of the handover, and no others.
   claim every minute: Int {
     (result is some(kept) and kept.span.holds(minute))

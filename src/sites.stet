@@ -67,6 +67,7 @@ pub spec fn Site.is_rightly_charged(
 pub fn Site.extra_shifts(self, crowd_limits: [Crowd], terms: Terms) -> List<ExtraShift> {
   claim @is_covered_by(result, crowd_limits)
   claim every extra in result { @is_rightly_charged(extra, crowd_limits, terms) }
+  claim every extra in result { extra.shift.is_on_offer(@offers) }
 
   shortfalls = need.shortfalls(spans.all_time, @visits, crowd_limits, @regular)
   chosen = cover.ranked(cover.cheapest(shortfalls, @offers, terms))
@@ -100,7 +101,7 @@ fn Site.charge(
     need.on_duty_at(staff, minute) >= need.on_duty_at(@regular, minute)
   }
 
-  claim @is_rightly_charged(result, crowd_limits, terms)
+  claim result.shift == shift and @is_rightly_charged(result, crowd_limits, terms)
 
   duties = need.shortfalls(shift.span, @visits, crowd_limits, staff)
   cost = terms.cost(shift)
