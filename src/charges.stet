@@ -4,6 +4,7 @@ import zone { Zone }
 import ./billing { Bill }
 import ./district { District }
 import ./overtime { Usd }
+import ./roster
 import ./schedule { BuildingPlan }
 import ./sites { ExtraShift }
 import ./timetable
@@ -24,6 +25,18 @@ pub fn plan(given: District) -> Plan fails timetable.Problem uses nothing {
       )
   }
 
+  // Every extension joins a regular shift, keeps to the limit, and runs into no other regular
+  // shift.
+  claim if timetable.lay_out(given) returns laid_out {
+    succeeds and every one in result.buildings {
+      every extra in one.extra_shifts {
+        roster.allows(
+          laid_out.regular, one.building, extra.shift, given.overtime.max_extension_minutes,
+        )
+      }
+    }
+  }
+
   claim if succeeds {
     every bill in result.bills {
       bill.total.units == billing.cents_owed(bill.group, result.extra_shifts())
@@ -37,6 +50,15 @@ pub fn plan(given: District) -> Plan fails timetable.Problem uses nothing {
 
   table = timetable.lay_out(given)
   buildings = schedule.plan_buildings(table.sites, given.crowd_limits, given.overtime)
+  spec limit = given.overtime.max_extension_minutes
+  prove every i, one in buildings {
+    every extra in one.extra_shifts {
+      roster.allows(table.regular, one.building, extra.shift, limit)
+    }
+  } by {
+    roster.part_is_allowed(table.regular, one.building, table.sites[i].offers, extra.shift, limit)
+  }
+
   groups = table.sites.flat_map(site => site.visits.map(visit => visit.group))
   Plan {
     clocks: table.clocks,

@@ -19,6 +19,14 @@ Terms is Json
 
 pub type Kind = come_early(custodian: Text) | stay_late(custodian: Text) | call_in
 
+// Returns none for a call-in, which is whoever can come.
+pub fn Kind.custodian(self) -> Text? {
+  match self {
+    :come_early(name) | :stay_late(name) => name
+    :call_in => none
+  }
+}
+
 // Time that one custodian works outside the regular shifts.
 pub data Shift { kind: Kind, span: Span }
 

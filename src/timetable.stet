@@ -6,7 +6,7 @@ import zone { Zone }
 import ./clocks
 import ./district { Booking, District }
 import ./need { Visit }
-import ./overtime { Shift }
+import ./roster { Worked }
 import ./sites { Site }
 import ./spans { Span }
 
@@ -33,11 +33,13 @@ pub Problem is Shown {
   }
 }
 
-// There's a site for each building, in the order that they were given.
-pub data Timetable { clocks: Zone, sites: List<Site> }
+// There's a site for each building, in the order that they were given. `regular` has all of their
+// regular shifts.
+pub data Timetable { clocks: Zone, sites: List<Site>, regular: List<Worked> }
 
-// A regular shift on one date.
-data Worked { custodian: Text, building: Text, date: Date, span: Span }
+pub spec fn has_allowed_offers(site: Site, regular: [Worked], limit: Int) -> Bool {
+  every offer in site.offers { roster.allows(regular, site.building, offer, limit) }
+}
 
 // The shifts that matter to a booking start within this many days of it. Opening up, an event,
 // cleaning, an extension and a shift take up to a day each, and an extension stops at the next
@@ -45,25 +47,58 @@ data Worked { custodian: Text, building: Text, date: Date, span: Span }
 const nearby_days = 7
 
 pub fn lay_out(given: District) -> Timetable {
+  claim if succeeds {
+    every site in result.sites {
+      has_allowed_offers(site, result.regular, given.overtime.max_extension_minutes)
+    }
+  }
+
   local = tzdata.load(given.time_zone) else fail Problem.unknown_time_zone(given.time_zone)
   var sites = Map<Text, Site>(), groups = Spellings {}
   for name, _ in given.buildings {
+    invariant every key, site in sites { site.building == key and site.offers.is_empty() }
+
     sites[name] = Site { building: name, visits: [], regular: [], offers: [] }
   }
 
   for position, booking in given.bookings {
+    invariant every key, site in sites { site.building == key and site.offers.is_empty() }
+
     booked = visits(given, position, groups.usual(booking.group), local)
     site_named(edit sites, booking.building).visits += booked
   }
 
+  limit = given.overtime.max_extension_minutes
+
   // The offers' order settles ties between custodians, so it mustn't depend on the bookings.
-  all_shifts =
+  regular =
     regular_shifts(given, local).sorted_by(worked => (worked.custodian[..], worked.span.start))
-  for own in all_shifts.chunks_by(worked => worked.custodian[..]) {
-    add_custodian(edit sites, own, given.overtime.max_extension_minutes)
+  for custodian, own in regular.group_by(worked => worked.custodian) {
+    invariant every key, site in sites {
+      site.building == key and has_allowed_offers(site, regular, limit)
+    }
+
+    if roster.first_overlap(own) is some(worked) {
+      fail Problem.overlapping_shifts(custodian, worked.date)
+    }
+
+    for i, worked in own {
+      invariant every key, site in sites {
+        site.building == key and has_allowed_offers(site, regular, limit)
+      }
+
+      offers = roster.offers(own, i, limit)
+      prove every offer in offers { roster.allows(regular, worked.building, offer, limit) } by {
+        roster.other_custodians_dont_matter(regular, custodian, worked.building, offer, limit)
+      }
+
+      edit site = site_named(edit sites, worked.building)
+      site.regular.push(worked.span)
+      site.offers += offers
+    }
   }
 
-  Timetable { clocks: local, sites: sites.values() }
+  Timetable { clocks: local, sites: sites.values(), regular }
 }
 
 fn site_named(edit sites: Map<Text, Site>, name: Str) -> edit Site {
@@ -125,38 +160,4 @@ fn regular_shifts(given: District, local: Zone) -> List<Worked> {
   }
 
   found
-}
-
-// Adds one custodian's shifts, which are in order, and offers to extend each as far as the limit or
-// the shift beside it.
-fn add_custodian(edit sites: Map<Text, Site>, own: [Worked], max_extension: Int) {
-  for i, worked in own {
-    Span { start, end } = worked.span
-    var earliest = start - max_extension, latest = end + max_extension
-    if own.get(i - 1) is some(previous) {
-      if previous.span.end > start {
-        fail Problem.overlapping_shifts(worked.custodian, worked.date)
-      }
-
-      earliest = max(earliest, previous.span.end)
-    }
-
-    if own.get(i + 1) is some(next) { latest = min(latest, next.span.start) }
-
-    edit site = site_named(edit sites, worked.building)
-    site.regular.push(worked.span)
-    if earliest < start {
-      site.offers.push(Shift {
-        kind: :come_early(worked.custodian),
-        span: Span { start: earliest, end: start },
-      })
-    }
-
-    if end < latest {
-      site.offers.push(Shift {
-        kind: :stay_late(worked.custodian),
-        span: Span { start: end, end: latest },
-      })
-    }
-  }
 }

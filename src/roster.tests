@@ -1,0 +1,20 @@
+import ./samples { hours }
+
+const day = Date { year: 1970, month: 1, day: 1 }
+
+fn ana(building: Str, span: Span) -> Worked {
+  Worked { custodian: "Ana", building, date: day, span }
+}
+
+test "a shift may start as the one before it ends, but no sooner" {
+  first = ana("Lincoln", hours(6, 10))
+  expect first_overlap([first, ana("Adams", hours(10, 14))]) is none
+  expect first_overlap([first, ana("Adams", hours(9, 14))]) == ana("Adams", hours(9, 14))
+}
+
+test "an offer reaches the limit, or the custodian's shift in another building" {
+  own = [ana("Lincoln", hours(6, 10)), ana("Adams", hours(11, 14)), ana("Adams", hours(14, 16))]
+  expect offers(own, 0, 120).map(offer => offer.span) == [hours(4, 6), hours(10, 11)]
+  expect offers(own, 1, 120) == [Shift { kind: :come_early("Ana"), span: hours(10, 11) }]
+  expect offers(own, 2, 120) == [Shift { kind: :stay_late("Ana"), span: hours(16, 18) }]
+}
