@@ -38,6 +38,10 @@ pub fn plan(given: District) -> Plan fails timetable.Problem uses nothing {
   }
 
   claim if succeeds {
+    roster.has_nobody_twice(schedule.all_shifts(result.buildings))
+  }
+
+  claim if succeeds {
     every bill in result.bills {
       bill.total.units == billing.cents_owed(bill.group, result.extra_shifts())
     }

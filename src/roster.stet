@@ -74,6 +74,48 @@ pub fn offers(own: [Worked], i: Int, limit: Minutes) -> List<Shift> {
   found
 }
 
+pub spec fn extensions_at(shifts: [Shift], custodian: Text, minute: Int) -> Int {
+  shifts.count(shift => {
+    shift.kind.custodian() == custodian and shift.span.start <= minute < shift.span.end
+  })
+}
+
+pub spec fn has_nobody_twice(shifts: [Shift]) -> Bool {
+  every custodian: Text {
+    every minute: Int { extensions_at(shifts, custodian, minute) <= 1 }
+  }
+}
+
+// Returns true if no custodian is on two of the shifts at once.
+pub fn is_workable(shifts: [Shift]) -> Bool {
+  claim if result { has_nobody_twice(shifts) }
+
+  by_custodian = shifts.group_by(shift => shift.kind.custodian())
+  by_custodian.all((custodian, own) => custodian is none or are_apart(own))
+}
+
+fn are_apart(shifts: [Shift]) -> Bool {
+  claim if result {
+    every minute: Int {
+      shifts.count(shift => shift.span.start <= minute < shift.span.end) <= 1
+    }
+  }
+
+  in_order = shifts.sorted_by(shift => shift.span.start)
+  var free_from = Int.min_value()
+  for i, shift in in_order {
+    invariant every minute: Int {
+      in_order[..i].count(done => done.span.start <= minute < done.span.end)
+        <= if minute < free_from { 1 } else { 0 }
+    }
+
+    if shift.span.start < free_from { return false }
+    free_from = shift.span.end
+  }
+
+  true
+}
+
 pub proof fn other_custodians_dont_matter(
   regular: [Worked],
   custodian: Text,

@@ -5,6 +5,7 @@
 // and they overlap, the early start is limited to where the late stay ends, and it's planned again.
 import ./need { Crowd }
 import ./overtime { Kind, Shift, Terms }
+import ./roster
 import ./sites { ExtraShift, Site }
 import ./spans { Span }
 
@@ -31,19 +32,27 @@ pub spec fn is_right_for(
   }
 }
 
+pub fn all_shifts(plans: [BuildingPlan]) -> List<Shift> {
+  plans.flat_map(plan => plan.extra_shifts.map(extra => extra.shift))
+}
+
 pub fn plan_buildings(
   all_sites: [Site],
   crowd_limits: [Crowd],
   terms: Terms,
 ) -> List<BuildingPlan> {
   claim is_right_for(result, all_sites, crowd_limits, terms)
+  claim roster.has_nobody_twice(all_shifts(result))
 
   // Each round settles at least one break for good, so the rounds come to an end.
   var handovers = Map<Anchor, Int>()
   loop {
     plans = all_sites.map(site => plan_building(site, handovers, crowd_limits, terms))
-    found = clashes(plans)
-    if found.is_empty() { return plans }
+    shifts = all_shifts(plans)
+    if roster.is_workable(shifts) { return plans }
+
+    found = clashes(shifts)
+    if found.is_empty() { panic("the extra shifts use one extension twice") }
     for (late, early) in found {
       handovers[anchor(late)] = late.span.end
       handovers[anchor(early)] = late.span.end
@@ -99,8 +108,7 @@ fn narrowed(offer: Shift, handovers: Map<Anchor, Int>) -> Shift? {
 }
 
 // Returns each late stay that overlaps the same custodian's early start, with that start.
-fn clashes(plans: [BuildingPlan]) -> List<(Shift, Shift)> {
-  shifts = plans.flat_map(plan => plan.extra_shifts.map(extra => extra.shift))
+fn clashes(shifts: [Shift]) -> List<(Shift, Shift)> {
   by_kind = shifts.group_by(shift => shift.kind)
 
   var found = List<(Shift, Shift)>()
