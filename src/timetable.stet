@@ -6,6 +6,7 @@ import zone { Zone }
 import ./clocks
 import ./district { Booking, District }
 import ./need { Visit }
+import ./overtime { Minutes, Shift }
 import ./roster { Worked }
 import ./sites { Site }
 import ./spans { Span }
@@ -41,6 +42,43 @@ pub spec fn has_allowed_offers(site: Site, regular: [Worked], limit: Int) -> Boo
   every offer in site.offers { roster.allows(regular, site.building, offer, limit) }
 }
 
+// True if the visit has the booking's crowd and its times on that date, with the building's time to
+// open up and the room's time to clean.
+pub spec fn is_visit_for(
+  visit: Visit,
+  booking: Booking,
+  date: Date,
+  given: District,
+  local: Zone,
+) -> Bool {
+  building = given.buildings.get(booking.building) else return false
+  room = building.rooms.get(booking.room) else return false
+  visit.crowd == booking.crowd
+    and clocks.span_on(date, booking.from, booking.to, local) == visit.event
+    and visit.stay.start == visit.event.start - building.opening_minutes
+    and visit.stay.end == visit.event.end + room.cleaning_minutes
+}
+
+pub spec data BookedDate { booking: Booking, date: Date }
+
+pub spec fn booked_dates(bookings: [Booking], building: Text) -> [BookedDate] {
+  bookings
+    .filter(booking => booking.building == building)
+    .flat_map(booking => booking.dates.map(date => BookedDate { booking, date }))
+}
+
+// True if there's one visit for each of the dates, in the same order.
+pub spec fn are_visits_for(
+  found: [Visit],
+  dates: [BookedDate],
+  given: District,
+  local: Zone,
+) -> Bool {
+  found.size == dates.size and every i in 0..found.size {
+    is_visit_for(found[i], dates[i].booking, dates[i].date, given, local)
+  }
+}
+
 // The shifts that matter to a booking start within this many days of it. Opening up, an event,
 // cleaning, an extension and a shift take up to a day each, and an extension stops at the next
 // shift.
@@ -48,61 +86,98 @@ const nearby_days = 7
 
 pub fn lay_out(given: District) -> Timetable {
   claim if succeeds {
+    result.sites.map(site => site.building) == given.buildings.keys()
+  }
+
+  claim if succeeds {
+    every booking in given.bookings { given.buildings.has(booking.building) }
+  }
+
+  claim if succeeds {
     every site in result.sites {
-      has_allowed_offers(site, result.regular, given.overtime.max_extension_minutes)
+      are_visits_for(site.visits, booked_dates(given.bookings, site.building), given, result.clocks)
+        and has_allowed_offers(site, result.regular, given.overtime.max_extension_minutes)
     }
   }
 
   local = tzdata.load(given.time_zone) else fail Problem.unknown_time_zone(given.time_zone)
-  var sites = Map<Text, Site>(), groups = Spellings {}
-  for name, _ in given.buildings {
-    invariant every key, site in sites { site.building == key and site.offers.is_empty() }
-
-    sites[name] = Site { building: name, visits: [], regular: [], offers: [] }
-  }
-
-  for position, booking in given.bookings {
-    invariant every key, site in sites { site.building == key and site.offers.is_empty() }
-
-    booked = visits(given, position, groups.usual(booking.group), local)
-    site_named(edit sites, booking.building).visits += booked
-  }
-
-  limit = given.overtime.max_extension_minutes
+  booked = visits_by_building(given, local)
 
   // The offers' order settles ties between custodians, so it mustn't depend on the bookings.
   regular =
     regular_shifts(given, local).sorted_by(worked => (worked.custodian[..], worked.span.start))
-  for custodian, own in regular.group_by(worked => worked.custodian) {
-    invariant every key, site in sites {
-      site.building == key and has_allowed_offers(site, regular, limit)
+  offered = offers_by_building(regular, given.overtime.max_extension_minutes)
+  staffed = regular.group_by(worked => worked.building)
+  sites = given.buildings.keys().map(name => Site {
+    building: name,
+    visits: booked.get(name) else [],
+    regular: staffed.get(name)?.map(worked => worked.span) else [],
+    offers: offered.get(name) else [],
+  })
+
+  Timetable { clocks: local, sites, regular }
+}
+
+fn visits_by_building(given: District, local: Zone) -> Map<Text, List<Visit>> {
+  claim if succeeds {
+    every booking in given.bookings { given.buildings.has(booking.building) }
+  }
+
+  claim if succeeds {
+    every name: Text {
+      are_visits_for(result.get(name) else [], booked_dates(given.bookings, name), given, local)
     }
+  }
+
+  var found = Map<Text, List<Visit>>(), groups = Spellings {}
+  for position, booking in given.bookings {
+    invariant every name: Text {
+      are_visits_for(
+        found.get(name) else [],
+        booked_dates(given.bookings[..position], name),
+        given,
+        local,
+      )
+    }
+
+    booked = visits(given, position, groups.usual(booking.group), local)
+    found.get_or_insert(booking.building, []) += booked
+  }
+
+  found
+}
+
+// Each custodian's shifts have to be in order of their starts.
+fn offers_by_building(regular: [Worked], limit: Minutes) -> Map<Text, List<Shift>> {
+  claim if succeeds { are_allowed(result, regular, limit) }
+
+  var found = Map<Text, List<Shift>>()
+  for custodian, own in regular.group_by(worked => worked.custodian) {
+    invariant are_allowed(found, regular, limit)
 
     if roster.first_overlap(own) is some(worked) {
       fail Problem.overlapping_shifts(custodian, worked.date)
     }
 
     for i, worked in own {
-      invariant every key, site in sites {
-        site.building == key and has_allowed_offers(site, regular, limit)
-      }
+      invariant are_allowed(found, regular, limit)
 
       offers = roster.offers(own, i, limit)
       prove every offer in offers { roster.allows(regular, worked.building, offer, limit) } by {
         roster.other_custodians_dont_matter(regular, custodian, worked.building, offer, limit)
       }
 
-      edit site = site_named(edit sites, worked.building)
-      site.regular.push(worked.span)
-      site.offers += offers
+      found.get_or_insert(worked.building, []) += offers
     }
   }
 
-  Timetable { clocks: local, sites: sites.values(), regular }
+  found
 }
 
-fn site_named(edit sites: Map<Text, Site>, name: Str) -> edit Site {
-  sites.get(name) else panic("every building has a site")
+spec fn are_allowed(offers: Map<Text, List<Shift>>, regular: [Worked], limit: Int) -> Bool {
+  every building, own in offers {
+    every offer in own { roster.allows(regular, building, offer, limit) }
+  }
 }
 
 // Treats names that differ only in case or in the spaces around them as the first that was seen.
@@ -113,6 +188,15 @@ fn Spellings.usual(edit self, name: Str) -> Text {
 }
 
 fn visits(given: District, position: Int, group: Str, local: Zone) -> List<Visit> {
+  require 0 <= position < given.bookings.size
+
+  spec asked = given.bookings[position]
+  claim if succeeds {
+    given.buildings.has(asked.building)
+      and result.size == asked.dates.size
+      and every i in 0..result.size { is_visit_for(result[i], asked, asked.dates[i], given, local) }
+  }
+
   booking = given.bookings[position]
   building = given.buildings.get(booking.building)
     else fail Problem.unknown_building(position, booking.building)

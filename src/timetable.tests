@@ -1,4 +1,3 @@
-import ./overtime { Shift }
 import ./samples { example, example_with }
 
 fn lincoln(given: District) -> Site { lay_out(given).sites[0] }
