@@ -52,8 +52,20 @@ pub type BookingDate = Date where 1 <= it.year <= 9998, "must be in the years 1 
 
 pub type Name = Text where not unicode.trim(it).is_empty(), "can't be blank"
 
+// The building's shifts for that day of the week, in term time or in vacation, unless it's a
+// holiday.
+pub spec fn District.shifts_for(self, building: Building, date: Date) -> [RegularShift] {
+  is_vacation = every term in @school_terms { date < term.from or term.to < date }
+  is_working_day = every holiday in @holidays { holiday != date }
+  (if is_vacation { building.vacation_shifts } else { building.term_shifts }).filter(
+    shift => is_working_day and any day in shift.days { Int(day) + 1 == date.weekday() }
+  )
+}
+
 // Returns the building's regular shifts that start on `date`.
 pub fn District.shifts_on(self, building: Building, date: Date) -> List<RegularShift> {
+  claim result == @shifts_for(building, date)
+
   if @holidays.has(date) { return [] }
   is_term_time = @school_terms.any(term => term.from <= date <= term.to)
   roster = if is_term_time { building.term_shifts } else { building.vacation_shifts }

@@ -1,7 +1,6 @@
 // Lays a district's bookings and weekly shifts out in real time, building by building.
 import time { Date }
 import tzdata
-import unicode
 import zone { Zone }
 import ./clocks
 import ./district { Booking, District }
@@ -10,6 +9,8 @@ import ./overtime { Minutes, Shift }
 import ./roster { Worked }
 import ./sites { Site }
 import ./spans { Span }
+import ./spellings { Spellings }
+import ./weekly
 
 // Why a district can't be planned. `booking` is a position in its list, from 0.
 pub type Problem =
@@ -79,11 +80,6 @@ pub spec fn are_visits_for(
   }
 }
 
-// The shifts that matter to a booking start within this many days of it. Opening up, an event,
-// cleaning, an extension and a shift take up to a day each, and an extension stops at the next
-// shift.
-const nearby_days = 7
-
 pub fn lay_out(given: District) -> Timetable {
   claim if succeeds {
     result.sites.map(site => site.building) == given.buildings.keys()
@@ -100,12 +96,22 @@ pub fn lay_out(given: District) -> Timetable {
     }
   }
 
+  claim if succeeds {
+    every site in result.sites {
+      site.regular == result.regular
+        .filter(worked => worked.building == site.building)
+        .map(worked => worked.span)
+    }
+  }
+
+  claim if succeeds { weekly.is_the_roster(result.regular, given, result.clocks) }
+
   local = tzdata.load(given.time_zone) else fail Problem.unknown_time_zone(given.time_zone)
   booked = visits_by_building(given, local)
 
   // The offers' order settles ties between custodians, so it mustn't depend on the bookings.
-  regular =
-    regular_shifts(given, local).sorted_by(worked => (worked.custodian[..], worked.span.start))
+  regular = weekly.regular_shifts(given, local)
+    .sorted_by(worked => (worked.custodian[..], worked.span.start))
   offered = offers_by_building(regular, given.overtime.max_extension_minutes)
   staffed = regular.group_by(worked => worked.building)
   sites = given.buildings.keys().map(name => Site {
@@ -129,7 +135,7 @@ fn visits_by_building(given: District, local: Zone) -> Map<Text, List<Visit>> {
     }
   }
 
-  var found = Map<Text, List<Visit>>(), groups = Spellings {}
+  var found = Map<Text, List<Visit>>(), groups = Spellings()
   for position, booking in given.bookings {
     invariant every name: Text {
       are_visits_for(
@@ -180,13 +186,6 @@ spec fn are_allowed(offers: Map<Text, List<Shift>>, regular: [Worked], limit: In
   }
 }
 
-// Treats names that differ only in case or in the spaces around them as the first that was seen.
-type Spellings { by_key: Map<Text, Text> = Map() }
-
-fn Spellings.usual(edit self, name: Str) -> Text {
-  @by_key.get_or_insert(unicode.name_key(name), unicode.trim(name))
-}
-
 fn visits(given: District, position: Int, group: Str, local: Zone) -> List<Visit> {
   require 0 <= position < given.bookings.size
 
@@ -213,34 +212,6 @@ fn visits(given: District, position: Int, group: Str, local: Zone) -> List<Visit
     }
 
     found.push(Visit { group, crowd: booking.crowd, event, stay })
-  }
-
-  found
-}
-
-// Lists every building's regular shifts on the dates that are near a booking.
-fn regular_shifts(given: District, local: Zone) -> List<Worked> {
-  var dates = Set<Date>()
-  for booked in Set.of(given.bookings.flat_map(booking => booking.dates)) {
-    for days in -nearby_days..=nearby_days {
-      dates.add(booked.plus_days(days) else panic("a booking isn't in the first or last year"))
-    }
-  }
-
-  var found = List<Worked>(), custodians = Spellings {}
-  for name, building in given.buildings {
-    for date in dates {
-      for shift in given.shifts_on(building, date) {
-        // A shift that falls wholly in an hour that the clocks skip isn't worked.
-        span = clocks.span_on(date, shift.from, shift.to, local) else continue
-        found.push(Worked {
-          custodian: custodians.usual(shift.custodian),
-          building: name,
-          date,
-          span,
-        })
-      }
-    }
   }
 
   found
