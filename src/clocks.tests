@@ -42,3 +42,48 @@ test "a skipped time is the jump, and a repeated time is the first" {
   expect length("2027-03-14", "02:00", "03:00") is none
   expect length("2027-11-07", "00:30", "01:30") == 60
 }
+
+// Watches the clocks from well before, until they first show `minutes` after midnight or later.
+fn first_showing(date: Date, minutes: Int, local: Zone) -> Int {
+  wanted = date.day_number() * 1440 + minutes
+  var minute = wanted - 15 * 60
+  loop {
+    wall = local.to_local(Moment.from_seconds(minute * 60))
+    if wall.date.day_number() * 1440 + wall.time.hour * 60 + wall.time.minute >= wanted {
+      return minute
+    }
+
+    minute += 1
+  }
+}
+
+// The claims on a timetable call `span_on` too, so they wouldn't notice a slip in it.
+test "a span runs between the minutes when the clocks first reach its times" (
+  from: ClockTime,
+  to: ClockTime,
+) {
+  changes: List<(Text, Text)> = [
+    ("America/Chicago", "2027-03-14"),
+    ("America/Chicago", "2027-11-07"),
+    ("America/Sao_Paulo", "2018-02-18"),  // These two change at midnight.
+    ("America/Sao_Paulo", "2018-11-04"),
+    ("Australia/Lord_Howe", "2027-04-04"),  // These two change by half an hour.
+    ("Australia/Lord_Howe", "2027-10-03"),
+    ("Pacific/Apia", "2011-12-30"),    // This whole day was skipped.
+    ("Asia/Kathmandu", "1969-12-31"),  // Minutes before 1970 are negative.
+  ]
+  for (name, day) in changes {
+    local = tzdata.load(name) else panic("that's a zone")
+    for days in -1..=0 {
+      date = Date.parse(day)?.plus_days(days) else panic("that's a date")
+      start = first_showing(date, from.minutes, local)
+      end = first_showing(
+        date,
+        to.minutes + if to.minutes < from.minutes { 1440 } else { 0 },
+        local,
+      )
+      expected: Span? = if start < end { Span { start, end } } else { none }
+      expect span_on(date, from, to, local) == expected
+    }
+  }
+}
