@@ -7,8 +7,9 @@ import ./cents { Share }
 import ./charges
 import ./clocks { ClockTime }
 import ./district { Booking, Building, District, RegularShift, Room, SchoolTerm, Weekday }
+import ./exhaustive { lowest_cost }
 import ./need { Crowd }
-import ./overtime { HourlyRate, Minutes, Terms, Usd }
+import ./overtime { HourlyRate, Minutes, Shift, Terms, Usd }
 import ./sites { ExtraShift }
 import ./spans { Span }
 
@@ -351,4 +352,104 @@ fn check_all_shares(seed: u32) {
   for building in charges.plan(given).buildings {
     check_shares(given, building.building, regular, building.extra_shifts)
   }
+}
+
+test "a bill is the same if every crowd and limit is 4,000 times as large" (seed: u32) {
+  given = random_district(seed)
+  large = District {
+    ..given,
+    crowd_limits: given.crowd_limits.map(limit => Crowd(limit * 4000)),
+    bookings: given.bookings.map(booking => Booking {
+      ..booking,
+      crowd: Crowd(booking.crowd * 4000),
+    }),
+  }
+
+  expect charges.plan(large).bills == charges.plan(given).bills
+}
+
+fn on_the_hour(hour: Int) -> ClockTime { ClockTime { minutes: hour * 60 } }
+
+// One building on one Friday, where everything is in whole hours and nobody has a second shift. The
+// rates are only cents apart, so that the least saving has to be found.
+fn random_hourly_district(seed: u32) -> District {
+  var rng = random.new(seed), roster = List<RegularShift>(), bookings = List<Booking>()
+  for custodian in ["Ana", "Ben", "Cy", "Di"].first_items(rng.below(5)) {
+    hour = 2 + rng.below(17)
+    (from, to) = (on_the_hour(hour), on_the_hour(hour + 1 + rng.below(3)))
+    roster.push(RegularShift { custodian, days: [:fri], from, to })
+  }
+
+  for _ in 0..1 + rng.below(4) {
+    hour = 6 + rng.below(8)
+    bookings.push(Booking {
+      ..random_booking(edit rng),
+      building: "0",
+      room: "Gym",
+      dates: [date_of(2)],
+      from: on_the_hour(hour),
+      to: on_the_hour(hour + 1 + rng.below(4)),
+    })
+  }
+
+  base_rate = pick(edit rng, [1, 1500])
+  District {
+    time_zone: "UTC",
+    school_terms: [SchoolTerm { from: first_date, to: date_of(day_count) }],
+    holidays: [first_date],
+    crowd_limits: [200, 100],
+    overtime: Terms {
+      extension_rate: HourlyRate(Usd.units(base_rate + rng.below(4))),
+      max_extension_minutes: Minutes(60 * rng.below(7)),
+      call_in_rate: HourlyRate(Usd.units(base_rate + rng.below(4))),
+      min_call_in_minutes: Minutes(60 * rng.below(6)),
+    },
+    buildings: Map.of_pairs([
+      (
+        "0",
+        Building {
+          opening_minutes: Minutes(60 * rng.below(2)),
+          rooms: Map.of_pairs([("Gym", Room { cleaning_minutes: Minutes(60 * rng.below(2)) })]),
+          term_shifts: roster,
+          vacation_shifts: [],
+        },
+      ),
+    ]),
+    bookings,
+  }
+}
+
+// The search is given an hour for each of its minutes, at 60 times the rates.
+test "no other plan for a district is cheaper" (seed: u32) {
+  given = random_hourly_district(seed)
+  building = given.buildings.get("0") else panic("that's the only building")
+  (regular, day) = (regular_work(given), midnight(date_of(2)))
+  missing = List.filled_by(18, hour => {
+    minute = day + hour * 60
+    max(0, needed(given.bookings, building, minute) - regular.count(work => has(work.span, minute)))
+  })
+
+  var offers = List<Shift>()
+  limit = given.overtime.max_extension_minutes / 60
+  for work in regular.filter(_ => limit > 0) {
+    (start, end) = ((work.span.start - day) / 60, (work.span.end - day) / 60)
+    offers.push(Shift {
+      kind: :come_early(work.custodian),
+      span: Span { start: start - limit, end: start },
+    })
+
+    offers.push(Shift {
+      kind: :stay_late(work.custodian),
+      span: Span { start: end, end: end + limit },
+    })
+  }
+
+  terms = Terms {
+    extension_rate: HourlyRate(given.overtime.extension_rate * 60),
+    max_extension_minutes: Minutes(limit),
+    call_in_rate: HourlyRate(given.overtime.call_in_rate * 60),
+    min_call_in_minutes: Minutes(given.overtime.min_call_in_minutes / 60),
+  }
+
+  expect charges.plan(given).cost().units == lowest_cost(missing, offers, terms)
 }

@@ -27,6 +27,11 @@ pub spec fn allows(regular: [Worked], building: Text, shift: Shift, limit: Int) 
     }
 }
 
+pub spec fn Worked.is_extended_by(self, shift: Shift) -> Bool {
+  (shift.kind == :come_early(@custodian) and shift.span.end == @span.start)
+    or (shift.kind == :stay_late(@custodian) and shift.span.start == @span.end)
+}
+
 pub spec fn is_in_order(own: [Worked]) -> Bool {
   every i in 0..own.size {
     every j in 0..i { own[j].span.end <= own[i].span.start }
@@ -51,8 +56,16 @@ pub fn first_overlap(own: [Worked]) -> Worked? {
 pub fn offers(own: [Worked], i: Int, limit: Minutes) -> List<Shift> {
   require 0 <= i < own.size
   proved require is_in_order(own)
+  proved require every worked in own { worked.custodian == own[i].custodian }
   claim every offer in result { allows(own, own[i].building, offer, limit) }
   claim every offer in result { offer.kind.custodian() == own[i].custodian }
+
+  // Nothing that's allowed is held back, or a plan could miss a cheaper choice.
+  claim every shift: Shift {
+    if own[i].is_extended_by(shift) and allows(own, own[i].building, shift, limit) {
+      shift.is_on_offer(result)
+    }
+  }
 
   Worked { custodian, span, .. } = own[i]
   var earliest = span.start - limit, latest = span.end + limit
