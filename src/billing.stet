@@ -15,17 +15,34 @@ pub spec fn cents_owed(group: Text, extras: [ExtraShift]) -> Int {
   }))
 }
 
+// A line for every share of every shift, in order.
+pub spec fn every_line(extras: [ExtraShift]) -> [Line] {
+  extras.flat_map(extra => extra.shares.map(share => Line {
+    group: share.group,
+    building: extra.building,
+    shift: extra.shift,
+    amount: share.amount,
+  }))
+}
+
+// True if the bill lists its group's shares and no others, each with its own shift and building.
+pub spec fn Bill.is_itemized_from(self, extras: [ExtraShift]) -> Bool {
+  @lines == every_line(extras).filter(line => line.group == @group)
+}
+
 // Returns the bills in order of name. Each of the `groups` gets one, even if it owes nothing.
 pub fn bills(groups: [Text], extras: [ExtraShift]) -> List<Bill> {
   // A bill is the group's own shares, and the bills add up to what the shifts cost.
   claim every bill in result { bill.total.units == cents_owed(bill.group, extras) }
   claim result.sum(bill => bill.total.units) == extras.sum(extra => extra.cost.units)
+  claim every bill in result { bill.is_itemized_from(extras) }
+  claim every group in groups { result.count(bill => bill.group == group) == 1 }
 
   all_lines = lines_of(extras)
   by_group = all_lines.group_by(line => line.group)
   owing = by_group.entry_list().map(entry => bill_of(entry.key, entry.value))
-  clear =
-    Set.of(groups).keys().filter(group => not by_group.has(group)).map(group => bill_of(group, []))
+  unbilled = Set.of(groups.filter(group => not by_group.has(group))).keys()
+  clear = unbilled.map(group => bill_of(group, []))
   proof sum_by_groups(all_lines, line => line.group, by_group, line => line.amount.units)
   prove owing.sum(bill => bill.total.units) == all_lines.sum(line => line.amount.units)
   prove every bill in clear { bill.total == 0 and not by_group.has(bill.group) }
@@ -42,7 +59,23 @@ pub fn bills(groups: [Text], extras: [ExtraShift]) -> List<Bill> {
     total_of_own_lines(all_lines, bill.group)
   }
 
+  prove every group in groups { (owing + clear).count(bill => bill.group == group) == 1 } by {
+    one_bill_each(owing, by_group.keys(), group)
+    one_bill_each(clear, unbilled, group)
+  }
+
   (owing + clear).sorted_by(bill => bill.group[..])
+}
+
+proof fn one_bill_each(all_bills: [Bill], names: [Text], group: Text) {
+  require all_bills.map(bill => bill.group) == names
+  require every i in 0..names.size {
+    every j in 0..i { names[i] != names[j] }
+  }
+
+  claim all_bills.count(bill => bill.group == group) == Int(names.has(group))
+
+  prove names.count(name => name == group) == Int(names.has(group))
 }
 
 fn bill_of(group: Text, lines: [Line]) -> Bill {
@@ -58,6 +91,7 @@ proof fn total_of_own_lines(lines: [Line], group: Text) {
 }
 
 fn lines_of(extras: [ExtraShift]) -> List<Line> {
+  claim result == every_line(extras)
   claim result.sum(line => line.amount.units) == extras.sum(extra => extra.cost.units)
   claim every group: Text {
     result.sum(line => if line.group == group { line.amount.units } else { 0 })

@@ -44,6 +44,14 @@ pub fn plan(given: District) -> Plan fails timetable.Problem uses nothing {
   claim if succeeds {
     every bill in result.bills {
       bill.total.units == billing.cents_owed(bill.group, result.extra_shifts())
+        and bill.is_itemized_from(result.extra_shifts())
+    }
+  }
+
+  // Every group that's in a timetable gets one bill.
+  claim if timetable.lay_out(given) returns laid_out {
+    succeeds and every site in laid_out.sites {
+      every visit in site.visits { result.bills.count(bill => bill.group == visit.group) == 1 }
     }
   }
 
@@ -64,6 +72,10 @@ pub fn plan(given: District) -> Plan fails timetable.Problem uses nothing {
   }
 
   groups = table.sites.flat_map(site => site.visits.map(visit => visit.group))
+  prove every site in table.sites {
+    every visit in site.visits { groups.has(visit.group) }
+  }
+
   Plan {
     clocks: table.clocks,
     buildings,
