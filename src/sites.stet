@@ -68,6 +68,7 @@ pub fn Site.extra_shifts(self, crowd_limits: [Crowd], terms: Terms) -> List<Extr
   claim @is_covered_by(result, crowd_limits)
   claim every extra in result { @is_rightly_charged(extra, crowd_limits, terms) }
   claim every extra in result { extra.shift.is_on_offer(@offers) }
+  claim every i in 1..result.size { result[i - 1].shift.span.start <= result[i].shift.span.start }
 
   shortfalls = need.shortfalls(spans.all_time, @visits, crowd_limits, @regular)
   chosen = cover.ranked(cover.cheapest(shortfalls, @offers, terms))

@@ -13,3 +13,11 @@ sed 's/"Gym":/"Pool":/' district.json | "$PROGRAM" > out 2> err || code=$?
 test "$code" = 1
 test ! -s out
 grep -qF 'no room named "Gym"' err
+
+# Bills that were lost on a full disk mustn't look like a success.
+if [ -c /dev/full ]; then
+  code=0
+  "$PROGRAM" district.json > /dev/full 2> err || code=$?
+  test "$code" = 3
+  grep -qF 'the output is incomplete' err
+fi

@@ -1,0 +1,26 @@
+import json
+import ./district { District }
+
+const two_buildings: [u8] = embed "../examples/two_buildings.json"
+
+// Two call-ins overlap for the league's hour. The league pays for half of that hour of the longer
+// one, which keeps the building open, and for all of that hour of the other.
+test "each line of a report has its own building" {
+  expect text(charges.plan(json.decode_strict<District>(two_buildings))) == """
+    Extra shifts  When                           Who              Paid for       Cost
+    Lincoln       Sat 2027-01-16 08:00 to 13:00  call-in              5:00    $600.00
+    Lincoln       Sat 2027-01-16 12:00 to 20:00  call-in              8:00    $960.00
+    Adams         Sat 2027-01-16 08:30 to 09:00  Ana comes early      0:30     $30.00
+    Total                                                                   $1,590.00
+
+    Bill for League: $180.00
+      Lincoln  Sat 2027-01-16 08:00 to 13:00  call-in  $120.00
+      Lincoln  Sat 2027-01-16 12:00 to 20:00  call-in   $60.00
+
+    Bill for Scouts: $1,410.00
+      Lincoln  Sat 2027-01-16 08:00 to 13:00  call-in          $480.00
+      Lincoln  Sat 2027-01-16 12:00 to 20:00  call-in          $900.00
+      Adams    Sat 2027-01-16 08:30 to 09:00  Ana comes early   $30.00
+
+    """
+}
