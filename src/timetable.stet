@@ -43,6 +43,12 @@ pub spec fn has_allowed_offers(site: Site, regular: [Worked], limit: Int) -> Boo
   every offer in site.offers { roster.allows(regular, site.building, offer, limit) }
 }
 
+pub spec fn has_every_offer(site: Site, regular: [Worked], limit: Int) -> Bool {
+  every shift: Shift {
+    if roster.allows(regular, site.building, shift, limit) { shift.is_on_offer(site.offers) }
+  }
+}
+
 // True if the visit has the booking's crowd and its times on that date, with the building's time to
 // open up and the room's time to clean.
 pub spec fn is_visit_for(
@@ -93,6 +99,7 @@ pub fn lay_out(given: District) -> Timetable {
     every site in result.sites {
       are_visits_for(site.visits, booked_dates(given.bookings, site.building), given, result.clocks)
         and has_allowed_offers(site, result.regular, given.overtime.max_extension_minutes)
+        and has_every_offer(site, result.regular, given.overtime.max_extension_minutes)
     }
   }
 
@@ -156,17 +163,29 @@ fn visits_by_building(given: District, local: Zone) -> Map<Text, List<Visit>> {
 // Each custodian's shifts have to be in order of their starts.
 fn offers_by_building(regular: [Worked], limit: Minutes) -> Map<Text, List<Shift>> {
   claim if succeeds { are_allowed(result, regular, limit) }
+  claim if succeeds {
+    every worked in regular { is_offered(worked, result, regular, limit) }
+  }
 
   var found = Map<Text, List<Shift>>()
-  for custodian, own in regular.group_by(worked => worked.custodian) {
+  by_custodian = regular.group_by(worked => worked.custodian)
+  for custodian, own in by_custodian {
     invariant are_allowed(found, regular, limit)
+    invariant every worked in regular {
+      _rest.has(worked.custodian) or is_offered(worked, found, regular, limit)
+    }
 
+    spec before = found
     if roster.first_overlap(own) is some(worked) {
       fail Problem.overlapping_shifts(custodian, worked.date)
     }
 
     for i, worked in own {
       invariant are_allowed(found, regular, limit)
+      invariant every done in own[..i] { is_offered(done, found, regular, limit) }
+      invariant every other in regular {
+        if is_offered(other, before, regular, limit) { is_offered(other, found, regular, limit) }
+      }
 
       offers = roster.offers(own, i, limit)
       prove every offer in offers { roster.allows(regular, worked.building, offer, limit) } by {
@@ -178,6 +197,20 @@ fn offers_by_building(regular: [Worked], limit: Minutes) -> Map<Text, List<Shift
   }
 
   found
+}
+
+// True if each extension of `worked` that's allowed is on offer in its building.
+spec fn is_offered(
+  worked: Worked,
+  offers: Map<Text, List<Shift>>,
+  regular: [Worked],
+  limit: Int,
+) -> Bool {
+  every shift: Shift {
+    if worked.is_extended_by(shift) and roster.allows(regular, worked.building, shift, limit) {
+      shift.is_on_offer(offers.get(worked.building) else [])
+    }
+  }
 }
 
 spec fn are_allowed(offers: Map<Text, List<Shift>>, regular: [Worked], limit: Int) -> Bool {
