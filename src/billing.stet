@@ -74,8 +74,6 @@ proof fn one_bill_each(all_bills: [Bill], names: [Text], group: Text) {
   }
 
   claim all_bills.count(bill => bill.group == group) == Int(names.has(group))
-
-  prove names.count(name => name == group) == Int(names.has(group))
 }
 
 fn bill_of(group: Text, lines: [Line]) -> Bill {

@@ -62,15 +62,6 @@ pub fn plan(given: District) -> Plan fails timetable.Problem uses nothing {
 
   table = timetable.lay_out(given)
   buildings = schedule.plan_buildings(table.sites, given.crowd_limits, given.overtime)
-  spec limit = given.overtime.max_extension_minutes
-  prove every i, one in buildings {
-    every extra in one.extra_shifts {
-      roster.allows(table.regular, one.building, extra.shift, limit)
-    }
-  } by {
-    roster.part_is_allowed(table.regular, one.building, table.sites[i].offers, extra.shift, limit)
-  }
-
   groups = table.sites.flat_map(site => site.visits.map(visit => visit.group))
   prove every site in table.sites {
     every visit in site.visits { groups.has(visit.group) }

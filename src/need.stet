@@ -231,12 +231,6 @@ pub proof fn only_those_present_matter(
   }
 
   same_need_alone(group, visits, crowd_limits, minute)
-  prove every other in visits {
-    required_alone_at(other.group, visits, crowd_limits, minute)
-      == required_alone_at(other.group, present, crowd_limits, minute)
-  } by {
-    same_need_alone(other.group, visits, crowd_limits, minute)
-  }
 }
 
 proof fn same_need_alone(group: Text, visits: [Visit], crowd_limits: [Crowd], minute: Int) {

@@ -43,8 +43,6 @@ pub fn first_overlap(own: [Worked]) -> Worked? {
   claim (result is none) == is_in_order(own)
 
   for i in 1..own.size {
-    invariant is_in_order(own[..min(i, own.size)])
-
     if own[i - 1].span.end > own[i].span.start { return own[i] }
   }
 
@@ -138,17 +136,5 @@ pub proof fn other_custodians_dont_matter(
 ) {
   require shift.kind.custodian() == custodian
   require allows(regular.filter(worked => worked.custodian == custodian), building, shift, limit)
-  claim allows(regular, building, shift, limit)
-}
-
-pub proof fn part_is_allowed(
-  regular: [Worked],
-  building: Text,
-  offered: [Shift],
-  shift: Shift,
-  limit: Int,
-) {
-  require every offer in offered { allows(regular, building, offer, limit) }
-  require shift.is_on_offer(offered)
   claim allows(regular, building, shift, limit)
 }

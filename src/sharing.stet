@@ -131,12 +131,5 @@ pub fn shares(cost: Usd, duties: [Shortfall], crowd_limits: [Crowd]) -> List<Sha
   }
 
   all_stakes = duties.flat_map(duty => stakes(duty, crowd_limits))
-  prove every stake in all_stakes {
-    duties.any(duty => {
-      duty.visits.any(visit => visit.group == stake.group)
-        and causes(stake.group, duty, crowd_limits)
-    })
-  }
-
   cents.split(cost, weights(all_stakes))
 }

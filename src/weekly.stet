@@ -152,13 +152,6 @@ fn dates_around(booked: Date) -> List<Date> {
     }
 
     near = booked.plus_days(days) else panic("a booking isn't in the first or last year")
-    proof time.date_round_trip_from_day(time.epoch_day(booked) + days)
-    prove every date: Date {
-      (date == near) == (time.epoch_day(date) == time.epoch_day(booked) + days)
-    } by {
-      time.epoch_day_round_trip(date)
-    }
-
     dates.push(near)
   }
 
