@@ -53,6 +53,25 @@ test "an early start that clashes still works what the late stay leaves of the b
   ]
 }
 
+test "a custodian doesn't wait through a break when coming early would do" {
+  need = span(705, 720)
+  expect shifts([site("Lincoln", [visit("League", 200, need)], [late, early])])
+    == [Shift { ..early, span: need }, Shift { kind: :call_in, span: need }]
+}
+
+// Staying until 11:00 would save Lincoln $2.25, and cost Adams $90.
+test "a late stay gives way to an early start that saves more" {
+  planned = shifts([
+    site("Lincoln", [visit("Scouts", 10, hours(10, 14))], [late]),
+    site("Adams", [visit("Choir", 10, span(645, 720))], [early]),
+  ])
+  expect planned == [
+    Shift { ..late, span: span(600, 645) },
+    Shift { kind: :call_in, span: span(645, 840) },
+    Shift { ..early, span: span(645, 720) },
+  ]
+}
+
 // How many custodians a building is missing in each of 12 minutes.
 fn random_need(edit rng: Rng) -> List<Int> {
   var missing = List<Int>()
