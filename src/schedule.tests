@@ -72,11 +72,11 @@ test "a late stay gives way to an early start that saves more" {
   ]
 }
 
-// How many custodians a building is missing in each of 12 minutes.
+// How many custodians a building is missing in each of 8 minutes.
 fn random_need(edit rng: Rng) -> List<Int> {
   var missing = List<Int>()
-  while missing.size < 12 { missing += List.filled(1 + rng.below(4), rng.below(3)) }
-  missing[..12]
+  while missing.size < 8 { missing += List.filled(1 + rng.below(3), rng.below(3)) }
+  missing[..8]
 }
 
 fn visits_for(missing: [Int]) -> List<Visit> {
@@ -90,36 +90,42 @@ fn visits_for(missing: [Int]) -> List<Visit> {
   visits
 }
 
-test "a late stay is the cheapest for its building, and an early start for what's left" (
+// Ana's break is from minute 2 to minute 6, and she works at Lincoln before it.
+test "no other way to divide a break is cheaper, in one building or in two" (
   seed: u32,
+  is_one_building: Bool,
 ) {
   var rng = random.new(seed)
+  limit = 3 + rng.below(2)
   terms = Terms {
     extension_rate: HourlyRate(Usd(60 * (1 + rng.below(3)))),
-    max_extension_minutes: 8,
+    max_extension_minutes: Minutes(limit),
     call_in_rate: HourlyRate(Usd(60 * (2 + rng.below(3)))),
-    min_call_in_minutes: Minutes(rng.below(5)),
+    min_call_in_minutes: Minutes(rng.below(6)),
   }
 
-  // Ana leaves Lincoln at minute 2, and is due at Adams at minute 10.
-  stay = Shift { ..late, span: span(2, 10) }
-  start = Shift { ..early, span: span(2, 10) }
   (lincoln, adams) = (random_need(edit rng), random_need(edit rng))
-  plans = plan_buildings(
-    [site("Lincoln", visits_for(lincoln), [stay]), site("Adams", visits_for(adams), [start])],
-    [100],
-    terms,
-  )
-  costs = plans.map(plan => plan.extra_shifts.sum(extra => extra.cost.units))
-  expect costs[0] == lowest_cost(lincoln, [stay], terms)
-
-  kept = plans[0].extra_shifts.first_where(extra => extra.shift.kind == stay.kind)
-  free_from = kept?.shift.span.end else 2
-  rest: List<Shift> = if free_from < 10 {
-    [Shift { ..start, span: span(free_from, 10) }]
+  (stay, start) = (offered(late, 2, 2 + limit), offered(early, 6 - limit, 6))
+  all_sites: List<Site> = if is_one_building {
+    [site("Lincoln", visits_for(lincoln), stay + start)]
   } else {
-    []
+    [site("Lincoln", visits_for(lincoln), stay), site("Adams", visits_for(adams), start)]
   }
 
-  expect costs[1] == lowest_cost(adams, rest, terms)
+  // The late stay may use the break before each minute, and the early start the rest.
+  costs = List.filled_by(5, i => {
+    before = offered(late, 2, 2 + min(i, limit))
+    after = offered(early, max(2 + i, 6 - limit), 6)
+    if is_one_building {
+      lowest_cost(lincoln, before + after, terms)
+    } else {
+      lowest_cost(lincoln, before, terms) + lowest_cost(adams, after, terms)
+    }
+  })
+
+  expect costs.min() == shifts(all_sites, terms).sum(shift => terms.cost(shift).units)
+}
+
+fn offered(extension: Shift, start: Int, end: Int) -> List<Shift> {
+  if start < end { [Shift { ..extension, span: span(start, end) }] } else { [] }
 }
