@@ -22,7 +22,7 @@
 5. A custodian is paid for the whole shift, and for at least the minimum period when called in.
 6. No shift is extended past the limit, or into the same custodian's other work.
 7. The extra shifts are the cheapest that keep these rules, apart from rounding each to the cent, and
-   from the rule below on a short break.
+   from the rule below on short breaks that affect each other.
 
 ## Other rules
 - A custodian covers only the building that the shift is in.
@@ -31,8 +31,9 @@
 - A call-in is listed from the first minute that it's needed to the last, and is paid for at least
   the minimum. It waits through a gap, or through a regular shift, if that's cheaper than two.
 - Of two plans that cost the same, one with fewer shifts is preferred, or an extension to a call-in.
-- If staying late and coming early would overlap in one custodian's short break, the late stay is
-  kept, and the rest is covered another way. That may not be the cheapest way to divide the break.
+- If staying late and coming early would overlap in one custodian's short break, the break is divided
+  wherever is cheapest for the bookings within a day of it, and in a tie the late stay gets the time.
+  Such breaks are divided one at a time, so two that affect each other may not be at their cheapest.
 - Where extra shifts overlap, the longer one counts as the custodian who keeps the building open.
   That goes by the times that are listed, and in a tie to an extension, and then to the earlier start.
 - Half a cent of pay is rounded up. A shift's odd cents go to the shares that rounding down would cut

@@ -37,6 +37,14 @@ pub fn cheapest(shortfalls: [Shortfall], offers: [Shift], terms: Terms) -> List<
   shifts
 }
 
+// What `cheapest` makes as low as it can, which is the unrounded pay and the tokens.
+pub fn price(shifts: [Shift], terms: Terms) -> Int {
+  shifts.sum(shift => {
+    token = if shift.kind is :call_in { call_in_token } else { extension_token }
+    terms.rate(shift.kind).units * terms.paid_minutes(shift) + token
+  })
+}
+
 // The runs of shortfalls on each side of a longer gap don't affect each other.
 fn longest_useful_wait(terms: Terms) -> Int {
   // No extension reaches across such a gap.
@@ -82,9 +90,9 @@ fn cheapest_for_run(run: [Shortfall], offers: [Shift], terms: Terms) -> List<Shi
 
 // Lists the only times at which a cheapest shift has to start or end: where the need changes, where
 // an extension begins or runs out, and one minimum period before or after any of those.
-fn handover_times(window: Span, run: [Shortfall], offers: [Shift], terms: Terms) -> List<Int> {
-  proved require run.size > 0 and run[0].span.start == window.start
-  claim result.is_sorted() and result.has(window.start)
+pub fn handover_times(window: Span, run: [Shortfall], offers: [Shift], terms: Terms) -> List<Int> {
+  claim result.is_sorted()
+  claim if run.size > 0 and run[0].span.start == window.start { result.has(window.start) }
   claim every offer in offers {
     if window.start <= offer.span.start <= window.end { result.has(offer.span.start) }
   }
@@ -93,7 +101,8 @@ fn handover_times(window: Span, run: [Shortfall], offers: [Shift], terms: Terms)
   edges = (run.map(shortfall => shortfall.span) + offers.map(offer => offer.span)).flat_map(
     span => [span.start, span.end]
   )
-  prove edges.has(window.start) and every offer in offers { edges.has(offer.span.start) }
+  prove if run.size > 0 { edges.has(run[0].span.start) }
+  prove every offer in offers { edges.has(offer.span.start) }
   shifted = edges.map(time => time - minimum) + edges.map(time => time + minimum)
   var times = (edges + shifted).filter(time => window.start <= time <= window.end)
   times.sort()

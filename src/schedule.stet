@@ -2,8 +2,10 @@
 //
 // A custodian with a short break between two shifts could stay late after the first or come early
 // for the second, perhaps in another building. Both are on offer at first. If the plan takes both
-// and they overlap, the early start is limited to where the late stay ends, and it's planned again.
-import ./need { Crowd }
+// and they overlap, the break is divided at a handover, which neither may pass, and it's planned
+// again.
+import ./cover
+import ./need { Crowd, Shortfall }
 import ./overtime { Kind, Shift, Terms }
 import ./roster
 import ./sites { ExtraShift, Site }
@@ -13,6 +15,16 @@ pub data BuildingPlan { building: Text, extra_shifts: List<ExtraShift> }
 
 // Identifies an extension whatever its length, by the minute at which it joins its regular shift.
 data Anchor { kind: Kind, minute: Int }
+
+// A late stay and an early start that overlap in one break, and the buildings that they're in.
+data Clash { late: Anchor, early: Anchor, buildings: List<Text> }
+
+// What one building is short of near a break, and the extensions that are on offer there.
+data Needs { shortfalls: List<Shortfall>, offers: List<Shift> }
+
+// A handover is chosen for the needs within a day of its break. Without a bound, a building that's
+// never closed would have its whole year planned again for each minute that's tried.
+const nearby_minutes = 1440
 
 // True if each site has a plan that covers it, that extends shifts only as they're offered, and
 // that charges only for what it's short of.
@@ -48,14 +60,14 @@ pub fn plan_buildings(
   var handovers = Map<Anchor, Int>()
   loop {
     plans = all_sites.map(site => plan_building(site, handovers, crowd_limits, terms))
-    shifts = all_shifts(plans)
-    if roster.is_workable(shifts) { return plans }
+    if roster.is_workable(all_shifts(plans)) { return plans }
 
-    found = clashes(shifts)
+    found = clashes(plans)
     if found.is_empty() { panic("the extra shifts use one extension twice") }
-    for (late, early) in found {
-      handovers[anchor(late)] = late.span.end
-      handovers[anchor(early)] = late.span.end
+    for clash in found {
+      minute = cheapest_handover(clash, all_sites, handovers, crowd_limits, terms)
+      handovers[clash.late] = minute
+      handovers[clash.early] = minute
     }
   }
 }
@@ -108,17 +120,59 @@ fn narrowed(offer: Shift, handovers: Map<Anchor, Int>) -> Shift? {
 }
 
 // Returns each late stay that overlaps the same custodian's early start, with that start.
-fn clashes(shifts: [Shift]) -> List<(Shift, Shift)> {
-  by_kind = shifts.group_by(shift => shift.kind)
+fn clashes(plans: [BuildingPlan]) -> List<Clash> {
+  extras = plans.flat_map(plan => plan.extra_shifts)
+  by_kind = extras.group_by(extra => extra.shift.kind)
 
-  var found = List<(Shift, Shift)>()
-  for late in shifts {
-    :stay_late(custodian) = late.kind else continue
+  var found = List<Clash>()
+  for late in extras {
+    :stay_late(custodian) = late.shift.kind else continue
     early_starts = by_kind.get(:come_early(custodian)) else continue
-    if early_starts.first_where(early => early.span.overlaps(late.span)) is some(early) {
-      found.push((late, early))
-    }
+    early = early_starts.first_where(one => one.shift.span.overlaps(late.shift.span)) else continue
+    found.push(Clash {
+      late: anchor(late.shift),
+      early: anchor(early.shift),
+      buildings: [late.building, early.building],
+    })
   }
 
   found
+}
+
+// Returns the minute at which it's cheapest to divide the break, and the latest in a tie.
+fn cheapest_handover(
+  clash: Clash,
+  all_sites: [Site],
+  handovers: Map<Anchor, Int>,
+  crowd_limits: [Crowd],
+  terms: Terms,
+) -> Int {
+  the_break = Span { start: clash.late.minute, end: clash.early.minute }
+  window = Span { start: the_break.start - nearby_minutes, end: the_break.end + nearby_minutes }
+
+  var nearby = List<Needs>()
+  for site in all_sites {
+    if not clash.buildings.has(site.building) { continue }
+    nearby.push(Needs {
+      shortfalls: need.shortfalls(window, site.visits, crowd_limits, site.regular),
+      offers: site.offers
+        .filter(offer => offer.span.overlaps(window))
+        .filter_map(offer => narrowed(offer, handovers)),
+    })
+  }
+
+  minutes =
+    nearby.flat_map(needs => cover.handover_times(the_break, needs.shortfalls, needs.offers, terms))
+  prices = Set.of(minutes).keys().map(minute => {
+    handover = Map.of_pairs([(clash.late, minute), (clash.early, minute)])
+    (nearby.sum(needs => needs.lowest_price(handover, terms)), minute)
+  })
+
+  best = prices.min_by(((price, minute)) => (price, -minute)) else panic("a break has two ends")
+  best.1
+}
+
+fn Needs.lowest_price(self, handovers: Map<Anchor, Int>, terms: Terms) -> Int {
+  offers = @offers.filter_map(offer => narrowed(offer, handovers))
+  cover.price(cover.cheapest(@shortfalls, offers, terms), terms)
 }
