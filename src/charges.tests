@@ -45,3 +45,13 @@ test "a night when the clocks go back is paid for its extra hour" {
   given.bookings[0].to = clocks.ClockTime { minutes: 6 * 60 }
   expect plan(given).extra_shifts().map(extra => extra.paid_minutes) == [15 + 13 * 60 + 15]
 }
+
+test "a small letter doesn't move a name down the order, or cost its group the odd cent" {
+  var given = example_with("45.00", "45.01")
+  holiday = district.Booking { ..given.bookings[3], dates: given.bookings[3].dates[1..] }
+  given.bookings = [
+    district.Booking { ..holiday, group: "Band" },
+    district.Booking { ..holiday, group: "art club" },
+  ]
+  expect totals(given) == ["art club 67.52", "Band 67.51"]
+}
