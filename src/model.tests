@@ -6,7 +6,7 @@ import time { Date }
 import ./cents { Share }
 import ./charges
 import ./clocks { ClockTime }
-import ./district { Booking, Building, District, RegularShift, Room, SchoolTerm, Weekday }
+import ./district { Booking, Building, District, Name, RegularShift, Room, SchoolTerm, Weekday }
 import ./exhaustive { lowest_cost }
 import ./need { Crowd }
 import ./overtime { HourlyRate, Minutes, Shift, Terms, Usd }
@@ -332,6 +332,29 @@ fn check_reversed(seed: u32) {
   given = random_district(seed)
   expect charges.plan(District { ..given, bookings: given.bookings.reversed() }).bills
     == charges.plan(given).bills
+}
+
+fn respelled(edit rng: Rng, name: Str) -> Name {
+  spellings: List<Text> = [name.lower_ascii(), name.upper_ascii(), " {name} "]
+  Name(pick(edit rng, spellings))
+}
+
+test "the way that names are typed changes nothing but their spelling on the bills" (seed: u32) {
+  given = random_district(seed)
+  var rng = random.new(seed), retyped = copy given
+  for edit booking in retyped.bookings { booking.group = respelled(edit rng, booking.group) }
+  for _, edit building in retyped.buildings {
+    for edit shift in building.term_shifts {
+      shift.custodian = respelled(edit rng, shift.custodian)
+    }
+  }
+
+  expect accounts(retyped).lower_ascii() == accounts(given).lower_ascii()
+}
+
+fn accounts(given: District) -> Text {
+  plan = charges.plan(given)
+  "{plan.bills} {plan.extra_shifts().map(extra => extra.shares)}"
 }
 
 test "each share is the size that README.md and NOTES.md give it" (seed: u32) {
