@@ -39,8 +39,9 @@
 - Half a cent of pay is rounded up. A shift's odd cents go to the shares that rounding down would cut
   the most, and in a tie to the name that sorts first.
 - Every group that has a booked date gets a bill, even for $0.00.
-- Names of groups and custodians ignore case and the spaces around them. Two custodians anywhere in
-  the district need different names. Names of buildings and rooms have to match exactly.
+- Names of groups and custodians ignore case and the spaces around them, also when they're sorted.
+  Two custodians anywhere in the district need different names. Names of buildings and rooms have to
+  match exactly.
 - Two bookings may have the same room at once, and their crowds add up.
 - A clock time that happens twice means the first, and one that's skipped means the moment of the jump.
 - A booking or a shift can't be longer than from one clock time to the same on the next day. A whole

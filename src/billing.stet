@@ -1,4 +1,5 @@
 // Gathers the shares of the extra shifts into one bill for each group.
+import unicode
 import ./overtime { Shift, Usd }
 import ./sites { ExtraShift }
 
@@ -64,7 +65,7 @@ pub fn bills(groups: [Text], extras: [ExtraShift]) -> List<Bill> {
     one_bill_each(clear, unbilled, group)
   }
 
-  (owing + clear).sorted_by(bill => bill.group[..])
+  (owing + clear).sorted_by(bill => unicode.name_key(bill.group))
 }
 
 proof fn one_bill_each(all_bills: [Bill], names: [Text], group: Text) {

@@ -1,5 +1,6 @@
 // Divides money in proportion to weights of any size, and rounds only to the cent.
 import big { Nat }
+import unicode
 import ./overtime { Usd }
 
 pub data Weight { group: Text, size: Nat }
@@ -40,7 +41,7 @@ pub fn split(cost: Usd, weights: [Weight]) -> List<Share> {
     shares.push(Share { ..one.share, amount: Usd.units(one.share.amount.units + extra) })
   }
 
-  shares.sorted_by(share => share.group[..])
+  shares.sorted_by(share => unicode.name_key(share.group))
 }
 
 fn rounded_down(cost: Usd, weights: [Weight]) -> List<Rounded> {

@@ -4,6 +4,7 @@
 // needs. Each minute of a duty is divided among the groups that caused it, and a group pays for the
 // shift in proportion to its minutes.
 import big { Nat }
+import unicode
 import ./cents { Share, Weight }
 import ./need { Crowd, Shortfall, Visit }
 import ./overtime { Usd }
@@ -32,7 +33,7 @@ fn would_need_alone(group: Text, duty: Shortfall, crowd_limits: [Crowd]) -> Bool
   need.required(own, crowd_limits, duty.span.start) > duty.on_duty
 }
 
-// Returns each name once, in order.
+// Returns each name once.
 fn unique_names(take names: List<Text>) -> List<Text> {
   claim every name in result { (old names).has(name) }
   claim every name in old names { result.has(name) }
@@ -100,6 +101,7 @@ fn weights(all_stakes: [Stake]) -> List<Weight> {
   }
 
   unique_names(all_stakes.map(stake => stake.group))
+    .sorted_by(group => unicode.name_key(group))
     .map(group => Weight { group, size: weight_of(group, all_stakes, common) })
 }
 

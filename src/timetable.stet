@@ -1,6 +1,7 @@
 // Lays a district's bookings and weekly shifts out in real time, building by building.
 import time { Date }
 import tzdata
+import unicode
 import zone { Zone }
 import ./clocks
 import ./district { Booking, District }
@@ -116,9 +117,10 @@ pub fn lay_out(given: District) -> Timetable {
   local = tzdata.load(given.time_zone) else fail Problem.unknown_time_zone(given.time_zone)
   booked = visits_by_building(given, local)
 
-  // The offers' order settles ties between custodians, so it mustn't depend on the bookings.
+  // The offers' order settles ties between custodians, so it mustn't depend on the bookings, or on
+  // how a name is spelled.
   regular = weekly.regular_shifts(given, local)
-    .sorted_by(worked => (worked.custodian[..], worked.span.start))
+    .sorted_by(worked => (unicode.name_key(worked.custodian), worked.span.start))
   offered = offers_by_building(regular, given.overtime.max_extension_minutes)
   staffed = regular.group_by(worked => worked.building)
   sites = given.buildings.keys().map(name => Site {
