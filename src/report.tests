@@ -1,4 +1,6 @@
 import json
+import time
+import tzdata
 import ./district { District }
 
 const two_buildings: [u8] = embed "../examples/two_buildings.json"
@@ -23,4 +25,18 @@ test "each line of a report has its own building" {
       Adams    Sat 2027-01-16 08:30 to 09:00  Ana comes early   $30.00
 
     """
+}
+
+fn minute_of(written: Str) -> Int {
+  (time.parse(written) else panic("that's a time")).seconds() / 60
+}
+
+fn zone_named(name: Str) -> Zone { tzdata.load(name) else panic("that's a zone") }
+
+test "a time that the clocks show twice says which one it is" {
+  start = minute_of("2027-11-07T01:30:00-05:00")
+  chicago = zone_named("America/Chicago")
+  expect when(Span { start, end: start + 45 }, chicago) == "Sun 2027-11-07 01:30 CDT to 01:15 CST"
+  expect when(Span { start: start - 60, end: start + 90 }, chicago)
+    == "Sun 2027-11-07 00:30 to 02:00"
 }
