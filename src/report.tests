@@ -40,3 +40,23 @@ test "a time that the clocks show twice says which one it is" {
   expect when(Span { start: start - 60, end: start + 90 }, chicago)
     == "Sun 2027-11-07 00:30 to 02:00"
 }
+
+// The clocks go back at 02:00, by half an hour, at 01:00 and at midnight, and then forward.
+test "no two spans around a clock change are printed alike" {
+  (name, change) = each(
+    ("America/Chicago", "2027-11-07T07:00:00Z"),
+    ("Australia/Lord_Howe", "2027-04-03T15:00:00Z"),
+    ("America/Havana", "2027-11-07T05:00:00Z"),
+    ("America/Santiago", "2027-04-04T03:00:00Z"),
+    ("America/Chicago", "2027-03-14T08:00:00Z"),
+  )
+  (local, middle) = (zone_named(name), minute_of(change))
+  var printed = Set<Text>()
+  for start in middle - 120..middle + 120 by 15 {
+    for end in start + 15..middle + 135 by 15 {
+      line = when(Span { start, end }, local)
+      expect not printed.has(line)
+      printed.add(line)
+    }
+  }
+}
