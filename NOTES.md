@@ -44,6 +44,7 @@
   match exactly.
 - Two bookings may have the same room at once, and their crowds add up.
 - A clock time that happens twice means the first, and one that's skipped means the moment of the jump.
+  The report says which of the two it means, as in `01:15 CST`.
 - A booking or a shift can't be longer than from one clock time to the same on the next day. A whole
   day is 00:00 to 24:00.
 - These are refused: an unknown field, zone, building or room, a date that a booking lists twice, a

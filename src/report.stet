@@ -48,8 +48,14 @@ fn bill_table(bill: Bill, local: Zone) -> Text {
 fn when(span: Span, local: Zone) -> Text {
   (start, end) = (clocks.moment(span.start), clocks.moment(span.end))
   is_one_day = local.to_local(start).date == local.to_local(end).date
-  end_pattern = if is_one_day { "%H:%M" } else { "%a %F %H:%M" }
-  "{local.format("%a %F %H:%M", start)} to {local.format(end_pattern, end)}"
+  end_date = if is_one_day { "" } else { local.format("%a %F ", end) }
+  "{local.format("%a %F", start)} {clock(start, local)} to {end_date}{clock(end, local)}"
+}
+
+// A time that the clocks show twice says which one it is, as in "01:15 CST".
+fn clock(moment: Moment, local: Zone) -> Text {
+  is_shown_twice = local.to_moment(local.to_local(moment)) is :ambiguous(_, _)
+  local.format(if is_shown_twice { "%H:%M %Z" } else { "%H:%M" }, moment)
 }
 
 fn who(kind: Kind) -> Text {
