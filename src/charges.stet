@@ -74,6 +74,14 @@ pub fn plan(given: District) -> Plan fails timetable.Problem uses nothing {
   }
 }
 
+// The bills and the claims about them both start from this list, so it mustn't lose a shift.
 fn all_extra_shifts(buildings: [BuildingPlan]) -> List<ExtraShift> {
+  claim result.sum(extra => extra.cost.units)
+    == buildings.sum(one => one.extra_shifts.sum(extra => extra.cost.units))
+  claim every group: Text {
+    billing.cents_owed(group, result)
+      == buildings.sum(one => billing.cents_owed(group, one.extra_shifts))
+  }
+
   buildings.flat_map(building => building.extra_shifts)
 }

@@ -44,7 +44,13 @@ pub spec fn is_right_for(
   }
 }
 
+// The check that nobody is on two shifts at once sees only this list, so it mustn't lose one.
 pub fn all_shifts(plans: [BuildingPlan]) -> List<Shift> {
+  claim result.size == plans.sum(plan => plan.extra_shifts.size)
+  claim every plan in plans {
+    every extra in plan.extra_shifts { result.has(extra.shift) }
+  }
+
   plans.flat_map(plan => plan.extra_shifts.map(extra => extra.shift))
 }
 
