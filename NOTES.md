@@ -9,10 +9,18 @@
 - **Who pays for time that's paid but not needed,** such as the rest of a minimum period, or a wait
   between two bookings? The groups that caused the shift do, in the same proportions as for the
   needed time. So a group can pay more for its part of a shared shift than it would have paid alone,
-  though the groups together pay the least that they can.
+  though the groups together pay the least that they can. At the example's rates, with no time to
+  open up or clean, scouts alone from 09:00 to 13:00 pay $180. If a league needs a second custodian
+  from 11:00 to 11:30, the scouts pay $213.75, and the league only $56.25 of the $90 that it adds.
+  The alternative is to cap a group's bill at what it would have paid alone.
+- **Which of two equally cheap plans is used,** if they also have the same number and kinds of
+  shifts? Whichever the search finds first. The same district always gets the same plan, but writing
+  one booking as two can change it, and so move money between groups.
+- **Is the same booking listed twice a mistake?** It's taken as two crowds, which may need a second
+  custodian. The alternative is to refuse it.
 - **Are there other overtime terms?** There's one rate for extensions and one for call-ins. There's
   no Sunday or holiday premium, no longest call-in and no rest period, and there's always somebody
-  to call in.
+  to call in. So a building that's booked around the clock for a week gets one call-in of 168 hours.
 
 ## Rules that must always hold
 1. Every booked minute, including opening up and cleaning, has the required number of custodians.
