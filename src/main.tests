@@ -72,6 +72,15 @@ test "a mistake in the district exits with 1, and a file that can't be read with
   })
 }
 
+test "a booking that's entered twice is refused, and no plan is printed" with scenarios {
+  with_tool(() => {
+    league = samples.booking("League", "Gym", [12], "18:00", "20:00", 60)
+    message = "bookings[1]: its group already has that room on 2027-01-12, in bookings[0]"
+    expect run_command("", input: json.encode(samples.example_of([league, league])))
+      == CommandResult { exit_code: 1, stderr: "custodian-charges: {message}\n" }
+  })
+}
+
 // Changes one byte of the example, or truncates it there.
 test "damaged input is refused or planned, and never crashes" (position: u16, new_byte: u8?) {
   var input = copy example_json

@@ -1,6 +1,8 @@
 // Short ways to write the values that many tests need.
 import json
-import ./district { District }
+import time { Date }
+import ./clocks { ClockTime }
+import ./district { Booking, BookingDate, District, Name }
 import ./need { Crowd, Visit }
 import ./overtime { Terms }
 import ./spans { Span }
@@ -30,3 +32,23 @@ pub fn example_with(before: Str, after: Str) -> District {
   expect example_json.contains(before)
   json.decode_strict<District>(example_json.replace(before, after))
 }
+
+// A booking in the example's building, on some days of January 2027.
+pub fn booking(group: Name, room: Str, days: [Int], from: Str, to: Str, crowd: Crowd) -> Booking {
+  Booking {
+    group,
+    building: "Lincoln",
+    room,
+    dates: days.map(day => date("2027-01-{day.zero_pad(2)}")),
+    from: clock(from),
+    to: clock(to),
+    crowd,
+  }
+}
+
+pub fn date(text: Str) -> BookingDate { BookingDate(Date.parse(text) else panic("that's a date")) }
+
+fn clock(text: Str) -> ClockTime { ClockTime.read(text) else panic("that's a time") }
+
+// The example district, with only these bookings.
+pub fn example_of(bookings: [Booking]) -> District { District { ..example(), bookings } }
