@@ -16,8 +16,6 @@
 - **Which of two equally cheap plans is used,** if they also have the same number and kinds of
   shifts? Whichever the search finds first. The same district always gets the same plan, but writing
   one booking as two can change it, and so move money between groups.
-- **Is the same booking listed twice a mistake?** It's taken as two crowds, which may need a second
-  custodian. The alternative is to refuse it.
 - **Are there other overtime terms?** There's one rate for extensions and one for call-ins. There's
   no Sunday or holiday premium, no longest call-in and no rest period, and there's always somebody
   to call in. So a building that's booked around the clock for a week gets one call-in of 168 hours.
@@ -31,6 +29,8 @@
 6. No shift is extended past the limit, or into the same custodian's other work.
 7. The extra shifts are the cheapest that keep these rules, apart from rounding each to the cent, and
    from the rule below on short breaks that affect each other.
+8. No group is billed for having one room twice at once, and no district is refused for that unless
+   it's so.
 
 ## Other rules
 - A custodian covers only the building that the shift is in.
@@ -50,7 +50,11 @@
 - Names of groups and custodians ignore case and the spaces around them, also when they're sorted.
   Two custodians anywhere in the district need different names. Names of buildings and rooms have to
   match exactly.
-- Two bookings may have the same room at once, and their crowds add up.
+- Two groups may have one room at once, and one group may have two rooms. Their crowds add up.
+- A district is refused if one group has the same room of the same building twice at any real minute
+  of the booked times. Opening up and cleaning don't count, so one booking may start as another ends.
+  The message names the first booking that clashes with one before it, its first listed date that
+  does, and the first booking that this date clashes with. Any other mistake is reported first.
 - A clock time that happens twice means the first, and one that's skipped means the moment of the jump.
   The report says which of the two it means, as in `01:15 CST`.
 - A booking or a shift can't be longer than from one clock time to the same on the next day. A whole

@@ -1,8 +1,17 @@
 import ./clocks
-import ./samples { example, example_with }
+import ./samples { booking, example, example_of, example_with }
 
 fn totals(given: District) -> List<Text> {
   plan(given).bills.map(bill => "{bill.group} {bill.total}")
+}
+
+fn shifts(given: District) -> List<Text> {
+  planned = plan(given)
+  planned.extra_shifts().map(extra => {
+    ends = [extra.shift.span.start, extra.shift.span.end]
+    times = ends.map(minute => planned.clocks.format("%H:%M", clocks.moment(minute)))
+    "{extra.shift.kind.custodian() else "call-in"} {times.join("-")}"
+  })
 }
 
 // Tuesday: Ben stays 45 minutes to clean the gym, for 27.00.
@@ -54,4 +63,24 @@ test "a small letter doesn't move a name down the order, or cost its group the o
     district.Booking { ..holiday, group: "art club" },
   ]
   expect totals(given) == ["art club 67.52", "Band 67.51"]
+}
+
+test "a group's booking may start as its last one in that room ends" {
+  given = example_of([
+    booking("League", "Gym", [16], "09:00", "11:00", 60),
+    booking("League", "Gym", [16], "11:00", "13:00", 60),
+  ])
+  expect shifts(given) == ["call-in 08:45-13:45"]
+  expect totals(given) == ["League 225.00"]
+}
+
+test "crowds add up for one group in two rooms, and for two groups in one room" {
+  league = booking("League", "Gym", [12], "18:00", "20:00", 60)
+  two_rooms = example_of([league, district.Booking { ..league, room: "Library" }])
+  expect shifts(two_rooms) == ["call-in 18:00-20:00"]
+  expect totals(two_rooms) == ["League 135.00"]
+
+  two_groups = example_of([league, district.Booking { ..league, group: "Choir" }])
+  expect shifts(two_groups) == ["call-in 18:00-20:00"]
+  expect totals(two_groups) == ["Choir 67.50", "League 67.50"]
 }

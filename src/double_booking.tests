@@ -1,12 +1,61 @@
 import random { Rng }
-import time { Date }
 import tzdata
-import zone { Zone }
 import ./charges
 import ./clocks { ClockTime }
-import ./district { Booking, BookingDate, District, Name }
+import ./district { BookingDate, District, Name }
 import ./need { Crowd }
-import ./samples
+import ./samples { example_of }
+
+fn answer(given: District) -> Text {
+  _ = charges.plan(given) catch e { return "{e}" }
+  "planned"
+}
+
+fn in_gym(group: Name, days: [Int], from: Str, to: Str, crowd: Crowd = 60) -> Booking {
+  samples.booking(group, "Gym", days, from, to, crowd)
+}
+
+test "one minute of overlap is refused, however the group's name is typed" {
+  given = example_of([
+    in_gym("League", [12], "18:00", "20:00"),
+    samples.booking("Choir", "Library", [12], "18:00", "20:00", 10),
+    in_gym(" league ", [12], "19:59", "20:30", crowd: 5),
+  ])
+  expect answer(given)
+    == "bookings[2]: its group already has that room on 2027-01-12, in bookings[0]"
+}
+
+test "a booking that passes midnight clashes with one on the next morning" {
+  night = in_gym("Scouts", [15], "20:00", "08:00", crowd: 20)
+  mornings = in_gym("Scouts", [23, 16], "07:00", "09:00", crowd: 20)
+  expect answer(example_of([night, mornings]))
+    == "bookings[1]: its group already has that room on 2027-01-16, in bookings[0]"
+  expect answer(example_of([mornings, night]))
+    == "bookings[1]: its group already has that room on 2027-01-15, in bookings[0]"
+}
+
+test "bookings that overlap only in an hour that the clocks skip aren't refused" {
+  var given =
+    example_of([in_gym("Scouts", [], "01:00", "02:45"), in_gym("Scouts", [], "02:15", "04:00")])
+  for edit booking in given.bookings { booking.dates = [samples.date("2027-03-14")] }
+  expect answer(given) == "planned"
+}
+
+test "any other mistake is reported before a room that's booked twice" {
+  league = in_gym("League", [12], "18:00", "20:00")
+  (mistake, message) = each(
+    (Booking { ..league, building: "Adams" }, `there's no building named "Adams"`),
+    (Booking { ..league, room: "Pool" }, `its building has no room named "Pool"`),
+    (in_gym("League", [12, 12], "18:00", "20:00"), "2027-01-12 is listed twice"),
+    (
+      Booking { ..league, to: league.from },
+      "no time passes between its start and end on 2027-01-12",
+    ),
+  )
+  expect answer(example_of([league, league, mistake])) == "bookings[2]: {message}"
+  expect answer(District { ..samples.example_with("Ben", "Ana"), bookings: [league, league] })
+    == "Ana has two shifts at once on 2027-01-05"
+}
 
 // Bookings often meet, or miss or overlap by a minute. Some start in the hour of a clock change.
 const clock_minutes = [0, 1, 90, 120, 150, 181, 480, 1079, 1080, 1081, 1200, 1439, 1440]
@@ -50,11 +99,6 @@ fn expected_answer(bookings: [Booking], local: Zone) -> Text {
     }
   }
 
-  "planned"
-}
-
-fn answer(given: District) -> Text {
-  _ = charges.plan(given) catch e { return "{e}" }
   "planned"
 }
 

@@ -56,6 +56,26 @@ fn random_booking(edit rng: Rng) -> Booking {
   }
 }
 
+// A group can't have one room twice at once, so a booking that would is moved to a new room that
+// takes as long to clean. That leaves the building's needs as they were drawn.
+fn with_spare_rooms(take given: District) -> District {
+  for i in 0..given.bookings.size {
+    booking = given.bookings[i]
+    if not given.bookings[..i].any(other => is_double_booking(booking, other)) { continue }
+    edit building = given.buildings.get(booking.building) else panic("every building exists")
+    building.rooms["Spare {i}"] = building.rooms.get(booking.room) else panic("every room exists")
+    given.bookings[i].room = "Spare {i}"
+  }
+
+  given
+}
+
+fn is_double_booking(a: Booking, b: Booking) -> Bool {
+  (first, second) = (between(a.dates[0], a.from, a.to), between(b.dates[0], b.from, b.to))
+  (a.group, a.building, a.room) == (b.group, b.building, b.room)
+    and (has(first, second.start) or has(second, first.start))
+}
+
 fn random_district(seed: u32) -> District {
   var rng = random.new(seed), rosters: [List<RegularShift>; 2] = [[], []]
   add_random_shifts(edit rng, edit rosters)
@@ -75,7 +95,7 @@ fn random_district(seed: u32) -> District {
     }
   }
 
-  District {
+  with_spare_rooms(District {
     time_zone: "UTC",
     school_terms: [SchoolTerm { from: first_date, to: date_of(rng.below(5)) }],
     holidays: [date_of(rng.below(day_count))],
@@ -88,7 +108,7 @@ fn random_district(seed: u32) -> District {
     },
     buildings,
     bookings: List.filled_by(rng.below(9), _ => random_booking(edit rng)),
-  }
+  })
 }
 
 fn between(date: Date, from: ClockTime, to: ClockTime) -> Span {
@@ -416,7 +436,7 @@ fn random_hourly_district(seed: u32) -> District {
   }
 
   base_rate = pick(edit rng, [1, 1500])
-  District {
+  with_spare_rooms(District {
     time_zone: "UTC",
     school_terms: [SchoolTerm { from: first_date, to: date_of(day_count) }],
     holidays: [first_date],
@@ -439,7 +459,7 @@ fn random_hourly_district(seed: u32) -> District {
       ),
     ]),
     bookings,
-  }
+  })
 }
 
 // The search is given an hour for each of its minutes, at 60 times the rates.

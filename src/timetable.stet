@@ -5,6 +5,7 @@ import unicode
 import zone { Zone }
 import ./clocks
 import ./district { Booking, District }
+import ./double_booking { DoubleBooking }
 import ./need { Visit }
 import ./overtime { Minutes, Shift }
 import ./roster { Worked }
@@ -21,6 +22,7 @@ pub type Problem =
   | repeated_date(booking: Int, date: Date)
   | takes_no_time(booking: Int, date: Date)
   | overlapping_shifts(custodian: Text, date: Date)
+  | room_booked_twice(DoubleBooking)
 
 pub Problem is Shown {
   fn text(self) -> Text {
@@ -32,6 +34,8 @@ pub Problem is Shown {
       :takes_no_time(at, date) =>
         "bookings[{at}]: no time passes between its start and end on {date}"
       :overlapping_shifts(custodian, date) => "{custodian} has two shifts at once on {date}"
+      :room_booked_twice(DoubleBooking { booking, date, earlier }) =>
+        "bookings[{booking}]: its group already has that room on {date}, in bookings[{earlier}]"
     }
   }
 }
@@ -122,6 +126,12 @@ pub fn lay_out(given: District) -> Timetable {
   regular = weekly.regular_shifts(given, local)
     .sorted_by(worked => (unicode.name_key(worked.custodian), worked.span.start))
   offered = offers_by_building(regular, given.overtime.max_extension_minutes)
+
+  // Any other mistake in the district is reported before this one.
+  if double_booking.first(given.bookings, local) is some(twice) {
+    fail Problem.room_booked_twice(twice)
+  }
+
   staffed = regular.group_by(worked => worked.building)
   sites = given.buildings.keys().map(name => Site {
     building: name,
