@@ -1,4 +1,5 @@
 import ./clocks
+import ./report
 import ./samples { booking, example, example_of, example_with }
 
 fn totals(given: District) -> List<Text> {
@@ -83,4 +84,21 @@ test "crowds add up for one group in two rooms, and for two groups in one room" 
   two_groups = example_of([league, district.Booking { ..league, group: "Choir" }])
   expect shifts(two_groups) == ["call-in 18:00-20:00"]
   expect totals(two_groups) == ["Choir 67.50", "League 67.50"]
+}
+
+test "writing the scouts' afternoon in two parts doesn't change the choir's evening" {
+  evening: List<district.Booking> = [
+    booking("League", "Gym", [16], "18:30", "19:30", 350),
+    booking("Choir", "Library", [16], "17:30", "19:00", 60),
+  ]
+  whole = plan(example_of([booking("Scouts", "Library", [16], "11:30", "15:30", 20)] + evening))
+  parts: List<district.Booking> = [
+    booking("Scouts", "Library", [16], "11:30", "14:00", 20),
+    booking("Scouts", "Library", [16], "14:00", "15:30", 20),
+  ]
+  expect report.text(plan(example_of(parts + evening))) == report.text(whole)
+  expect whole.extra_shifts().map(extra => extra.shift.kind)
+    == List.filled(4, overtime.Kind.call_in)
+  expect whole.cost() == 607.50
+  expect whole.bills[2].group == "Scouts" and whole.bills[2].total == 202.50
 }
