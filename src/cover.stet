@@ -88,6 +88,20 @@ fn cheapest_for_run(run: [Shortfall], offers: [Shift], terms: Terms) -> List<Shi
   extended + network.trimmed(chosen_call_ins(call_ins, flows), extended, missing)
 }
 
+spec fn missing_at(run: [Shortfall], minute: Int) -> Int {
+  run.sum(one => if one.span.start <= minute < one.span.end {
+    one.required - one.on_duty
+  } else {
+    0
+  })
+}
+
+// True if the number of missing custodians changes at `minute`, or an offer starts or ends there.
+spec fn is_edge(run: [Shortfall], offers: [Shift], minute: Int) -> Bool {
+  missing_at(run, minute) != missing_at(run, minute - 1)
+    or any offer in offers { offer.span.start == minute or offer.span.end == minute }
+}
+
 // Lists the only times at which a cheapest shift has to start or end: where the need changes, where
 // an extension begins or runs out, and one minimum period before or after any of those.
 pub fn handover_times(window: Span, run: [Shortfall], offers: [Shift], terms: Terms) -> List<Int> {
@@ -95,6 +109,18 @@ pub fn handover_times(window: Span, run: [Shortfall], offers: [Shift], terms: Te
   claim if run.size > 0 and run[0].span.start == window.start { result.has(window.start) }
   claim every offer in offers {
     if window.start <= offer.span.start <= window.end { result.has(offer.span.start) }
+  }
+
+  // These times settle ties between equally cheap plans. So they follow from how many custodians
+  // are missing at each minute, and not from where one booking ends and the next begins.
+  spec period = terms.min_call_in_minutes
+  claim every time: Int {
+    if window.start < time < window.end {
+      result.has(time)
+        == (is_edge(run, offers, time)
+          or is_edge(run, offers, time - period)
+          or is_edge(run, offers, time + period))
+    }
   }
 
   minimum = terms.min_call_in_minutes

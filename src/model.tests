@@ -354,6 +354,36 @@ fn check_reversed(seed: u32) {
     == charges.plan(given).bills
 }
 
+// Divides a booking at random minutes. A part that starts after midnight has the next day's date.
+fn random_parts(edit rng: Rng, booking: Booking) -> List<Booking> {
+  Span { start, end } = between(booking.dates[0], booking.from, booking.to)
+  inside = List.filled_by(rng.below(4), _ => start + rng.below(end - start))
+  cuts = Set.of(inside + [start, end]).keys().sorted()
+  List.filled_by(cuts.size - 1, i => Booking {
+    ..booking,
+    dates: [date_of((cuts[i] - midnight(first_date)) / 1440)],
+    from: ClockTime { minutes: cuts[i].floor_mod(1440) },
+    to: ClockTime { minutes: cuts[i + 1].floor_mod(1440) },
+  })
+}
+
+fn check_divided(edit rng: Rng, given: District) {
+  var bookings = given.bookings.flat_map(booking => random_parts(edit rng, booking))
+  rng.shuffle(edit bookings)
+  (whole, divided) = (charges.plan(given), charges.plan(District { ..given, bookings }))
+  expect divided.buildings == whole.buildings
+  expect divided.bills == whole.bills
+}
+
+// Few districts have two cheapest plans, so each seed tries several.
+test "dividing bookings into parts changes no extra shift and no bill" (seed: u32) {
+  var rng = random.new(seed)
+  for _ in 0..5 {
+    check_divided(edit rng, random_district(u32(rng.below(1 << 32))))
+    check_divided(edit rng, random_hourly_district(u32(rng.below(1 << 32))))
+  }
+}
+
 fn respelled(edit rng: Rng, name: Str) -> Name {
   spellings: List<Text> = [name.lower_ascii(), name.upper_ascii(), " {name} "]
   Name(pick(edit rng, spellings))
