@@ -13,9 +13,6 @@
   open up or clean, scouts alone from 09:00 to 13:00 pay $180. If a league needs a second custodian
   from 11:00 to 11:30, the scouts pay $213.75, and the league only $56.25 of the $90 that it adds.
   The alternative is to cap a group's bill at what it would have paid alone.
-- **Which of two equally cheap plans is used,** if they also have the same number and kinds of
-  shifts? Whichever the search finds first. The same district always gets the same plan, but writing
-  one booking as two can change it, and so move money between groups.
 - **Are there other overtime terms?** There's one rate for extensions and one for call-ins. There's
   no Sunday or holiday premium, no longest call-in and no rest period, and there's always somebody
   to call in. So a building that's booked around the clock for a week gets one call-in of 168 hours.
@@ -31,6 +28,7 @@
    from the rule below on short breaks that affect each other.
 8. No group is billed for having one room twice at once, and no district is refused for that unless
    it's so.
+9. Writing a booking as two, back to back, changes nobody's shift or bill.
 
 ## Other rules
 - A custodian covers only the building that the shift is in.
@@ -39,6 +37,8 @@
 - A call-in is listed from the first minute that it's needed to the last, and is paid for at least
   the minimum. It waits through a gap, or through a regular shift, if that's cheaper than two.
 - Of two plans that cost the same, one with fewer shifts is preferred, or an extension to a call-in.
+  Any other tie goes to the plan that the search finds first. The search sees how many custodians are
+  missing at each minute, and not how the bookings were written.
 - If staying late and coming early would overlap in one custodian's short break, the break is divided
   wherever is cheapest for the bookings within a day of it, and in a tie the late stay gets the time.
   Such breaks are divided one at a time, so two that affect each other may not be at their cheapest.

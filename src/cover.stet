@@ -106,7 +106,8 @@ spec fn is_edge(run: [Shortfall], offers: [Shift], minute: Int) -> Bool {
 // an extension begins or runs out, and one minimum period before or after any of those.
 pub fn handover_times(window: Span, run: [Shortfall], offers: [Shift], terms: Terms) -> List<Int> {
   claim result.is_sorted()
-  claim if run.size > 0 and run[0].span.start == window.start { result.has(window.start) }
+  claim result.has(window.start) and result.has(window.end)
+  claim every time in result { window.start <= time <= window.end }
   claim every offer in offers {
     if window.start <= offer.span.start <= window.end { result.has(offer.span.start) }
   }
@@ -124,16 +125,27 @@ pub fn handover_times(window: Span, run: [Shortfall], offers: [Shift], terms: Te
   }
 
   minimum = terms.min_call_in_minutes
-  edges = (run.map(shortfall => shortfall.span) + offers.map(offer => offer.span)).flat_map(
-    span => [span.start, span.end]
-  )
-  prove if run.size > 0 { edges.has(run[0].span.start) }
+  edges = changes_in_need(run) + offers.flat_map(offer => [offer.span.start, offer.span.end])
   prove every offer in offers { edges.has(offer.span.start) }
   shifted = edges.map(time => time - minimum) + edges.map(time => time + minimum)
-  var times = (edges + shifted).filter(time => window.start <= time <= window.end)
+  var times = (edges + shifted).filter(time => window.is_split_by(time))
+  times += [window.start, window.end]
   times.sort()
   times.dedup()
   times
+}
+
+// Lists the minutes at which the number of missing custodians changes. A shortfall also ends
+// wherever a booking comes or goes, so the next may be missing just as many.
+fn changes_in_need(run: [Shortfall]) -> List<Int> {
+  var steps = Map<Int, Int>()
+  for shortfall in run {
+    steps.get_or_insert(shortfall.span.start, 0) += shortfall.missing()
+    steps.get_or_insert(shortfall.span.end, 0) -= shortfall.missing()
+  }
+
+  steps.retain((_, step) => step != 0)
+  steps.keys()
 }
 
 // Node i stands for `times[i]`, and any other nodes come after those. An edge's number is its
