@@ -102,6 +102,12 @@ spec fn is_edge(run: [Shortfall], offers: [Shift], minute: Int) -> Bool {
     or any offer in offers { offer.span.start == minute or offer.span.end == minute }
 }
 
+spec fn is_handover_time(run: [Shortfall], offers: [Shift], minimum: Int, time: Int) -> Bool {
+  is_edge(run, offers, time)
+    or is_edge(run, offers, time - minimum)
+    or is_edge(run, offers, time + minimum)
+}
+
 // Lists the only times at which a cheapest shift has to start or end: where the need changes, where
 // an extension begins or runs out, and one minimum period before or after any of those.
 pub fn handover_times(window: Span, run: [Shortfall], offers: [Shift], terms: Terms) -> List<Int> {
@@ -114,32 +120,52 @@ pub fn handover_times(window: Span, run: [Shortfall], offers: [Shift], terms: Te
 
   // These times settle ties between equally cheap plans. So they follow from how many custodians
   // are missing at each minute, and not from where one booking ends and the next begins.
-  spec period = terms.min_call_in_minutes
   claim every time: Int {
     if window.start < time < window.end {
-      result.has(time)
-        == (is_edge(run, offers, time)
-          or is_edge(run, offers, time - period)
-          or is_edge(run, offers, time + period))
+      result.has(time) == is_handover_time(run, offers, terms.min_call_in_minutes, time)
     }
   }
 
   minimum = terms.min_call_in_minutes
   edges = changes_in_need(run) + offers.flat_map(offer => [offer.span.start, offer.span.end])
   prove every offer in offers { edges.has(offer.span.start) }
+  prove every time: Int { edges.has(time) == is_edge(run, offers, time) }
   shifted = edges.map(time => time - minimum) + edges.map(time => time + minimum)
-  var times = (edges + shifted).filter(time => window.is_split_by(time))
+  prove every time: Int {
+    shifted.has(time) == (edges.has(time + minimum) or edges.has(time - minimum))
+  }
+
+  candidates = edges + shifted
+  prove every time: Int {
+    candidates.has(time) == is_handover_time(run, offers, minimum, time)
+  }
+
+  var times = candidates.filter(time => window.is_split_by(time))
   times += [window.start, window.end]
+  prove every time: Int {
+    if window.start < time < window.end { times.has(time) == candidates.has(time) }
+  }
+
+  spec unsorted = times
   times.sort()
   times.dedup()
+  prove every time: Int { times.has(time) == unsorted.has(time) }
   times
 }
 
 // Lists the minutes at which the number of missing custodians changes. A shortfall also ends
 // wherever a booking comes or goes, so the next may be missing just as many.
 fn changes_in_need(run: [Shortfall]) -> List<Int> {
+  claim every minute: Int {
+    result.has(minute) == (missing_at(run, minute) != missing_at(run, minute - 1))
+  }
+
   var steps = Map<Int, Int>()
-  for shortfall in run {
+  for i, shortfall in run {
+    invariant every minute: Int {
+      (steps.get(minute) else 0) == missing_at(run[..i], minute) - missing_at(run[..i], minute - 1)
+    }
+
     steps.get_or_insert(shortfall.span.start, 0) += shortfall.missing()
     steps.get_or_insert(shortfall.span.end, 0) -= shortfall.missing()
   }
