@@ -13,27 +13,97 @@ pub data DoubleBooking { booking: Int, date: Date, earlier: Int }
 // One group's use of one room, however the group's name is spelled.
 data Rental { group_key: Text, building: Text, room: Text }
 
+spec fn is_held_at(booking: Booking, date: Date, minute: Int, local: Zone) -> Bool {
+  clocks.span_on(date, booking.from, booking.to, local) is some(event)
+    and event.start <= minute < event.end
+}
+
+spec fn is_same_rental(a: Booking, b: Booking) -> Bool {
+  unicode.name_key(a.group) == unicode.name_key(b.group)
+    and a.building == b.building
+    and a.room == b.room
+}
+
+// True if `other` gives the same group the same room, at some minute of `booking` on that date.
+pub spec fn is_clash(booking: Booking, date: Date, other: Booking, local: Zone) -> Bool {
+  is_same_rental(other, booking) and any day in other.dates {
+    any minute: Int {
+      is_held_at(booking, date, minute, local) and is_held_at(other, day, minute, local)
+    }
+  }
+}
+
+pub spec fn has_no_clash(bookings: [Booking], local: Zone) -> Bool {
+  every i in 0..bookings.size {
+    every j in 0..i {
+      every date in bookings[i].dates { not is_clash(bookings[i], date, bookings[j], local) }
+    }
+  }
+}
+
+pub spec fn DoubleBooking.is_true_of(self, bookings: [Booking], local: Zone) -> Bool {
+  0 <= @earlier < @booking < bookings.size
+    and (any date in bookings[@booking].dates { date == @date })
+    and is_clash(bookings[@booking], @date, bookings[@earlier], local)
+}
+
 // Returns the first booking that clashes with one before it, with its first listed date that does,
 // and the first booking that this date clashes with.
 pub fn first(bookings: [Booking], local: Zone) -> DoubleBooking? {
+  claim if result is some(twice) {
+    twice.is_true_of(bookings, local)
+  } else {
+    has_no_clash(bookings, local)
+  }
+
   var diaries = Map<Rental, Diary>()
   for position, booking in bookings {
+    invariant has_no_clash(bookings[..position], local)
+    invariant every done in bookings[..position] {
+      every key: Rental {
+        if key.is_for(done) {
+          diaries.get(key) is some(own) and is_written_in(done, own, local)
+        }
+      }
+    }
+
     edit taken = diaries.get_or_insert(rental(booking), Diary())
+    prove every done in bookings[..position] {
+      if is_same_rental(done, booking) { is_written_in(done, taken, local) }
+    }
+
     if booking.dates.first_where(date => is_taken(booking, date, taken, local)) is some(date) {
       earlier = bookings[..position].find_where(other => clashes(booking, date, other, local))
         else panic("a diary only has the times of earlier bookings")
       return DoubleBooking { booking: position, date, earlier }
     }
 
-    for date in booking.dates {
-      if event_on(booking, date, local) is some(event) { taken.add(event) }
+    prove every date in booking.dates {
+      every minute: Int {
+        not (is_held_at(booking, date, minute, local) and taken.holds(minute))
+      }
     }
+
+    prove every other in bookings[..position] {
+      every date in booking.dates { not is_clash(booking, date, other, local) }
+    }
+
+    prove has_no_clash(bookings[..position + 1], local)
+    write_in(booking, edit taken, local)
   }
 
   none
 }
 
+spec fn Rental.is_for(self, booking: Booking) -> Bool {
+  @group_key == unicode.name_key(booking.group)
+    and @building == booking.building
+    and @room == booking.room
+}
+
 fn rental(booking: Booking) -> Rental {
+  claim result.is_for(booking)
+
   Rental {
     group_key: unicode.name_key(booking.group),
     building: booking.building,
@@ -46,11 +116,57 @@ fn event_on(booking: Booking, date: Date, local: Zone) -> Span? {
 }
 
 fn is_taken(booking: Booking, date: Date, taken: Diary, local: Zone) -> Bool {
+  claim result == any minute: Int {
+    is_held_at(booking, date, minute, local) and taken.holds(minute)
+  }
+
   event_on(booking, date, local) is some(event) and taken.overlaps(event)
 }
 
+spec fn is_written_in(booking: Booking, taken: Diary, local: Zone) -> Bool {
+  every date in booking.dates {
+    every minute: Int {
+      if is_held_at(booking, date, minute, local) { taken.holds(minute) }
+    }
+  }
+}
+
+fn write_in(booking: Booking, edit taken: Diary, local: Zone) {
+  claim every minute: Int {
+    taken.holds(minute)
+      == ((old taken).holds(minute)
+        or any date in booking.dates { is_held_at(booking, date, minute, local) })
+  }
+
+  for i, date in booking.dates {
+    invariant every minute: Int {
+      taken.holds(minute)
+        == ((old taken).holds(minute)
+          or any done in booking.dates[..i] { is_held_at(booking, done, minute, local) })
+    }
+
+    if event_on(booking, date, local) is some(event) { taken.add(event) }
+  }
+}
+
 fn clashes(booking: Booking, date: Date, other: Booking, local: Zone) -> Bool {
+  claim result == is_clash(booking, date, other, local)
+
   rental(other) == rental(booking)
-    and event_on(booking, date, local) is some(event)
-    and other.dates.any(day => event_on(other, day, local) is some(held) and held.overlaps(event))
+    and other.dates.any(day => are_at_once(booking, date, other, day, local))
+}
+
+fn are_at_once(booking: Booking, date: Date, other: Booking, day: Date, local: Zone) -> Bool {
+  claim result == any minute: Int {
+    is_held_at(booking, date, minute, local) and is_held_at(other, day, minute, local)
+  }
+
+  event = event_on(booking, date, local) else return false
+  held = event_on(other, day, local) else return false
+  spec later_start = max(event.start, held.start)
+  prove if event.overlaps(held) {
+    is_held_at(booking, date, later_start, local) and is_held_at(other, day, later_start, local)
+  }
+
+  event.overlaps(held)
 }

@@ -118,6 +118,12 @@ pub fn lay_out(given: District) -> Timetable {
 
   claim if succeeds { weekly.is_the_roster(result.regular, given, result.clocks) }
 
+  // No group has one room twice at once, and no district is refused for that unless it's so.
+  claim if succeeds { double_booking.has_no_clash(given.bookings, result.clocks) }
+  claim if fails Problem.room_booked_twice(twice) {
+    tzdata.load(given.time_zone) is some(named) and twice.is_true_of(given.bookings, named)
+  }
+
   local = tzdata.load(given.time_zone) else fail Problem.unknown_time_zone(given.time_zone)
   booked = visits_by_building(given, local)
 
@@ -144,6 +150,7 @@ pub fn lay_out(given: District) -> Timetable {
 }
 
 fn visits_by_building(given: District, local: Zone) -> Map<Text, List<Visit>> {
+  claim never fails Problem.room_booked_twice(_)
   claim if succeeds {
     every booking in given.bookings { given.buildings.has(booking.building) }
   }
@@ -174,6 +181,7 @@ fn visits_by_building(given: District, local: Zone) -> Map<Text, List<Visit>> {
 
 // Each custodian's shifts have to be in order of their starts.
 fn offers_by_building(regular: [Worked], limit: Minutes) -> Map<Text, List<Shift>> {
+  claim never fails Problem.room_booked_twice(_)
   claim if succeeds { are_allowed(result, regular, limit) }
   claim if succeeds {
     every worked in regular { is_offered(worked, result, regular, limit) }
@@ -235,6 +243,7 @@ fn visits(given: District, position: Int, group: Str, local: Zone) -> List<Visit
   require 0 <= position < given.bookings.size
 
   spec asked = given.bookings[position]
+  claim never fails Problem.room_booked_twice(_)
   claim if succeeds {
     given.buildings.has(asked.building)
       and result.size == asked.dates.size
