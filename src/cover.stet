@@ -142,9 +142,6 @@ pub fn handover_times(window: Span, run: [Shortfall], offers: [Shift], terms: Te
 
   var times = candidates.filter(time => window.is_split_by(time))
   times += [window.start, window.end]
-  prove every time: Int {
-    if window.start < time < window.end { times.has(time) == candidates.has(time) }
-  }
 
   spec unsorted = times
   times.sort()

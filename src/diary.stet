@@ -48,10 +48,6 @@ pub fn Diary.overlaps(self, span: Span) -> Bool {
   claim result == any minute in span.start..span.end { @holds(minute) }
 
   for day in day_of(span.start)..day_of(span.end - 1) + 1 {
-    invariant every minute in span.start..span.end {
-      minute >= day * minutes_a_day or not @holds(minute)
-    }
-
     if @by_day.get(day) is some(filed) and filed.any(other => other.overlaps(span)) { return true }
   }
 

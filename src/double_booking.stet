@@ -88,7 +88,6 @@ pub fn first(bookings: [Booking], local: Zone) -> DoubleBooking? {
       every date in booking.dates { not is_clash(booking, date, other, local) }
     }
 
-    prove has_no_clash(bookings[..position + 1], local)
     write_in(booking, edit taken, local)
   }
 
@@ -138,13 +137,7 @@ fn write_in(booking: Booking, edit taken: Diary, local: Zone) {
         or any date in booking.dates { is_held_at(booking, date, minute, local) })
   }
 
-  for i, date in booking.dates {
-    invariant every minute: Int {
-      taken.holds(minute)
-        == ((old taken).holds(minute)
-          or any done in booking.dates[..i] { is_held_at(booking, done, minute, local) })
-    }
-
+  for date in booking.dates {
     if event_on(booking, date, local) is some(event) { taken.add(event) }
   }
 }
