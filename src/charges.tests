@@ -77,6 +77,8 @@ test "a group's booking may start as its last one in that room ends" {
 
 test "crowds add up for one group in two rooms, and for two groups in one room" {
   league = booking("League", "Gym", [12], "18:00", "20:00", 60)
+  expect totals(example_of([league])) == ["League 0.00"]
+
   two_rooms = example_of([league, district.Booking { ..league, room: "Library" }])
   expect shifts(two_rooms) == ["call-in 18:00-20:00"]
   expect totals(two_rooms) == ["League 135.00"]

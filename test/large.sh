@@ -39,3 +39,12 @@ total=$(cents '^Total' all)
 test "$total" -gt 0
 test "$total" = "$(($(cents '^Total' one) * 100))"
 test "$total" = "$(cents '^Bill for' all)"
+
+# A booking that's entered again is found, with the whole year between the two.
+again='{"group": "group 0", "building": "School 0", "room": "Gym", "crowd": 1,'
+again="$again"' "dates": ["2027-01-01"], "from": "08:29", "to": "09:00"}'
+code=0
+district 100 | sed "\$s/^/,$again/" | "$PROGRAM" > out 2> err || code=$?
+test "$code" = 1
+test ! -s out
+grep -qF 'bookings[100800]: its group already has that room on 2027-01-01, in bookings[0]' err
