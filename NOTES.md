@@ -1,21 +1,11 @@
 # Notes
 
 ## Open questions about the spec
-- **Is cleaning time a wait or a workload?** It's taken as time that a custodian has to be in the
-  building. Two rooms that end together, with 30 minutes of cleaning each, keep one custodian for
-  30 minutes and not for 60.
-- **Does a crowd count by room or by building?** By building. The crowds of all the events that are
-  under way are added up.
-- **Who pays for time that's paid but not needed,** such as the rest of a minimum period, or a wait
-  between two bookings? The groups that caused the shift do, in the same proportions as for the
-  needed time. So a group can pay more for its part of a shared shift than it would have paid alone,
-  though the groups together pay the least that they can. At the example's rates, with no time to
-  open up or clean, scouts alone from 09:00 to 13:00 pay $180. If a league needs a second custodian
-  from 11:00 to 11:30, the scouts pay $213.75, and the league only $56.25 of the $90 that it adds.
-  The alternative is to cap a group's bill at what it would have paid alone.
-- **Are there other overtime terms?** There's one rate for extensions and one for call-ins. There's
-  no Sunday or holiday premium, no longest call-in and no rest period, and there's always somebody
-  to call in. So a building that's booked around the clock for a week gets one call-in of 168 hours.
+- **Should the rosters be read as a whole?** Only the shifts within a week of a listed date are read,
+  and a booking that's divided after midnight lists one more date. That moves no shift and no money,
+  but it can bring a custodian's overlapping shifts into view, and so get the district refused. If the
+  rosters spell one custodian in two ways, it can also change which spelling is printed. Reading them
+  whole would end both, but would change which districts are refused, and with what message.
 
 ## Rules that must always hold
 1. Every booked minute, including opening up and cleaning, has the required number of custodians.
@@ -33,6 +23,15 @@
 ## Other rules
 - A custodian covers only the building that the shift is in.
 - Opening up and cleaning need one custodian, whatever the crowd.
+- Cleaning is a wait, and not a workload. Two rooms that end together, with 30 minutes of cleaning
+  each, keep one custodian for 30 minutes.
+- Crowds count by building: those of all the events that are under way are added up.
+- There's one rate for extensions and one for call-ins. There's no Sunday or holiday premium, no
+  longest call-in and no rest period, and there's always somebody to call in.
+- Time that's paid but not needed, such as the rest of a minimum period or a wait between bookings, is
+  shared in the same proportions as the shift's needed time.
+- A bill isn't capped at what the group would pay alone. Two crowds that only pass a limit together
+  would each be capped at nothing, and their custodian would go unpaid.
 - An extension has no minimum, and includes any wait between the regular shift and the booking.
 - A call-in is listed from the first minute that it's needed to the last, and is paid for at least
   the minimum. It waits through a gap, or through a regular shift, if that's cheaper than two.
