@@ -1,11 +1,7 @@
 # Notes
 
 ## Open questions about the spec
-- **Should the rosters be read as a whole?** Only the shifts within a week of a listed date are read,
-  and a booking that's divided after midnight lists one more date. That moves no shift and no money,
-  but it can bring a custodian's overlapping shifts into view, and so get the district refused. If the
-  rosters spell one custodian in two ways, it can also change which spelling is printed. Reading them
-  whole would end both, but would change which districts are refused, and with what message.
+None.
 
 ## Rules that must always hold
 1. Every booked minute, including opening up and cleaning, has the required number of custodians.
@@ -19,6 +15,10 @@
 8. No group is billed for having one room twice at once, and no district is refused for that unless
    it's so.
 9. Writing a booking as two, back to back, changes nobody's shift or bill.
+10. Every minute that's worked on a premium day is paid with that premium, once.
+11. A group that needed a shift only on days without a premium pays none of its premium, unless nobody
+    needed it on a day with one.
+12. No call-in is longer than the district allows.
 
 ## Other rules
 - A custodian covers only the building that the shift is in.
@@ -26,8 +26,19 @@
 - Cleaning is a wait, and not a workload. Two rooms that end together, with 30 minutes of cleaning
   each, keep one custodian for 30 minutes.
 - Crowds count by building: those of all the events that are under way are added up.
-- There's one rate for extensions and one for call-ins. There's no Sunday or holiday premium, no
-  longest call-in and no rest period, and there's always somebody to call in.
+- There's one rate for extensions and one for call-ins. There's no rest period, and there's always
+  somebody to call in.
+- Each paid minute, waits included, earns the premium of its own local date, on top of either rate. A
+  holiday earns the higher of its weekday's premium and the holiday premium.
+- A short call-in is paid for one unbroken minimum period that includes its listed time, placed
+  wherever costs least.
+- The longest call-in is in real minutes, waits included. The one that takes over needs no overlap, and
+  has its own minimum. Extensions keep their own limit.
+- A shift's cost is rounded once. Its ordinary part is what it would cost with no premiums, and the
+  rest is its premium.
+- The two parts are divided separately, each with its own odd cents. For the premium, each needed
+  minute is weighted by its date's premium. If none has one, the premium goes by the same minutes as
+  the ordinary part, and not by that part's rounded shares.
 - Time that's paid but not needed, such as the rest of a minimum period or a wait between bookings, is
   shared in the same proportions as the shift's needed time.
 - A bill isn't capped at what the group would pay alone. Two crowds that only pass a limit together
@@ -54,6 +65,9 @@
   of the booked times. Opening up and cleaning don't count, so one booking may start as another ends.
   The message names the first booking that clashes with one before it, its first listed date that
   does, and the first booking that this date clashes with. Any other mistake is reported first.
+- Rosters are read only within a week of a listed date. A booking that's divided after midnight lists
+  one more date, so it can bring a custodian's overlapping shifts into view, or change which of a
+  custodian's spellings is printed.
 - A clock time that happens twice means the first, and one that's skipped means the moment of the jump.
   The report says which of the two it means, as in `01:15 CST`.
 - A booking or a shift can't be longer than from one clock time to the same on the next day. A whole
@@ -62,4 +76,5 @@
   booking or shift with the same start and end, and one custodian's overlapping shifts within a week
   of a booking.
 - Rates are $0.01 to $1,000 an hour, lengths of time are 0 to 1,440 minutes, a crowd is 1 to
-  1,000,000, and bookings are in the years 1 to 9998.
+  1,000,000, and bookings are in the years 1 to 9998. A premium is $0 to $1,000 an hour. The longest
+  call-in is 60 to 1,440 minutes, and no less than the minimum.
