@@ -39,6 +39,11 @@ pub fn span_on(date: Date, from: ClockTime, to: ClockTime, clocks: Zone) -> Span
   if start < end { Span { start, end } } else { none }
 }
 
+// Returns the real time from a date's midnight to the next, or none if the clocks skip all of it.
+pub fn whole_day(date: Date, clocks: Zone) -> Span? {
+  span_on(date, ClockTime { minutes: 0 }, ClockTime { minutes: 1440 }, clocks)
+}
+
 // A time that the clocks show twice is the first, and one that they skip is the moment when they
 // jump. So a later clock time is never an earlier minute, and shifts that meet on paper really do.
 fn minute_at(date: Date, minutes_after_midnight: Int, clocks: Zone) -> Int {

@@ -5,6 +5,7 @@ import unicode
 import ./clocks { ClockTime }
 import ./need { Crowd }
 import ./overtime { Minutes, Terms }
+import ./premiums { Premium, Premiums }
 
 pub data District {
   time_zone: Text,  // an IANA name, such as America/Chicago
@@ -71,4 +72,29 @@ pub fn District.shifts_on(self, building: Building, date: Date) -> List<RegularS
   roster = if is_term_time { building.term_shifts } else { building.vacation_shifts }
   weekday = Weekday.all[date.weekday() - 1]
   roster.filter(shift => shift.days.has(weekday))
+}
+
+// The premium for that day of the week, or on a holiday the higher of that and the holiday premium.
+pub spec fn District.premium_for(self, date: Date) -> Premium {
+  listed = @overtime.premiums
+  by_weekday = match date.weekday() {
+    1 => listed.mon
+    2 => listed.tue
+    3 => listed.wed
+    4 => listed.thu
+    5 => listed.fri
+    6 => listed.sat
+    else => listed.sun
+  }
+
+  is_holiday = any holiday in @holidays { holiday == date }
+  if is_holiday and listed.holiday > by_weekday { listed.holiday } else { by_weekday }
+}
+
+pub fn District.premium_on(self, date: Date) -> Premium {
+  claim result == @premium_for(date)
+
+  Premiums { mon, tue, wed, thu, fri, sat, sun, holiday } = @overtime.premiums
+  by_weekday = [mon, tue, wed, thu, fri, sat, sun][date.weekday() - 1]
+  if @holidays.has(date) { max(by_weekday, holiday) } else { by_weekday }
 }

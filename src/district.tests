@@ -34,3 +34,30 @@ test "a value that makes no sense is refused, with its place" {
     == `line 4: holiday isn't allowed here. Did you mean holidays?`
   expect refusal(`"Library": {`, `"Gym": {`) == `"buildings.*.rooms.*, line 15": appears twice`
 }
+
+fn refusal_of(fields: Str) -> Text {
+  _ = samples.example_adding(fields) catch e { return "{e}" }
+  "accepted"
+}
+
+test "a premium that's out of range, or for no known day, is refused with its place" {
+  expect refusal_of(`"premiums": {"sun": 0, "holiday": 1000}`) == "accepted"
+  expect refusal_of(each(`"premiums": {"sun": -1}`, `"premiums": {"sun": 1000.01}`))
+    == `"overtime.premiums.sun": must be 0 to 1000`
+  expect refusal_of(`"premiums": {"holiday": 1.005}`)
+    == `"overtime.premiums.holiday": must have at most 2 digits after the point`
+  expect refusal_of(`"premiums": {"sunday": 15}`)
+    == `"overtime.premiums": line 10: the name at column 46 isn't allowed here. Did you mean sun?`
+  expect refusal_of(`"premiums": {"sun": 15, "sun": 20}`)
+    == `"overtime.premiums.sun": appears twice`
+}
+
+test "a date has its weekday's premium, and a holiday has the higher of the two alone" {
+  var given = samples.example_adding(
+    `"premiums": {"mon": 1, "tue": 2, "wed": 3, "thu": 4, "fri": 5, "sat": 6, "sun": 7, "holiday": 4.5}`
+  )
+  week = List.filled_by(7, i => samples.date("2027-01-{11 + i}"))
+  expect week.map(date => given.premium_on(date).units) == [100, 200, 300, 400, 500, 600, 700]
+  given.holidays = week.map(date => date)
+  expect week.map(date => given.premium_on(date).units) == [450, 450, 450, 450, 500, 600, 700]
+}

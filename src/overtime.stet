@@ -1,5 +1,6 @@
 // The district's overtime terms, and what an extra shift costs under them.
 import json { Json }
+import ./premiums { Premiums }
 import ./spans { Span }
 
 pub type Usd = Decimal(2)
@@ -13,6 +14,7 @@ pub data Terms {
   max_extension_minutes: Minutes,  // at each end of a regular shift
   call_in_rate: HourlyRate,
   min_call_in_minutes: Minutes,
+  premiums: Premiums = Premiums {},
 }
 
 Terms is Json

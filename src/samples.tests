@@ -52,3 +52,6 @@ fn clock(text: Str) -> ClockTime { ClockTime.read(text) else panic("that's a tim
 
 // The example district, with only these bookings.
 pub fn example_of(bookings: [Booking]) -> District { District { ..example(), bookings } }
+
+// The example district, with more fields in its overtime terms.
+pub fn example_adding(fields: Str) -> District { example_with(": 180\n", ": 180, {fields}\n") }

@@ -3,12 +3,19 @@ import ./cents { Share }
 import ./cover
 import ./need { Crowd, Shortfall, Visit }
 import ./overtime { Shift, Terms, Usd }
+import ./premiums { PremiumDay }
 import ./sharing
 import ./spans { Span }
 
 // A building's timetable. `regular` has a span for each regular shift, and each of the `offers` is
 // the longest that one of those may be extended at one end.
-pub data Site { building: Text, visits: List<Visit>, regular: List<Span>, offers: List<Shift> }
+pub data Site {
+  building: Text,
+  visits: List<Visit>,
+  regular: List<Span>,
+  offers: List<Shift>,
+  premium_days: List<PremiumDay> = [],
+}
 
 pub type ExtraShift {
   pub readonly building: Text,

@@ -117,6 +117,11 @@ pub fn lay_out(given: District) -> Timetable {
   }
 
   claim if succeeds { weekly.is_the_roster(result.regular, given, result.clocks) }
+  claim if succeeds {
+    every site in result.sites {
+      weekly.are_the_premium_days(site.premium_days, given, result.clocks)
+    }
+  }
 
   // No group has one room twice at once, and no district is refused for that unless it's so.
   claim if succeeds { double_booking.has_no_clash(given.bookings, result.clocks) }
@@ -139,11 +144,13 @@ pub fn lay_out(given: District) -> Timetable {
   }
 
   staffed = regular.group_by(worked => worked.building)
+  premium_days = weekly.premium_days(given, local)
   sites = given.buildings.keys().map(name => Site {
     building: name,
     visits: booked.get(name) else [],
     regular: staffed.get(name)?.map(worked => worked.span) else [],
     offers: offered.get(name) else [],
+    premium_days,
   })
 
   Timetable { clocks: local, sites, regular }

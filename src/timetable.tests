@@ -75,3 +75,15 @@ test "a refusal says what's wrong and where" {
     == "bookings[2]: no time passes between its start and end on 2027-01-16"
   expect Problem.overlapping_shifts("Ana", day).text() == "Ana has two shifts at once on 2027-01-16"
 }
+
+test "a premium day runs from one local midnight to the next" {
+  var given = samples.example_adding(`"premiums": {"sun": 15, "holiday": 30}`)
+  days = lincoln(given).premium_days.sorted_by(day => day.date)
+  expect days.map(day => "{day.date} {day.premium}")
+    == ["2027-01-10 15.00", "2027-01-17 15.00", "2027-01-18 30.00", "2027-01-24 15.00"]
+  expect days[1].span == Span { start: minute(17, "00:00"), end: minute(18, "00:00") }
+
+  given.bookings.truncate(1)
+  given.bookings[0].dates = [samples.date("2027-03-15"), samples.date("2027-11-08")]
+  expect lincoln(given).premium_days.map(day => day.span.minutes() / 60) == [23, 24, 25, 24]
+}

@@ -1,8 +1,9 @@
-// Repeats the district's weekly shifts on each date that's near a booking.
+// Repeats the district's weekly shifts and premiums on each date that's near a booking.
 import time { Date }
 import zone { Zone }
 import ./clocks
 import ./district { Booking, District }
+import ./premiums { PremiumDay, Premiums }
 import ./roster { Worked }
 import ./spans { Span }
 import ./spellings { Spellings }
@@ -117,6 +118,39 @@ fn worked_on(
   }
 
   found
+}
+
+// True if `days` has each date with a premium within a week of a booking once, and no others.
+pub spec fn are_the_premium_days(days: [PremiumDay], given: District, local: Zone) -> Bool {
+  (every day in days {
+    day.premium == given.premium_for(day.date) and clocks.whole_day(day.date, local) == day.span
+  })
+    and every date: Date {
+      days.count(day => day.date == date)
+        == Int(is_within_a_week(date, given.bookings) and earns_a_premium(date, given, local))
+    }
+}
+
+spec fn earns_a_premium(date: Date, given: District, local: Zone) -> Bool {
+  given.premium_for(date) > 0 and clocks.whole_day(date, local) is not none
+}
+
+// Lists the dates near a booking that have a premium. No paid minute is further away, since a
+// minimum period is no longer than a day either.
+pub fn premium_days(given: District, local: Zone) -> List<PremiumDay> {
+  claim are_the_premium_days(result, given, local)
+
+  if given.overtime.premiums == Premiums {} { return [] }
+
+  var days = List<PremiumDay>()
+  for date in nearby_dates(given.bookings) {
+    premium = given.premium_on(date)
+    if premium == 0 { continue }
+    span = clocks.whole_day(date, local) else continue
+    days.push(PremiumDay { date, span, premium })
+  }
+
+  days
 }
 
 fn nearby_dates(bookings: [Booking]) -> Set<Date> {
