@@ -16,6 +16,9 @@ pub fn Plan.extra_shifts(self) -> List<ExtraShift> { all_extra_shifts(@buildings
 
 pub fn Plan.cost(self) -> Usd { @extra_shifts().sum(extra => extra.cost) }
 
+// The part of the cost that's owed to premium days.
+pub fn Plan.premium(self) -> Usd { @extra_shifts().sum(extra => extra.premium) }
+
 pub fn plan(given: District) -> Plan fails timetable.Problem uses nothing {
   // A district whose timetable can be laid out gets a plan that covers it and charges it rightly.
   claim if timetable.lay_out(given) returns laid_out {

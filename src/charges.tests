@@ -1,6 +1,6 @@
 import ./clocks
 import ./report
-import ./samples { booking, example, example_of, example_with }
+import ./samples { booking, contract_of, example, example_of, example_with }
 
 fn totals(given: District) -> List<Text> {
   plan(given).bills.map(bill => "{bill.group} {bill.total}")
@@ -103,4 +103,36 @@ test "writing the scouts' afternoon in two parts doesn't change the choir's even
     == List.filled(4, overtime.Kind.call_in)
   expect whole.cost() == 607.50
   expect whole.bills[2].group == "Scouts" and whole.bills[2].total == 202.50
+}
+
+// Each extra shift's times, paid minutes, cost and premium.
+fn costs(given: District) -> List<Text> {
+  times = shifts(given)
+  extras = plan(given).extra_shifts()
+  List.filled_by(extras.size, i => {
+    "{times[i]} {extras[i].paid_minutes} {extras[i].cost} {extras[i].premium}"
+  })
+}
+
+test "the example's call-in on the holiday earns a premium, and its shifts stay as they were" {
+  given = contract_of(example().bookings)
+  expect shifts(given) == shifts(example())
+  expect costs(given)[3] == "call-in 09:45-11:45 180 225.00 90.00"
+  expect (plan(given).cost(), plan(given).premium()) == (657.00, 90.00)
+}
+
+test "a Sunday that's a holiday too earns the higher premium alone" {
+  var given = contract_of([booking("Choir", "Library", [17], "10:00", "11:30", 20)])
+  expect costs(given) == ["call-in 09:45-11:45 180 180.00 45.00"]
+  given.holidays.push(samples.date("2027-01-17"))
+  expect costs(given) == ["call-in 09:45-11:45 180 225.00 90.00"]
+}
+
+test "a short call-in near midnight has its minimum on the cheaper side" {
+  expect costs(contract_of([booking("Choir", "Library", [16], "23:00", "00:15", 20)]))
+    == ["call-in 22:45-00:30 180 142.50 7.50"]
+  expect costs(contract_of([booking("Choir", "Library", [17], "22:15", "22:45", 20)]))
+    == ["call-in 22:00-23:00 180 180.00 45.00"]
+  expect costs(contract_of([booking("Choir", "Library", [24], "22:15", "22:45", 20)]))
+    == ["call-in 22:00-23:00 180 165.00 30.00"]
 }

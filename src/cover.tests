@@ -72,7 +72,7 @@ test "the highest rate and the longest periods fit the network's costs" {
   }
 
   shifts = cheapest([short(hours(0, 25)), short(hours(73, 98))], [late(hours(0, 24))], terms)
-  expect shifts.sum(shift => terms.cost(shift)) == 50_000
+  expect shifts.sum(shift => terms.cost(shift, [])) == 50_000
 }
 
 test "no other choice of shifts is cheaper" (seed: u32) { check_cheapest(seed, longest_need: 5) }
@@ -114,5 +114,5 @@ fn check_cheapest(seed: u32, longest_need: Int) {
     expect shifts.count(shift => shift.span.holds(minute)) >= count
   }
 
-  expect shifts.sum(shift => terms.cost(shift)).units == lowest_cost(missing, offers, terms)
+  expect shifts.sum(shift => terms.cost(shift, [])).units == lowest_cost(missing, offers, terms)
 }

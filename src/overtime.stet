@@ -1,6 +1,6 @@
 // The district's overtime terms, and what an extra shift costs under them.
 import json { Json }
-import ./premiums { Premiums }
+import ./premiums { PremiumDay, Premiums }
 import ./spans { Span }
 
 pub type Usd = Decimal(2)
@@ -62,21 +62,31 @@ pub fn Terms.paid_minutes(self, shift: Shift) -> Int {
 }
 
 // True if `cost` is the pay for the whole shift, or for the minimum period if that's longer and
-// it's a call-in. It's rounded to the nearest cent, and half a cent goes to the custodian.
-pub spec fn Terms.is_pay_for(self, shift: Shift, cost: Usd) -> Bool {
+// it's a call-in, with the premiums that those minutes earn. It's rounded once, to the nearest
+// cent, and half a cent goes to the custodian.
+pub spec fn Terms.is_pay_for(self, shift: Shift, days: [PremiumDay], cost: Usd) -> Bool {
   worked = shift.span.end - shift.span.start
-  sixtieths_of_a_cent = if shift.kind is :call_in {
-    @call_in_rate.units * max(worked, @min_call_in_minutes)
+  (rate, paid) = if shift.kind is :call_in {
+    (@call_in_rate, max(worked, @min_call_in_minutes))
   } else {
-    @extension_rate.units * worked
+    (@extension_rate, worked)
   }
 
-  -30 < cost.units * 60 - sixtieths_of_a_cent <= 30
+  any premium: Int {
+    premiums.is_least_earned(premium, days, shift.span, paid)
+      and -30 < cost.units * 60 - (rate.units * paid + premium) <= 30
+  }
 }
 
-pub fn Terms.cost(self, shift: Shift) -> Usd {
-  claim @is_pay_for(shift, result)
+// In sixtieths of a cent, which is cents an hour times minutes.
+pub fn Terms.unrounded_pay(self, shift: Shift, days: [PremiumDay]) -> Int {
+  paid = @paid_minutes(shift)
+  @rate(shift.kind).units * paid + premiums.least_earned(days, shift.span, paid)
+}
+
+pub fn Terms.cost(self, shift: Shift, days: [PremiumDay]) -> Usd {
+  claim @is_pay_for(shift, days, result)
   claim result >= 0
 
-  (@rate(shift.kind) * @paid_minutes(shift)).div(60, :half_up)
+  Usd.units(@unrounded_pay(shift, days)).div(60, :half_up)
 }

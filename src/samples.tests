@@ -5,6 +5,7 @@ import ./clocks { ClockTime }
 import ./district { Booking, BookingDate, District, Name }
 import ./need { Crowd, Visit }
 import ./overtime { Terms }
+import ./premiums { Premium, PremiumDay }
 import ./spans { Span }
 
 pub const usual_terms = Terms {
@@ -21,6 +22,11 @@ pub fn hours(start: Int, end: Int) -> Span { span(start * 60, end * 60) }
 // A visit that takes no time to open up for or to clean after.
 pub fn visit(group: Str, crowd: Crowd, event: Span) -> Visit {
   Visit { group, crowd, event, stay: event }
+}
+
+// Only the timetable looks at a premium day's date, so any will do.
+pub fn premium_day(when: Span, premium: Premium) -> PremiumDay {
+  PremiumDay { date: date("2027-01-17"), span: when, premium }
 }
 
 pub const example_json: [u8] = embed "../examples/district.json"
@@ -55,3 +61,10 @@ pub fn example_of(bookings: [Booking]) -> District { District { ..example(), boo
 
 // The example district, with more fields in its overtime terms.
 pub fn example_adding(fields: Str) -> District { example_with(": 180\n", ": 180, {fields}\n") }
+
+pub const contract_fields = `"premiums": {"sun": 15.00, "holiday": 30.00}`
+
+// The example district under a contract with premiums, with only these bookings.
+pub fn contract_of(bookings: [Booking]) -> District {
+  District { ..example_adding(contract_fields), bookings }
+}

@@ -123,7 +123,7 @@ test "no other way to divide a break is cheaper, in one building or in two" (
     }
   })
 
-  expect costs.min() == shifts(all_sites, terms).sum(shift => terms.cost(shift).units)
+  expect costs.min() == shifts(all_sites, terms).sum(shift => terms.cost(shift, []).units)
 }
 
 fn offered(extension: Shift, start: Int, end: Int) -> List<Shift> {

@@ -22,6 +22,7 @@ pub type ExtraShift {
   pub readonly shift: Shift,
   pub readonly paid_minutes: Int,
   pub readonly cost: Usd,
+  pub readonly premium: Usd,  // the part of the cost that's owed to premium days
   pub readonly shares: List<Share>,
 }
   // The groups' shares add up to the cost, to the cent, and nobody gains by one.
@@ -65,7 +66,8 @@ pub spec fn Site.is_rightly_charged(
   terms: Terms,
 ) -> Bool {
   extra.building == @building
-    and terms.is_pay_for(extra.shift, extra.cost)
+    and terms.is_pay_for(extra.shift, @premium_days, extra.cost)
+    and terms.is_pay_for(extra.shift, [], Usd.units(extra.cost.units - extra.premium.units))
     and every share in extra.shares { @is_short_for(share.group, extra.shift.span, crowd_limits) }
     and every share in extra.shares { @is_caused_by(share.group, extra.shift.span, crowd_limits) }
 }
@@ -112,7 +114,8 @@ fn Site.charge(
   claim result.shift == shift and @is_rightly_charged(result, crowd_limits, terms)
 
   duties = need.shortfalls(shift.span, @visits, crowd_limits, staff)
-  cost = terms.cost(shift)
+  cost = terms.cost(shift, @premium_days)
+  premium = cost - terms.cost(shift, [])
   prove every duty in duties { sharing.is_needed(duty, crowd_limits) } by {
     need.only_those_present_matter("", @visits, crowd_limits, duty.on_duty, duty.span.start)
   }
@@ -136,5 +139,6 @@ fn Site.charge(
     prove need.is_short_at(@visits, crowd_limits, staff, duty.span.start)
   }
 
-  ExtraShift { building: @building, shift, paid_minutes: terms.paid_minutes(shift), cost, shares }
+  paid_minutes = terms.paid_minutes(shift)
+  ExtraShift { building: @building, shift, paid_minutes, cost, premium, shares }
 }
