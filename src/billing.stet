@@ -3,10 +3,11 @@ import unicode
 import ./overtime { Shift, Usd }
 import ./sites { ExtraShift }
 
-// A group's share of one extra shift.
-pub data Line { group: Text, building: Text, shift: Shift, amount: Usd }
+// A group's share of one extra shift. Here and in a bill, `premium` is the part that's owed to
+// premium days.
+pub data Line { group: Text, building: Text, shift: Shift, amount: Usd, premium: Usd }
 
-pub data Bill { group: Text, lines: List<Line>, total: Usd }
+pub data Bill { group: Text, lines: List<Line>, total: Usd, premium: Usd }
 
 pub spec fn cents_owed(group: Text, extras: [ExtraShift]) -> Int {
   extras.sum(extra => extra.shares.sum(share => if share.group == group {
@@ -23,12 +24,15 @@ pub spec fn every_line(extras: [ExtraShift]) -> [Line] {
     building: extra.building,
     shift: extra.shift,
     amount: share.amount,
+    premium: share.premium,
   }))
 }
 
-// True if the bill lists its group's shares and no others, each with its own shift and building.
+// True if the bill lists its group's shares and no others, each with its own shift and building,
+// and its premium is theirs.
 pub spec fn Bill.is_itemized_from(self, extras: [ExtraShift]) -> Bool {
   @lines == every_line(extras).filter(line => line.group == @group)
+    and @premium.units == @lines.sum(line => line.premium.units)
 }
 
 // Returns the bills in order of name. Each of the `groups` gets one, even if it owes nothing.
@@ -80,8 +84,14 @@ proof fn one_bill_each(all_bills: [Bill], names: [Text], group: Text) {
 fn bill_of(group: Text, lines: [Line]) -> Bill {
   claim result.group == group and result.lines == lines
   claim result.total.units == lines.sum(line => line.amount.units)
+  claim result.premium.units == lines.sum(line => line.premium.units)
 
-  Bill { group, lines, total: lines.sum(line => line.amount) }
+  Bill {
+    group,
+    lines,
+    total: lines.sum(line => line.amount),
+    premium: lines.sum(line => line.premium),
+  }
 }
 
 proof fn total_of_own_lines(lines: [Line], group: Text) {
@@ -104,6 +114,7 @@ fn lines_of(extras: [ExtraShift]) -> List<Line> {
       building: extra.building,
       shift: extra.shift,
       amount: share.amount,
+      premium: share.premium,
     })
   }
 

@@ -5,7 +5,8 @@ import ./overtime { Usd }
 
 pub data Weight { group: Text, size: Nat }
 
-pub data Share { group: Text, amount: Usd }
+// `premium` is the part of the amount that's owed to premium days.
+pub data Share { group: Text, amount: Usd, premium: Usd = 0 }
 
 // A share that has been rounded down, and a measure of how much that cut from it.
 data Rounded { share: Share, cut: Nat }
@@ -27,6 +28,7 @@ pub fn split(cost: Usd, weights: [Weight]) -> List<Share> {
   require cost >= 0, not weights.is_empty()
   claim result.sum(share => share.amount.units) == cost.units
   claim every share in result { share.amount >= 0 and is_in_proportion(share, cost, weights) }
+  claim every share in result { share.premium == 0 }
 
   var rounded = rounded_down(cost, weights)
   rounded.sort_with((a, b) => a.cut.compare(b.cut) > 0)
@@ -42,6 +44,30 @@ pub fn split(cost: Usd, weights: [Weight]) -> List<Share> {
   }
 
   shares.sorted_by(share => unicode.name_key(share.group))
+}
+
+// Adds each group's share of a premium to its share of the ordinary cost, and keeps their order.
+pub fn with_premiums(ordinary: [Share], of_premium: [Share]) -> List<Share> {
+  proved require every share in ordinary { share.amount >= 0 and share.premium == 0 }
+  proved require every share in of_premium { share.amount >= 0 }
+  claim result.sum(share => share.premium.units) == of_premium.sum(share => share.amount.units)
+  claim result.sum(share => share.amount.units)
+    == ordinary.sum(share => share.amount.units) + of_premium.sum(share => share.amount.units)
+  claim every share in result {
+    0 <= share.premium <= share.amount
+      and (of_premium.any(part => part.group == share.group)
+        or (share.premium == 0 and ordinary.any(part => part.group == share.group)))
+  }
+
+  var shares = copy ordinary
+  for part in of_premium {
+    edit share = shares.first_where(one => one.group == part.group)
+      else panic("whoever needed a shift has a share of its ordinary cost")
+    share.amount += part.amount
+    share.premium += part.amount
+  }
+
+  shares
 }
 
 fn rounded_down(cost: Usd, weights: [Weight]) -> List<Rounded> {

@@ -114,11 +114,18 @@ fn costs(given: District) -> List<Text> {
   })
 }
 
+fn owed(given: District) -> List<Text> {
+  plan(given).bills.map(bill => "{bill.group} {bill.total} {bill.premium}")
+}
+
 test "the example's call-in on the holiday earns a premium, and its shifts stay as they were" {
   given = contract_of(example().bookings)
   expect shifts(given) == shifts(example())
   expect costs(given)[3] == "call-in 09:45-11:45 180 225.00 90.00"
   expect (plan(given).cost(), plan(given).premium()) == (657.00, 90.00)
+  expect owed(given)
+    == ["Basketball League 387.00 0.00", "Chess Club 0.00 0.00", "Troop 12 270.00 90.00"]
+  expect plan(given).bills[2].lines.map(line => line.premium) == [0.00, 90.00]
 }
 
 test "a Sunday that's a holiday too earns the higher premium alone" {
@@ -135,4 +142,13 @@ test "a short call-in near midnight has its minimum on the cheaper side" {
     == ["call-in 22:00-23:00 180 180.00 45.00"]
   expect costs(contract_of([booking("Choir", "Library", [24], "22:15", "22:45", 20)]))
     == ["call-in 22:00-23:00 180 165.00 30.00"]
+}
+
+test "a Saturday dance pays nothing extra because the scouts stay on into Sunday" {
+  given = contract_of([
+    booking("Dance", "Gym", [16], "19:15", "22:15", 20),
+    booking("Scouts", "Library", [16], "22:15", "01:45", 20),
+  ])
+  expect costs(given) == ["call-in 19:00-02:00 420 345.00 30.00"]
+  expect owed(given) == ["Dance 157.50 0.00", "Scouts 187.50 30.00"]
 }

@@ -25,6 +25,10 @@ pub spec fn premium_at(days: [PremiumDay], minute: Int) -> Int {
   days.sum(day => if day.span.start <= minute < day.span.end { day.premium.units } else { 0 })
 }
 
+pub spec fn falls_on(days: [PremiumDay], span: Span) -> Bool {
+  any minute in span.start..span.end { premium_at(days, minute) > 0 }
+}
+
 // What some minutes earn, in sixtieths of a cent, when each gets the premium of its own date.
 pub spec fn earned_from(days: [PremiumDay], start: Int, minutes: Int) -> Int {
   if minutes <= 0 {

@@ -2,14 +2,16 @@
 //
 // A shift's duties are the shortfalls in which its custodian is the next one that the building
 // needs. Each minute of a duty is divided among the groups that caused it, and a group pays for the
-// shift in proportion to its minutes.
+// shift in proportion to its minutes. The shift's premium is divided separately, with each minute
+// weighted by the premium of its date.
 import big { Nat }
 import unicode
 import ./cents { Share, Weight }
 import ./need { Crowd, Shortfall, Visit }
 import ./overtime { Usd }
+import ./premiums { PremiumDay }
 
-// A group's part of a duty, which is `parts / divisor` minutes.
+// A group's part of a duty, which is `parts / divisor` of the unit that the duty is weighed in.
 data Stake { group: Text, parts: Int, divisor: Int }
 
 // True if the group would need this custodian even if it had the building to itself.
@@ -45,7 +47,7 @@ fn unique_names(take names: List<Text>) -> List<Text> {
 
 // The groups that would need the custodian on their own share a duty equally. If there are none,
 // it's the combined crowd that needs one, and the groups in that crowd share by head count.
-fn stakes(duty: Shortfall, crowd_limits: [Crowd]) -> List<Stake> {
+fn stakes(duty: Shortfall, weight: Int, crowd_limits: [Crowd]) -> List<Stake> {
   claim every stake in result { duty.visits.any(visit => visit.group == stake.group) }
 
   // A group that the others on duty are enough for never pays for a group that they aren't enough
@@ -58,13 +60,10 @@ fn stakes(duty: Shortfall, crowd_limits: [Crowd]) -> List<Stake> {
     every stake in result { causes(stake.group, duty, crowd_limits) }
   }
 
-  // Every minute of the duty is divided in full.
-  claim every stake in result {
-    result.sum(other => other.parts) == (duty.span.end - duty.span.start) * stake.divisor
-  }
+  // The duty is divided in full.
+  claim every stake in result { result.sum(other => other.parts) == weight * stake.divisor }
 
   minute = duty.span.start
-  minutes = duty.span.minutes()
   groups = unique_names(duty.visits.map(visit => visit.group))
   alone = groups.filter(group => would_need_alone(group, duty, crowd_limits))
   prove every visit in duty.visits {
@@ -73,21 +72,27 @@ fn stakes(duty: Shortfall, crowd_limits: [Crowd]) -> List<Stake> {
   }
 
   if not alone.is_empty() {
-    return alone.map(group => Stake { group, parts: minutes, divisor: alone.size })
+    return alone.map(group => Stake { group, parts: weight, divisor: alone.size })
   }
 
   people = need.crowd(duty.visits, minute)
-  proof head_counts_add_up(duty.visits, minute, minutes)
+  proof head_counts_add_up(duty.visits, minute, weight)
   duty.visits
     .filter(visit => visit.event.holds(minute))
-    .map(visit => Stake { group: visit.group, parts: minutes * visit.crowd, divisor: people })
+    .map(visit => Stake { group: visit.group, parts: weight * visit.crowd, divisor: people })
 }
 
-proof fn head_counts_add_up(visits: [Visit], minute: Int, minutes: Int) {
+proof fn head_counts_add_up(visits: [Visit], minute: Int, weight: Int) {
   claim visits
       .filter(visit => visit.event.start <= minute < visit.event.end)
-      .sum(visit => minutes * visit.crowd)
-    == minutes * need.crowd_at(visits, minute)
+      .sum(visit => weight * visit.crowd)
+    == weight * need.crowd_at(visits, minute)
+}
+
+// Nobody has a stake in the premium for a duty that's wholly on days without one.
+fn premium_stakes(duty: Shortfall, crowd_limits: [Crowd], days: [PremiumDay]) -> List<Stake> {
+  earned = premiums.earned(days, duty.span.start, duty.span.minutes())
+  if earned > 0 { stakes(duty, earned, crowd_limits) } else { [] }
 }
 
 // Adds up each group's stakes, in order of name. They're brought to a common divisor first, since
@@ -118,13 +123,20 @@ fn weight_of(group: Text, all_stakes: [Stake], common: Nat) -> Nat {
 
 fn natural(number: Int) -> Nat { Nat.from_u64(u64(number)) }
 
-// Returns the shares in order of the groups' names. Odd cents go to the shares that rounding down
-// would cut the most, and in a tie to the earlier name.
-pub fn shares(cost: Usd, duties: [Shortfall], crowd_limits: [Crowd]) -> List<Share> {
-  require cost >= 0
+// Returns the shares in order of the groups' names. In each of the two parts, odd cents go to the
+// shares that rounding down would cut the most, and in a tie to the earlier name.
+pub fn shares(
+  ordinary: Usd,
+  premium: Usd,
+  duties: [Shortfall],
+  crowd_limits: [Crowd],
+  days: [PremiumDay],
+) -> List<Share> {
+  require ordinary >= 0, premium >= 0
   proved require every duty in duties { is_needed(duty, crowd_limits) }
-  claim result.sum(share => share.amount.units) == cost.units
-  claim every share in result { share.amount >= 0 }
+  claim result.sum(share => share.amount.units) == ordinary.units + premium.units
+  claim result.sum(share => share.premium.units) == premium.units
+  claim every share in result { 0 <= share.premium <= share.amount }
   claim every share in result {
     duties.any(duty => {
       duty.visits.any(visit => visit.group == share.group)
@@ -132,6 +144,20 @@ pub fn shares(cost: Usd, duties: [Shortfall], crowd_limits: [Crowd]) -> List<Sha
     })
   }
 
-  all_stakes = duties.flat_map(duty => stakes(duty, crowd_limits))
-  cents.split(cost, weights(all_stakes))
+  // If anybody needed the shift on a premium day, only those who did pay any of its premium.
+  claim if duties.any(duty => premiums.falls_on(days, duty.span)) {
+    every share in result {
+      share.premium == 0 or duties.any(duty => {
+        premiums.falls_on(days, duty.span) and causes(share.group, duty, crowd_limits)
+      })
+    }
+  }
+
+  by_minute = weights(duties.flat_map(duty => stakes(duty, duty.span.minutes(), crowd_limits)))
+  of_ordinary = cents.split(ordinary, by_minute)
+  if premium == 0 { return of_ordinary }
+
+  by_premium = weights(duties.flat_map(duty => premium_stakes(duty, crowd_limits, days)))
+  of_premium = cents.split(premium, if by_premium.is_empty() { by_minute } else { by_premium })
+  cents.with_premiums(of_ordinary, of_premium)
 }

@@ -1,4 +1,4 @@
-import ./samples { hours, visit }
+import ./samples { hours, premium_day, visit }
 import ./spans { Span }
 
 const limits: List<Crowd> = [100]
@@ -6,7 +6,7 @@ const limits: List<Crowd> = [100]
 // Divides `cost` for a shift that supplies the next custodian wherever `staff` are too few.
 fn divide(cost: Usd, visits: [Visit], staff: [Span]) -> Text {
   duties = need.shortfalls(spans.all_time, visits, limits, staff)
-  shares(cost, duties, limits).map(share => "{share.group} {share.amount}").join(", ")
+  shares(cost, 0, duties, limits, []).map(share => "{share.group} {share.amount}").join(", ")
 }
 
 test "groups that each need the building open share those minutes equally" {
@@ -60,4 +60,38 @@ test "a group's two rooms don't win it an odd cent that's tied" {
 test "a long duty counts in full" {
   visits = [visit("Scouts", 10, hours(0, 23)), visit("Choir", 10, hours(23, 24))]
   expect divide(240.00, visits, []) == "Choir 10.00, Scouts 230.00"
+}
+
+// The second day has a premium of $15, and the third has one of $30.
+fn divide_both(ordinary: Usd, premium: Usd, visits: [Visit]) -> Text {
+  days = [premium_day(hours(24, 48), 15.00), premium_day(hours(48, 72), 30.00)]
+  duties = need.shortfalls(spans.all_time, visits, limits, [])
+  shares(ordinary, premium, duties, limits, days)
+    .map(share => "{share.group} {share.amount} ({share.premium})")
+    .join(", ")
+}
+
+test "a group that leaves at midnight pays none of the next day's premium, not even an odd cent" {
+  visits = [
+    visit("A", 10, hours(23, 24)),
+    visit("B", 10, hours(23, 25)),
+    visit("C", 10, hours(24, 25)),
+  ]
+  expect divide_both(100.00, 15.01, visits) == "A 25.00 (0.00), B 57.51 (7.51), C 32.50 (7.50)"
+}
+
+test "a minute on a day with twice the premium counts twice" {
+  visits = [visit("Scouts", 10, hours(47, 48)), visit("Choir", 10, hours(48, 49))]
+  expect divide_both(100.00, 60.00, visits) == "Choir 90.00 (40.00), Scouts 70.00 (20.00)"
+}
+
+test "a premium that only a wait earned is divided as the ordinary part is" {
+  visits = [visit("Scouts", 10, hours(20, 23)), visit("Choir", 10, hours(23, 24))]
+  expect divide_both(100.00, 20.00, visits) == "Choir 30.00 (5.00), Scouts 90.00 (15.00)"
+  expect divide_both(0.00, 20.00, visits) == "Choir 5.00 (5.00), Scouts 15.00 (15.00)"
+}
+
+test "each part has its own odd cent" {
+  visits = ["A", "B", "C"].map(name => visit(name, 5, hours(25, 26)))
+  expect divide_both(100.00, 10.00, visits) == "A 36.68 (3.34), B 36.66 (3.33), C 36.66 (3.33)"
 }

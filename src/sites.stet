@@ -29,6 +29,10 @@ pub type ExtraShift {
   claim @shares.sum(share => share.amount.units) == @cost.units
   claim every share in @shares { share.amount >= 0 }
 
+  // The same goes for the premium, and a group's premium is within its share.
+  claim @shares.sum(share => share.premium.units) == @premium.units
+  claim every share in @shares { 0 <= share.premium <= share.amount }
+
 // True if the regular staff and the extra shifts are enough at every minute.
 pub spec fn Site.is_covered_by(self, extras: [ExtraShift], crowd_limits: [Crowd]) -> Bool {
   every minute: Int {
@@ -115,12 +119,13 @@ fn Site.charge(
 
   duties = need.shortfalls(shift.span, @visits, crowd_limits, staff)
   cost = terms.cost(shift, @premium_days)
-  premium = cost - terms.cost(shift, [])
+  ordinary = terms.cost(shift, [])
+  premium = cost - ordinary
   prove every duty in duties { sharing.is_needed(duty, crowd_limits) } by {
     need.only_those_present_matter("", @visits, crowd_limits, duty.on_duty, duty.span.start)
   }
 
-  shares = sharing.shares(cost, duties, crowd_limits)
+  shares = sharing.shares(ordinary, premium, duties, crowd_limits, @premium_days)
   prove every share in shares {
     every duty in duties {
       if sharing.causes(share.group, duty, crowd_limits) {
