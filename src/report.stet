@@ -25,7 +25,10 @@ fn shifts_table(plan: Plan) -> Text {
   }
 
   rows.push(["Total", "", "", "", money(plan.cost())])
-  unicode.format_table(rows, [:left, :left, :left, :right, :right])
+  var premiums: List<Usd> = [0]
+  premiums += extras.map(extra => extra.premium)
+  premiums.push(plan.premium())
+  with_premiums(unicode.format_table(rows, [:left, :left, :left, :right, :right]), premiums)
 }
 
 fn bills_table(plan: Plan) -> Text {
@@ -41,7 +44,23 @@ fn bill_table(bill: Bill, local: Zone) -> Text {
     who(line.shift.kind),
     money(line.amount),
   ])
-  heading + unicode.format_table(rows, [:left, :left, :left, :right])
+  with_premiums(
+    heading + unicode.format_table(rows, [:left, :left, :left, :right]),
+    [bill.premium] + bill.lines.map(line => line.premium),
+  )
+}
+
+// Ends each line with its premium, unless that's zero. It isn't a column of the table, since it
+// follows its amount after one space, as it does in a bill's heading.
+fn with_premiums(lines: Str, premiums: [Usd]) -> Text {
+  var noted = ""
+  for i, line in lines.lines() {
+    noted.add(line)
+    if premiums[i] > 0 { noted.add(" (premium {money(premiums[i])})") }
+    noted.push('\n')
+  }
+
+  noted
 }
 
 // The end has a date of its own only if that's different.

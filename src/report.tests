@@ -2,6 +2,7 @@ import json
 import time
 import tzdata
 import ./district { District }
+import ./samples
 
 const two_buildings: [u8] = embed "../examples/two_buildings.json"
 
@@ -25,6 +26,37 @@ test "each line of a report has its own building" {
       Adams    Sat 2027-01-16 08:30 to 09:00  Ana comes early   $30.00
 
     """
+}
+
+test "each amount that includes a premium says how much, and the amounts stay aligned" {
+  given = samples.contract_of([
+    samples.booking("Dance", "Gym", [16], "19:15", "22:15", 20),
+    samples.booking("Scouts", "Library", [15, 16], "22:15", "01:45", 20),
+    samples.booking("Camp", "Library", [18], "01:15", "23:45", 20),
+  ])
+  expect text(charges.plan(given)) == """
+    Extra shifts  When                                          Who      Paid for       Cost
+    Lincoln       Fri 2027-01-15 22:00 to Sat 2027-01-16 02:00  call-in      4:00    $180.00
+    Lincoln       Sat 2027-01-16 19:00 to Sun 2027-01-17 02:00  call-in      7:00    $345.00 (premium $30.00)
+    Lincoln       Mon 2027-01-18 01:00 to Tue 2027-01-19 00:00  call-in     23:00  $1,725.00 (premium $690.00)
+    Total                                                                          $2,250.00 (premium $720.00)
+
+    Bill for Camp: $1,725.00 (premium $690.00)
+      Lincoln  Mon 2027-01-18 01:00 to Tue 2027-01-19 00:00  call-in  $1,725.00 (premium $690.00)
+
+    Bill for Dance: $157.50
+      Lincoln  Sat 2027-01-16 19:00 to Sun 2027-01-17 02:00  call-in  $157.50
+
+    Bill for Scouts: $367.50 (premium $30.00)
+      Lincoln  Fri 2027-01-15 22:00 to Sat 2027-01-16 02:00  call-in  $180.00
+      Lincoln  Sat 2027-01-16 19:00 to Sun 2027-01-17 02:00  call-in  $187.50 (premium $30.00)
+
+    """
+}
+
+test "premiums of nothing leave the report as it was" {
+  given = samples.example_adding(each(`"premiums": {}`, `"premiums": {"sun": 0}`))
+  expect text(charges.plan(given)) == text(charges.plan(samples.example()))
 }
 
 fn minute_of(written: Str) -> Int {
