@@ -152,3 +152,26 @@ test "a Saturday dance pays nothing extra because the scouts stay on into Sunday
   expect costs(given) == ["call-in 19:00-02:00 420 345.00 30.00"]
   expect owed(given) == ["Dance 157.50 0.00", "Scouts 187.50 30.00"]
 }
+
+test "a wait through a night that has a premium gives way to two call-ins, or to an early start" {
+  night: List<district.Booking> = [
+    booking("Choir", "Library", [16], "23:15", "23:45", 20),
+    booking("Runners", "Library", [17], "04:00", "04:30", 20),
+  ]
+  expect shifts(example_of(night)) == ["call-in 23:00-04:45"]
+
+  var given = contract_of(night)
+  expect shifts(given) == ["call-in 23:00-00:00", "call-in 03:45-04:45"]
+  expect owed(given) == ["Choir 135.00 0.00", "Runners 180.00 45.00"]
+
+  edit building = given.buildings.get("Lincoln") else panic("the example has it")
+  building.term_shifts.push(district.RegularShift {
+    custodian: "Cy",
+    days: [:sun],
+    from: clocks.ClockTime { minutes: 60 },
+    to: clocks.ClockTime { minutes: 9 * 60 },
+  })
+
+  expect shifts(given) == ["Cy 23:00-01:00"]
+  expect owed(given) == ["Choir 87.00 15.00", "Runners 0.00 0.00"]
+}

@@ -6,6 +6,7 @@
 import graph
 import ./need { Shortfall }
 import ./overtime { Kind, Shift, Terms }
+import ./premiums { PremiumDay }
 import ./spans { Span }
 
 // Edges cost sixtieths of a cent, which is cents an hour times minutes. Each shift adds a token
@@ -19,7 +20,12 @@ const unlimited = u32.max_value()
 //
 // The shifts that it returns cover every shortfall. A call-in runs from the first minute that it's
 // needed to the last, though it may be paid for longer.
-pub fn cheapest(shortfalls: [Shortfall], offers: [Shift], terms: Terms) -> List<Shift> {
+pub fn cheapest(
+  shortfalls: [Shortfall],
+  offers: [Shift],
+  terms: Terms,
+  days: [PremiumDay],
+) -> List<Shift> {
   require every offer in offers { offer.span.minutes() <= terms.max_extension_minutes }
   claim every shift in result { shift.is_on_offer(offers) }
 
@@ -30,7 +36,7 @@ pub fn cheapest(shortfalls: [Shortfall], offers: [Shift], terms: Terms) -> List<
       continue
     }
 
-    shifts += cheapest_for_run(shortfalls[first..i + 1], offers, terms)
+    shifts += cheapest_for_run(shortfalls[first..i + 1], offers, terms, days)
     first = i + 1
   }
 
@@ -38,10 +44,10 @@ pub fn cheapest(shortfalls: [Shortfall], offers: [Shift], terms: Terms) -> List<
 }
 
 // What `cheapest` makes as low as it can, which is the unrounded pay and the tokens.
-pub fn price(shifts: [Shift], terms: Terms) -> Int {
+pub fn price(shifts: [Shift], terms: Terms, days: [PremiumDay]) -> Int {
   shifts.sum(shift => {
     token = if shift.kind is :call_in { call_in_token } else { extension_token }
-    terms.rate(shift.kind).units * terms.paid_minutes(shift) + token
+    terms.unrounded_pay(shift, days) + token
   })
 }
 
@@ -65,22 +71,59 @@ fn longest_useful_wait(terms: Terms) -> Int {
 
 spec fn paid_for(terms: Terms, worked: Int) -> Int { max(worked, terms.min_call_in_minutes) }
 
-fn cheapest_for_run(run: [Shortfall], offers: [Shift], terms: Terms) -> List<Shift> {
+// The plan that's cheapest without premiums is kept unless another is cheaper with them. So a
+// premium doesn't settle a tie that it has no part in.
+fn cheapest_for_run(
+  run: [Shortfall],
+  offers: [Shift],
+  terms: Terms,
+  days: [PremiumDay],
+) -> List<Shift> {
   claim every shift in result { shift.is_on_offer(offers) }
 
-  window = Span { start: run[0].span.start, end: run[run.size - 1].span.end }
-  nearby = offers.filter(offer => offer.span.overlaps(window))
+  needed = Span { start: run[0].span.start, end: run[run.size - 1].span.end }
+  nearby = offers.filter(offer => offer.span.overlaps(needed))
+  plain = search(needed, run, nearby, terms, [])
+
+  nearby_days = payable_days(needed, days, terms)
+  plain_price = price(plain, terms, nearby_days)
+  if plain_price == price(plain, terms, []) { return plain }
+
+  // A minimum period may be cheaper if it's placed before the first need.
+  window = Span { ..needed, start: needed.start - terms.min_call_in_minutes }
+  best = search(window, run, nearby, terms, nearby_days)
+  if price(best, terms, nearby_days) < plain_price { best } else { plain }
+}
+
+// Returns the premium days that a shift could be paid on, if it's for a need within `needed`.
+pub fn payable_days(needed: Span, days: [PremiumDay], terms: Terms) -> List<PremiumDay> {
+  reach = max(terms.min_call_in_minutes, terms.max_extension_minutes)
+  payable = Span { start: needed.start - reach, end: needed.end + reach }
+  days.filter(day => day.span.overlaps(payable))
+}
+
+// No call-in's pay starts before the `window`, though its minimum period may run on past it.
+fn search(
+  window: Span,
+  run: [Shortfall],
+  offers: [Shift],
+  terms: Terms,
+  days: [PremiumDay],
+) -> List<Shift> {
+  proved require every offer in offers { offer.span.overlaps(window) }
+  claim every shift in result { shift.is_on_offer(offers) }
+
   peak = run.map(shortfall => shortfall.missing()).max() else panic("a run isn't empty")
 
-  var network = Network.new(handover_times(window, run, nearby, terms))
+  var network = Network.new(handover_times(window, run, offers, terms, days))
   missing = network.missing_counts(run)
   network.add_free_edges(missing, peak)
-  call_ins = network.add_call_ins(terms)
+  call_ins = network.add_call_ins(terms, days)
   var extensions = List<Choice>()
-  for offer in nearby {
+  for offer in offers {
     invariant every choice in extensions { choice.shift.is_on_offer(offers) }
 
-    extensions += network.add_extension(offer, window, terms)
+    extensions += network.add_extension(offer, window, terms, days)
   }
 
   flows = network.solve(peak)
@@ -96,21 +139,36 @@ spec fn missing_at(run: [Shortfall], minute: Int) -> Int {
   })
 }
 
-// True if the number of missing custodians changes at `minute`, or an offer starts or ends there.
-spec fn is_edge(run: [Shortfall], offers: [Shift], minute: Int) -> Bool {
+// True if the number of missing custodians changes at `minute`, or an offer or a premium day starts
+// or ends there.
+spec fn is_edge(run: [Shortfall], offers: [Shift], days: [PremiumDay], minute: Int) -> Bool {
   missing_at(run, minute) != missing_at(run, minute - 1)
-    or any offer in offers { offer.span.start == minute or offer.span.end == minute }
+    or (any offer in offers { offer.span.start == minute or offer.span.end == minute })
+    or (any day in days { day.span.start == minute or day.span.end == minute })
 }
 
-spec fn is_handover_time(run: [Shortfall], offers: [Shift], minimum: Int, time: Int) -> Bool {
-  is_edge(run, offers, time)
-    or is_edge(run, offers, time - minimum)
-    or is_edge(run, offers, time + minimum)
+spec fn is_handover_time(
+  run: [Shortfall],
+  offers: [Shift],
+  days: [PremiumDay],
+  minimum: Int,
+  time: Int,
+) -> Bool {
+  is_edge(run, offers, days, time)
+    or is_edge(run, offers, days, time - minimum)
+    or is_edge(run, offers, days, time + minimum)
 }
 
-// Lists the only times at which a cheapest shift has to start or end: where the need changes, where
-// an extension begins or runs out, and one minimum period before or after any of those.
-pub fn handover_times(window: Span, run: [Shortfall], offers: [Shift], terms: Terms) -> List<Int> {
+// Lists the only times at which a cheapest shift has to start or end: where the need or the premium
+// changes, where an extension begins or runs out, and one minimum period before or after any of
+// those.
+pub fn handover_times(
+  window: Span,
+  run: [Shortfall],
+  offers: [Shift],
+  terms: Terms,
+  days: [PremiumDay],
+) -> List<Int> {
   claim result.is_sorted()
   claim result.has(window.start) and result.has(window.end)
   claim every time in result { window.start <= time <= window.end }
@@ -122,14 +180,16 @@ pub fn handover_times(window: Span, run: [Shortfall], offers: [Shift], terms: Te
   // are missing at each minute, and not from where one booking ends and the next begins.
   claim every time: Int {
     if window.start < time < window.end {
-      result.has(time) == is_handover_time(run, offers, terms.min_call_in_minutes, time)
+      result.has(time) == is_handover_time(run, offers, days, terms.min_call_in_minutes, time)
     }
   }
 
   minimum = terms.min_call_in_minutes
-  edges = changes_in_need(run) + offers.flat_map(offer => [offer.span.start, offer.span.end])
+  edges = changes_in_need(run)
+    + offers.flat_map(offer => [offer.span.start, offer.span.end])
+    + days.flat_map(day => [day.span.start, day.span.end])
   prove every offer in offers { edges.has(offer.span.start) }
-  prove every time: Int { edges.has(time) == is_edge(run, offers, time) }
+  prove every time: Int { edges.has(time) == is_edge(run, offers, days, time) }
   shifted = edges.map(time => time - minimum) + edges.map(time => time + minimum)
   prove every time: Int {
     shifted.has(time) == (edges.has(time + minimum) or edges.has(time - minimum))
@@ -137,7 +197,7 @@ pub fn handover_times(window: Span, run: [Shortfall], offers: [Shift], terms: Te
 
   candidates = edges + shifted
   prove every time: Int {
-    candidates.has(time) == is_handover_time(run, offers, minimum, time)
+    candidates.has(time) == is_handover_time(run, offers, days, minimum, time)
   }
 
   var times = candidates.filter(time => window.is_split_by(time))
@@ -219,11 +279,14 @@ fn Network.add_free_edges(edit self, missing: [Int], peak: Int) {
   }
 }
 
+fn call_in_pay(start: Int, end: Int, terms: Terms, days: [PremiumDay]) -> Int {
+  terms.call_in_rate.units * (end - start) + premiums.earned(days, start, end - start)
+}
+
 // A call-in pays for its minimum period by jumping to a second line of nodes. It moves along that
 // line at the hourly rate, and can leave at any time. That takes far fewer edges than one for each
 // start and end.
-fn Network.add_call_ins(edit self, terms: Terms) -> List<CallInEdges> {
-  rate = terms.call_in_rate.units
+fn Network.add_call_ins(edit self, terms: Terms, days: [PremiumDay]) -> List<CallInEdges> {
   minimum = terms.min_call_in_minutes
   working = @add_nodes(@times.size)
 
@@ -231,11 +294,17 @@ fn Network.add_call_ins(edit self, terms: Terms) -> List<CallInEdges> {
   for i in 0..@times.size {
     time = @times[i]
     if i > 0 {
-      _ = @add_edge(working + i - 1, working + i, unlimited, rate * (time - @times[i - 1]))
+      _ = @add_edge(
+        working + i - 1,
+        working + i,
+        unlimited,
+        call_in_pay(@times[i - 1], time, terms, days),
+      )
     }
 
     after_minimum = working + @node_at(time + minimum)
-    starting = @add_edge(i, after_minimum, unlimited, rate * minimum + call_in_token)
+    pay = call_in_pay(time, time + minimum, terms, days)
+    starting = @add_edge(i, after_minimum, unlimited, pay + call_in_token)
     ending = @add_edge(working + i, i, unlimited, 0)
     edges.push(CallInEdges { time, starting, ending })
   }
@@ -245,7 +314,13 @@ fn Network.add_call_ins(edit self, terms: Terms) -> List<CallInEdges> {
 
 // There's an edge for each length that the extension could have. They share a node that only one
 // unit can pass through, since only one custodian is on offer.
-fn Network.add_extension(edit self, offer: Shift, window: Span, terms: Terms) -> List<Choice> {
+fn Network.add_extension(
+  edit self,
+  offer: Shift,
+  window: Span,
+  terms: Terms,
+  days: [PremiumDay],
+) -> List<Choice> {
   proved require @times.is_sorted() and @times.has(max(offer.span.start, window.start))
   claim every choice in result { choice.shift.is_part_of(offer) }
 
@@ -263,8 +338,9 @@ fn Network.add_extension(edit self, offer: Shift, window: Span, terms: Terms) ->
       (custodian, i + 1, Span { ..offer.span, end: @times[i + 1] })
     }
 
-    edge = @add_edge(from, to, 1, terms.extension_rate.units * span.minutes() + extension_token)
-    choices.push(Choice { shift: Shift { kind: offer.kind, span }, edge })
+    shift = Shift { kind: offer.kind, span }
+    edge = @add_edge(from, to, 1, terms.unrounded_pay(shift, days) + extension_token)
+    choices.push(Choice { shift, edge })
   }
 
   choices

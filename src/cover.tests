@@ -1,7 +1,7 @@
 import random
 import ./exhaustive { lowest_cost }
 import ./overtime { HourlyRate, Minutes, Usd }
-import ./samples { hours, span, usual_terms }
+import ./samples { hours, premium_day, span, usual_terms }
 
 fn short(when: Span, missing: Int = 1) -> Shortfall {
   Shortfall { span: when, visits: [], on_duty: 0, required: missing }
@@ -14,53 +14,54 @@ fn late(when: Span) -> Shift { Shift { kind: :stay_late("Ana"), span: when } }
 fn early(when: Span) -> Shift { Shift { kind: :come_early("Ben"), span: when } }
 
 test "nothing is bought when nothing is short" {
-  expect cheapest([], [late(hours(18, 20))], usual_terms) == []
+  expect cheapest([], [late(hours(18, 20))], usual_terms, []) == []
 }
 
 test "a shift is extended only as far as it's needed" {
-  expect cheapest([short(hours(18, 19))], [late(hours(18, 20))], usual_terms)
+  expect cheapest([short(hours(18, 19))], [late(hours(18, 20))], usual_terms, [])
     == [late(hours(18, 19))]
-  expect cheapest([short(hours(5, 6))], [early(hours(4, 6))], usual_terms) == [early(hours(5, 6))]
+  expect cheapest([short(hours(5, 6))], [early(hours(4, 6))], usual_terms, [])
+    == [early(hours(5, 6))]
 }
 
 test "an extension includes the wait for a later booking" {
-  expect cheapest([short(hours(19, 20))], [late(hours(18, 20))], usual_terms)
+  expect cheapest([short(hours(19, 20))], [late(hours(18, 20))], usual_terms, [])
     == [late(hours(18, 20))]
 }
 
 test "one custodian's extension isn't counted twice" {
-  expect cheapest([short(hours(18, 20), 2)], [late(hours(18, 20))], usual_terms)
+  expect cheapest([short(hours(18, 20), 2)], [late(hours(18, 20))], usual_terms, [])
     == [late(hours(18, 20)), call_in(hours(18, 20))]
 }
 
 test "an extension stops where a minimum period can take over" {
-  expect cheapest([short(hours(18, 22))], [late(hours(18, 20))], usual_terms)
+  expect cheapest([short(hours(18, 22))], [late(hours(18, 20))], usual_terms, [])
     == [late(hours(18, 19)), call_in(hours(19, 22))]
 }
 
 test "a call-in waits through a short gap, but not a long one" {
-  expect cheapest([short(hours(9, 10)), short(hours(13, 14))], [], usual_terms)
+  expect cheapest([short(hours(9, 10)), short(hours(13, 14))], [], usual_terms, [])
     == [call_in(hours(9, 14))]
-  expect cheapest([short(hours(9, 10)), short(hours(15, 16))], [], usual_terms).size == 2
+  expect cheapest([short(hours(9, 10)), short(hours(15, 16))], [], usual_terms, []).size == 2
 }
 
 test "a call-in waits for as long as that's cheaper than two minimum periods" {
   gap = each(0..=400)
-  shifts = cheapest([short(span(0, 1)), short(span(1 + gap, 2 + gap))], [], usual_terms)
+  shifts = cheapest([short(span(0, 1)), short(span(1 + gap, 2 + gap))], [], usual_terms, [])
   expect shifts.size == if gap + 2 <= 360 { 1 } else { 2 }
 }
 
 test "one extension serves two bookings that are nearly its limit apart" {
   terms = Terms { ..usual_terms, min_call_in_minutes: 0, extension_rate: 0.01 }
-  expect cheapest([short(span(0, 1)), short(span(119, 120))], [late(hours(0, 2))], terms)
+  expect cheapest([short(span(0, 1)), short(span(119, 120))], [late(hours(0, 2))], terms, [])
     == [late(hours(0, 2))]
 }
 
 test "a tie goes to fewer shifts, and then to an extension" {
   terms = Terms { ..usual_terms, extension_rate: 45.00, max_extension_minutes: 180 }
   offers = [late(hours(18, 21))]
-  expect cheapest([short(hours(18, 24))], offers, terms) == [call_in(hours(18, 24))]
-  expect cheapest([short(hours(18, 21))], offers, terms) == [late(hours(18, 21))]
+  expect cheapest([short(hours(18, 24))], offers, terms, []) == [call_in(hours(18, 24))]
+  expect cheapest([short(hours(18, 21))], offers, terms, []) == [late(hours(18, 21))]
 }
 
 test "the highest rate and the longest periods fit the network's costs" {
@@ -71,7 +72,7 @@ test "the highest rate and the longest periods fit the network's costs" {
     min_call_in_minutes: 1440,
   }
 
-  shifts = cheapest([short(hours(0, 25)), short(hours(73, 98))], [late(hours(0, 24))], terms)
+  shifts = cheapest([short(hours(0, 25)), short(hours(73, 98))], [late(hours(0, 24))], terms, [])
   expect shifts.sum(shift => terms.cost(shift, [])) == 50_000
 }
 
@@ -82,7 +83,25 @@ test "no other choice is cheaper for brief needs" (seed: u32) {
   check_cheapest(seed, longest_need: 1)
 }
 
-fn check_cheapest(seed: u32, longest_need: Int) {
+test "no other choice is cheaper with premiums" (seed: u32) {
+  check_cheapest(seed, longest_need: each(1, 5), has_premiums: true)
+}
+
+test "a tie that a premium has no part in goes as it does without one" (seed: u32) {
+  var rng = random.new(seed), shortfalls = List<Shortfall>(), start = 0
+  for _ in 0..6 {
+    end = start + 15 * (1 + rng.below(12))
+    shortfalls.push(short(span(start, end), 1 + rng.below(3)))
+    start = end + 15 * rng.below(4)
+  }
+
+  // The premium is the same all along, and so only raises the one rate that's paid.
+  midnight = rng.below(start)
+  days = [premium_day(span(-1440, midnight), 15.00), premium_day(span(midnight, 2880), 15.00)]
+  expect cheapest(shortfalls, [], usual_terms, days) == cheapest(shortfalls, [], usual_terms, [])
+}
+
+fn check_cheapest(seed: u32, longest_need: Int, has_premiums: Bool = false) {
   var rng = random.new(seed)
   terms = Terms {
     // These rates are whole dollars a minute, so nothing is rounded.
@@ -109,10 +128,17 @@ fn check_cheapest(seed: u32, longest_need: Int) {
     offers.push(if rng.below(2) == 0 { late(reach) } else { early(reach) })
   }
 
-  shifts = cheapest(shortfalls, offers, terms)
+  days: List<PremiumDay> = if has_premiums {
+    samples.random_days(edit rng, missing.size)
+  } else {
+    []
+  }
+
+  shifts = cheapest(shortfalls, offers, terms, days)
   for minute, count in missing {
     expect shifts.count(shift => shift.span.holds(minute)) >= count
   }
 
-  expect shifts.sum(shift => terms.cost(shift, [])).units == lowest_cost(missing, offers, terms)
+  expect shifts.sum(shift => terms.cost(shift, days)).units
+    == lowest_cost(missing, offers, terms, days)
 }

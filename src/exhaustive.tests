@@ -1,25 +1,32 @@
 // Finds the lowest cost by trying everything, for tests to compare the library's choices with.
-import ./overtime { Shift, Terms }
+import ./overtime { Shift, Terms, Usd }
+import ./premiums { PremiumDay }
 import ./samples { span }
 import ./spans { Span }
 
-// The lowest cost in cents of covering `missing`, which has a count for each minute. The rates have
-// to be whole cents a minute.
-pub fn lowest_cost(missing: [Int], offers: [Shift], terms: Terms) -> Int {
+// The lowest cost in cents of covering `missing`, which has a count for each minute. The rates and
+// premiums have to be whole cents a minute.
+pub fn lowest_cost(missing: [Int], offers: [Shift], terms: Terms, days: [PremiumDay] = []) -> Int {
   var known = Map<Text, Int>()
-  search(missing, offers, terms, edit known)
+  search(missing, offers, terms, days, edit known)
 }
 
 // Tries every shift that could cover the first minute that's short.
-fn search(missing: [Int], offers: [Shift], terms: Terms, edit known: Map<Text, Int>) -> Int {
+fn search(
+  missing: [Int],
+  offers: [Shift],
+  terms: Terms,
+  days: [PremiumDay],
+  edit known: Map<Text, Int>,
+) -> Int {
   minute = missing.find_where(count => count > 0) else return 0
   key = "{missing} {offers}"
   if known.get(key) is some(cents) { return cents }
 
   var costs = List<Int>()
   for end in minute + 1..=missing.size {
-    pay = max(end - minute, terms.min_call_in_minutes) * terms.call_in_rate.units / 60
-    costs.push(pay + search(less_one(missing, span(minute, end)), offers, terms, edit known))
+    pay = call_in_pay(span(minute, end), terms, days)
+    costs.push(pay + search(less_one(missing, span(minute, end)), offers, terms, days, edit known))
   }
 
   for i, offer in offers {
@@ -32,14 +39,34 @@ fn search(missing: [Int], offers: [Shift], terms: Terms, edit known: Map<Text, I
 
       if not (worked.start <= minute < worked.end) { continue }
       others = offers[..i] + offers[i + 1..]
-      pay = length * terms.extension_rate.units / 60
-      costs.push(pay + search(less_one(missing, worked), others, terms, edit known))
+      pay = pay_for(worked, terms.extension_rate, days)
+      costs.push(pay + search(less_one(missing, worked), others, terms, days, edit known))
     }
   }
 
   lowest = costs.min() else panic("a call-in is always possible")
   known[key] = lowest
   lowest
+}
+
+fn pay_for(paid: Span, rate: Usd, days: [PremiumDay]) -> Int {
+  var cents = 0
+  for minute in paid.start..paid.end {
+    premium = days.first_where(day => day.span.start <= minute < day.span.end)?.premium else 0
+    cents += (rate.units + premium.units) / 60
+  }
+
+  cents
+}
+
+// Tries every place for the minimum period.
+fn call_in_pay(listed: Span, terms: Terms, days: [PremiumDay]) -> Int {
+  spare = max(0, terms.min_call_in_minutes - (listed.end - listed.start))
+  pays = List.filled_by(spare + 1, before => {
+    pay_for(span(listed.start - before, listed.end + spare - before), terms.call_in_rate, days)
+  })
+
+  pays.min() else panic("there's always one place")
 }
 
 fn less_one(missing: [Int], worked: Span) -> List<Int> {

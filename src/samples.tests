@@ -1,10 +1,11 @@
 // Short ways to write the values that many tests need.
 import json
+import random { Rng }
 import time { Date }
 import ./clocks { ClockTime }
 import ./district { Booking, BookingDate, District, Name }
 import ./need { Crowd, Visit }
-import ./overtime { Terms }
+import ./overtime { Terms, Usd }
 import ./premiums { Premium, PremiumDay }
 import ./spans { Span }
 
@@ -27,6 +28,22 @@ pub fn visit(group: Str, crowd: Crowd, event: Span) -> Visit {
 // Only the timetable looks at a premium day's date, so any will do.
 pub fn premium_day(when: Span, premium: Premium) -> PremiumDay {
   PremiumDay { date: date("2027-01-17"), span: when, premium }
+}
+
+// Days of a few minutes each, on both sides of `0..minutes`. Half of them have a premium, which is
+// whole dollars a minute.
+pub fn random_days(edit rng: Rng, minutes: Int) -> List<PremiumDay> {
+  var days = List<PremiumDay>(), start = -6
+  while start < minutes + 6 {
+    end = start + 1 + rng.below(9)
+    if rng.below(2) == 0 {
+      days.push(premium_day(span(start, end), Premium(Usd(60 * (1 + rng.below(6))))))
+    }
+
+    start = end
+  }
+
+  days
 }
 
 pub const example_json: [u8] = embed "../examples/district.json"

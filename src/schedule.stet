@@ -7,6 +7,7 @@
 import ./cover
 import ./need { Crowd, Shortfall }
 import ./overtime { Kind, Shift, Terms }
+import ./premiums { PremiumDay }
 import ./roster
 import ./sites { ExtraShift, Site }
 import ./spans { Span }
@@ -19,8 +20,8 @@ data Anchor { kind: Kind, minute: Int }
 // A late stay and an early start that overlap in one break, and the buildings that they're in.
 data Clash { late: Anchor, early: Anchor, buildings: List<Text> }
 
-// What one building is short of near a break, and the extensions that are on offer there.
-data Needs { shortfalls: List<Shortfall>, offers: List<Shift> }
+// What one building is short of near a break, the extensions on offer there, and the premium days.
+data Needs { shortfalls: List<Shortfall>, offers: List<Shift>, days: List<PremiumDay> }
 
 // A handover is chosen for the needs within a day of its break. Without a bound, a building that's
 // never closed would have its whole year planned again for each minute that's tried.
@@ -164,11 +165,13 @@ fn cheapest_handover(
       offers: site.offers
         .filter(offer => offer.span.overlaps(window))
         .filter_map(offer => narrowed(offer, handovers)),
+      days: cover.payable_days(window, site.premium_days, terms),
     })
   }
 
-  minutes =
-    nearby.flat_map(needs => cover.handover_times(the_break, needs.shortfalls, needs.offers, terms))
+  minutes = nearby.flat_map(
+    needs => cover.handover_times(the_break, needs.shortfalls, needs.offers, terms, needs.days)
+  )
   prices = Set.of(minutes).keys().map(minute => {
     handover = Map.of_pairs([(clash.late, minute), (clash.early, minute)])
     (nearby.sum(needs => needs.lowest_price(handover, terms)), minute)
@@ -180,5 +183,5 @@ fn cheapest_handover(
 
 fn Needs.lowest_price(self, handovers: Map<Anchor, Int>, terms: Terms) -> Int {
   offers = @offers.filter_map(offer => narrowed(offer, handovers))
-  cover.price(cover.cheapest(@shortfalls, offers, terms), terms)
+  cover.price(cover.cheapest(@shortfalls, offers, terms, @days), terms, @days)
 }

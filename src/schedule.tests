@@ -94,6 +94,7 @@ fn visits_for(missing: [Int]) -> List<Visit> {
 test "no other way to divide a break is cheaper, in one building or in two" (
   seed: u32,
   is_one_building: Bool,
+  has_premiums: Bool,
 ) {
   var rng = random.new(seed)
   limit = 3 + rng.below(2)
@@ -106,24 +107,27 @@ test "no other way to divide a break is cheaper, in one building or in two" (
 
   (lincoln, adams) = (random_need(edit rng), random_need(edit rng))
   (stay, start) = (offered(late, 2, 2 + limit), offered(early, 6 - limit, 6))
-  all_sites: List<Site> = if is_one_building {
+  days: List<PremiumDay> = if has_premiums { samples.random_days(edit rng, 8) } else { [] }
+  var all_sites: List<Site> = if is_one_building {
     [site("Lincoln", visits_for(lincoln), stay + start)]
   } else {
     [site("Lincoln", visits_for(lincoln), stay), site("Adams", visits_for(adams), start)]
   }
+
+  for edit one in all_sites { one.premium_days = days }
 
   // The late stay may use the break before each minute, and the early start the rest.
   costs = List.filled_by(5, i => {
     before = offered(late, 2, 2 + min(i, limit))
     after = offered(early, max(2 + i, 6 - limit), 6)
     if is_one_building {
-      lowest_cost(lincoln, before + after, terms)
+      lowest_cost(lincoln, before + after, terms, days)
     } else {
-      lowest_cost(lincoln, before, terms) + lowest_cost(adams, after, terms)
+      lowest_cost(lincoln, before, terms, days) + lowest_cost(adams, after, terms, days)
     }
   })
 
-  expect costs.min() == shifts(all_sites, terms).sum(shift => terms.cost(shift, []).units)
+  expect costs.min() == shifts(all_sites, terms).sum(shift => terms.cost(shift, days).units)
 }
 
 fn offered(extension: Shift, start: Int, end: Int) -> List<Shift> {
