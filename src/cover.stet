@@ -252,8 +252,17 @@ fn Network.add_nodes(edit self, count: Size) -> Int {
   @node_count - count
 }
 
+// Weeks of unchanging need can cost more than one edge holds, and then several are joined in a row.
 fn Network.add_edge(edit self, from: Int, to: Int, capacity: u32, cost: Int) -> Int {
-  @edges.push(Edge { from, to, capacity, cost: u32(cost) })
+  var tail = from, unpaid = cost
+  while unpaid > u32.max_value() {
+    joint = @add_nodes(1)
+    @edges.push(Edge { from: tail, to: joint, capacity, cost: u32.max_value() })
+    tail = joint
+    unpaid -= u32.max_value()
+  }
+
+  @edges.push(Edge { from: tail, to, capacity, cost: u32(unpaid) })
   @edges.size - 1
 }
 

@@ -76,6 +76,11 @@ test "the highest rate and the longest periods fit the network's costs" {
   expect shifts.sum(shift => terms.cost(shift, [])) == 50_000
 }
 
+test "a need that doesn't change for months fits them too" {
+  terms = Terms { ..usual_terms, call_in_rate: 1000 }
+  expect cheapest([short(hours(0, 2400))], [], terms, []) == [call_in(hours(0, 2400))]
+}
+
 test "no other choice of shifts is cheaper" (seed: u32) { check_cheapest(seed, longest_need: 5) }
 
 // Waiting through a gap pays best when the needs on each side of it are brief.
