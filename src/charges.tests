@@ -175,3 +175,47 @@ test "a wait through a night that has a premium gives way to two call-ins, or to
   expect shifts(given) == ["Cy 23:00-01:00"]
   expect owed(given) == ["Choir 87.00 15.00", "Runners 0.00 0.00"]
 }
+
+fn league_until(end: Str) -> District {
+  contract_of([booking("League", "Gym", [16], "08:00", end, 20)])
+}
+
+test "a call-in may be just as long as the limit" {
+  expect costs(league_until("15:00")) == ["call-in 07:45-15:45 480 360.00 0.00"]
+}
+
+test "a need that's just over the limit is divided so that no minimum is wasted" {
+  expect costs(league_until("15:15"))
+    == ["call-in 07:45-10:45 180 135.00 0.00", "call-in 10:45-16:00 315 236.25 0.00"]
+}
+
+test "each call-in that takes over has its own minimum" {
+  var given = league_until("12:00")
+  given.overtime.max_call_in_minutes = 240
+  expect costs(given)
+    == ["call-in 07:45-09:45 180 135.00 0.00", "call-in 09:45-12:45 180 135.00 0.00"]
+}
+
+test "the longest call-in may be the same as the minimum" {
+  var given = contract_of(example().bookings)
+  given.overtime.max_call_in_minutes = 180
+  expect plan(given).extra_shifts().map(extra => extra.paid_minutes)
+    == [45, 180, 180, 180, 180, 180]
+}
+
+test "a camp on the weekend when the clocks go forward is covered in real minutes" {
+  camp = district.Booking {
+    ..booking("Scouts", "Gym", [], "00:00", "24:00", 20),
+    dates: [samples.date("2027-03-13"), samples.date("2027-03-14")],
+  }
+
+  expect costs(contract_of([camp])) == [
+    "call-in 23:45-07:45 480 360.00 0.00",
+    "call-in 07:45-15:45 480 360.00 0.00",
+    "call-in 15:45-23:45 480 360.00 0.00",
+    "call-in 23:45-08:45 480 476.25 116.25",
+    "call-in 08:45-16:45 480 480.00 120.00",
+    "call-in 16:45-00:45 480 468.75 108.75",
+  ]
+  expect owed(contract_of([camp])) == ["Scouts 2505.00 345.00"]
+}

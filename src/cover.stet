@@ -7,6 +7,7 @@ import graph
 import ./need { Shortfall }
 import ./overtime { Kind, Shift, Terms }
 import ./premiums { PremiumDay }
+import ./relays
 import ./spans { Span }
 
 // Edges cost sixtieths of a cent, which is cents an hour times minutes. Each shift adds a token
@@ -71,8 +72,8 @@ fn longest_useful_wait(terms: Terms) -> Int {
 
 spec fn paid_for(terms: Terms, worked: Int) -> Int { max(worked, terms.min_call_in_minutes) }
 
-// The plan that's cheapest without premiums is kept unless another is cheaper with them. So a
-// premium doesn't settle a tie that it has no part in.
+// The plan that's cheapest with no premiums and no longest call-in is kept, unless it's too long or
+// another is cheaper with them. So they don't settle a tie that they have no part in.
 fn cheapest_for_run(
   run: [Shortfall],
   offers: [Shift],
@@ -83,16 +84,16 @@ fn cheapest_for_run(
 
   needed = Span { start: run[0].span.start, end: run[run.size - 1].span.end }
   nearby = offers.filter(offer => offer.span.overlaps(needed))
-  plain = search(needed, run, nearby, terms, [])
-
+  plain = search(needed, run, nearby, Terms { ..terms, max_call_in_minutes: none }, [])
+  is_allowed = not plain.any(shift => terms.is_too_long(shift))
   nearby_days = payable_days(needed, days, terms)
   plain_price = price(plain, terms, nearby_days)
-  if plain_price == price(plain, terms, []) { return plain }
+  if is_allowed and plain_price == price(plain, terms, []) { return plain }
 
   // A minimum period may be cheaper if it's placed before the first need.
   window = Span { ..needed, start: needed.start - terms.min_call_in_minutes }
   best = search(window, run, nearby, terms, nearby_days)
-  if price(best, terms, nearby_days) < plain_price { best } else { plain }
+  if is_allowed and plain_price <= price(best, terms, nearby_days) { plain } else { best }
 }
 
 // Returns the premium days that a shift could be paid on, if it's for a need within `needed`.
@@ -161,7 +162,7 @@ spec fn is_handover_time(
 
 // Lists the only times at which a cheapest shift has to start or end: where the need or the premium
 // changes, where an extension begins or runs out, and one minimum period before or after any of
-// those.
+// those. With a longest call-in, a relay of several may also reach from one of those.
 pub fn handover_times(
   window: Span,
   run: [Shortfall],
@@ -180,7 +181,10 @@ pub fn handover_times(
   // are missing at each minute, and not from where one booking ends and the next begins.
   claim every time: Int {
     if window.start < time < window.end {
-      result.has(time) == is_handover_time(run, offers, days, terms.min_call_in_minutes, time)
+      result.has(time)
+        == (is_handover_time(run, offers, days, terms.min_call_in_minutes, time) or any edge: Int {
+          is_edge(run, offers, days, edge) and relays.joins(edge, time, terms)
+        })
     }
   }
 
@@ -201,6 +205,7 @@ pub fn handover_times(
   }
 
   var times = candidates.filter(time => window.is_split_by(time))
+  times += relays.times_within(window, edges, terms)
   times += [window.start, window.end]
 
   spec unsorted = times
@@ -239,8 +244,9 @@ type Edge { from: Int, to: Int, capacity: u32, cost: u32 }
 // An extension that's worked if its edge carries a unit.
 type Choice { shift: Shift, edge: Int }
 
-// The edges whose flows count the call-ins that start and end at a time.
-type CallInEdges { time: Int, starting: Int, ending: Int }
+// An edge whose flow is a number of call-ins that start at a time, or that end at it.
+type Count { time: Int, edge: Int }
+type CallInEdges { starts: List<Count> = [], ends: List<Count> = [] }
 
 fn Network.new(take times: List<Int>) -> Network {
   Network { node_count: times.size, times, edges: [] }
@@ -295,30 +301,76 @@ fn call_in_pay(start: Int, end: Int, terms: Terms, days: [PremiumDay]) -> Int {
 // A call-in pays for its minimum period by jumping to a second line of nodes. It moves along that
 // line at the hourly rate, and can leave at any time. That takes far fewer edges than one for each
 // start and end.
-fn Network.add_call_ins(edit self, terms: Terms, days: [PremiumDay]) -> List<CallInEdges> {
+//
+// With a longest call-in, the line is cut into blocks, so that nobody can move along it too far.
+fn Network.add_call_ins(edit self, terms: Terms, days: [PremiumDay]) -> CallInEdges {
   minimum = terms.min_call_in_minutes
   working = @add_nodes(@times.size)
 
-  var edges = List<CallInEdges>()
+  var edges = CallInEdges {}
   for i in 0..@times.size {
     time = @times[i]
-    if i > 0 {
-      _ = @add_edge(
-        working + i - 1,
-        working + i,
-        unlimited,
-        call_in_pay(@times[i - 1], time, terms, days),
-      )
+    if i > 0 and block_start(time, terms) <= @times[i - 1] {
+      pay = call_in_pay(@times[i - 1], time, terms, days)
+      _ = @add_edge(working + i - 1, working + i, unlimited, pay)
     }
 
     after_minimum = working + @node_at(time + minimum)
-    pay = call_in_pay(time, time + minimum, terms, days)
-    starting = @add_edge(i, after_minimum, unlimited, pay + call_in_token)
-    ending = @add_edge(working + i, i, unlimited, 0)
-    edges.push(CallInEdges { time, starting, ending })
+    cost = call_in_pay(time, time + minimum, terms, days) + call_in_token
+    edges.starts.push(Count { time, edge: @add_edge(i, after_minimum, unlimited, cost) })
+    edges.ends.push(Count { time, edge: @add_edge(working + i, i, unlimited, 0) })
+  }
+
+  if terms.max_call_in_minutes is some(longest) {
+    @add_limited_call_ins(edit edges, working, longest, terms, days)
   }
 
   edges
+}
+
+// The times at which a call-in may end are as wide as a block, so they lie in two blocks at most.
+// For those in the first, it jumps to the earliest of them on the `working` line. For those in the
+// second, it jumps to the latest on a third line, and moves back from there. It pays as far as that
+// block's start with the jump, and for the rest as it leaves.
+fn Network.add_limited_call_ins(
+  edit self,
+  edit edges: CallInEdges,
+  working: Int,
+  longest: Int,
+  terms: Terms,
+  days: [PremiumDay],
+) {
+  backward = @add_nodes(@times.size)
+  for i in 0..@times.size {
+    time = @times[i]
+    own_block = block_start(time, terms)
+    if i > 0 and own_block <= @times[i - 1] {
+      _ = @add_edge(backward + i, backward + i - 1, unlimited, 0)
+    }
+
+    rest = call_in_pay(own_block, time, terms, days)
+    edges.ends.push(Count { time, edge: @add_edge(backward + i, i, unlimited, rest) })
+
+    second_block = block_start(time + longest, terms)
+    earliest = @node_at(time + terms.min_call_in_minutes) + 1
+    if earliest < @times.size and @times[earliest] < second_block {
+      cost = call_in_pay(time, @times[earliest], terms, days) + call_in_token
+      edges.starts.push(Count { time, edge: @add_edge(i, working + earliest, unlimited, cost) })
+    }
+
+    latest = @node_at(time + longest)
+    if @times[latest] >= second_block {
+      cost = call_in_pay(time, second_block, terms, days) + call_in_token
+      edges.starts.push(Count { time, edge: @add_edge(i, backward + latest, unlimited, cost) })
+    }
+  }
+}
+
+// Returns the first minute of the block that `time` is in. A block has a minute for each length
+// that a call-in may be paid for, so without a longest call-in there's only one.
+fn block_start(time: Int, terms: Terms) -> Int {
+  longest = terms.max_call_in_minutes else return Int.min_value()
+  time - time.floor_mod(longest - terms.min_call_in_minutes + 1)
 }
 
 // There's an edge for each length that the extension could have. They share a node that only one
@@ -370,10 +422,10 @@ fn Network.solve(self, units: Int) -> List<u32> {
 }
 
 // Pairs each end with the earliest start that's still open. They've all had their minimum periods
-// by then, which another pairing wouldn't ensure.
-fn chosen_call_ins(edges: [CallInEdges], flows: [u32]) -> List<Shift> {
-  starts = edges.flat_map(at => List.filled(flows[at.starting], at.time))
-  ends = edges.flat_map(at => List.filled(flows[at.ending], at.time))
+// by then, and none is too long, which another pairing wouldn't ensure.
+fn chosen_call_ins(edges: CallInEdges, flows: [u32]) -> List<Shift> {
+  starts = edges.starts.flat_map(at => List.filled(flows[at.edge], at.time)).sorted()
+  ends = edges.ends.flat_map(at => List.filled(flows[at.edge], at.time)).sorted()
   List.filled_by(starts.size, i => Shift {
     kind: :call_in,
     span: Span { start: starts[i], end: ends[i] },

@@ -1,6 +1,7 @@
 import random
 import ./exhaustive { lowest_cost }
-import ./overtime { HourlyRate, Minutes, Usd }
+import ./overtime { HourlyRate, LongestCallIn, Minutes, Usd }
+import ./premiums { Premium }
 import ./samples { hours, premium_day, span, usual_terms }
 
 fn short(when: Span, missing: Int = 1) -> Shortfall {
@@ -146,4 +147,83 @@ fn check_cheapest(seed: u32, longest_need: Int, has_premiums: Bool = false) {
 
   expect shifts.sum(shift => terms.cost(shift, days)).units
     == lowest_cost(missing, offers, terms, days)
+}
+
+test "a longest call-in includes its waits, and doesn't limit an extension" {
+  terms = Terms { ..usual_terms, max_call_in_minutes: 240, max_extension_minutes: 300 }
+  expect cheapest([short(hours(9, 10)), short(hours(13, 14))], [], terms, [])
+    == [call_in(hours(9, 10)), call_in(hours(13, 14))]
+  expect cheapest([short(hours(18, 23))], [late(hours(18, 23))], terms, []) == [late(hours(18, 23))]
+}
+
+test "a steady need gets the fewest call-ins, and no more pay than their minimums force" (
+  seed: u32,
+) {
+  var rng = random.new(seed)
+  longest = 60 + rng.below(1381)
+  minimum = longest - rng.below(1 + if rng.below(2) == 0 { 20 } else { longest })
+  terms = Terms {
+    ..usual_terms,
+    call_in_rate: 60.00,
+    min_call_in_minutes: Minutes(minimum),
+    max_call_in_minutes: LongestCallIn(longest),
+  }
+
+  (start, length) = (rng.below(20_000) - 10_000, 1 + rng.below(10_000))
+  shifts = cheapest([short(span(start, start + length))], [], terms, [])
+  expect shifts.size == length.ceil_div(longest)
+  expect shifts.all(shift => shift.span.minutes() <= longest)
+  expect shifts.sum(shift => terms.cost(shift, [])) == Usd(max(length, shifts.size * minimum))
+}
+
+// The search is given an hour for each of its minutes, at 60 times the rates.
+test "no other choice is cheaper with a longest call-in" (seed: u32, has_premiums: Bool) {
+  var rng = random.new(seed)
+  longest = 1 + rng.below(5)
+  small = Terms {
+    extension_rate: HourlyRate(Usd(60 * (1 + rng.below(4)))),
+    max_extension_minutes: 4,
+    call_in_rate: HourlyRate(Usd(60 * (1 + rng.below(4)))),
+    min_call_in_minutes: Minutes(max(0, longest - rng.below(4))),
+  }
+
+  var missing = List<Int>(), shortfalls = List<Shortfall>(), offers = List<Shift>()
+  while missing.size < 20 {
+    (count, length) = (rng.below(3), 1 + rng.below(14))
+    if count > 0 {
+      shortfalls.push(short(hours(missing.size, missing.size + length), count))
+    }
+
+    missing += List.filled(length, count)
+  }
+
+  for _ in 0..rng.below(4) {
+    start = rng.below(missing.size + 3) - 3
+    reach = span(start, start + 1 + rng.below(4))
+    offers.push(if rng.below(2) == 0 { late(reach) } else { early(reach) })
+  }
+
+  days = samples.random_days(edit rng, missing.size).filter(_ => has_premiums)
+  terms = Terms {
+    extension_rate: HourlyRate(small.extension_rate.div(60, :half_up)),
+    max_extension_minutes: 240,
+    call_in_rate: HourlyRate(small.call_in_rate.div(60, :half_up)),
+    min_call_in_minutes: Minutes(small.min_call_in_minutes * 60),
+    max_call_in_minutes: LongestCallIn(longest * 60),
+  }
+
+  real_offers =
+    offers.map(offer => Shift { ..offer, span: hours(offer.span.start, offer.span.end) })
+  real_days = days.map(day => {
+    premium_day(hours(day.span.start, day.span.end), Premium(day.premium.div(60, :half_up)))
+  })
+
+  shifts = cheapest(shortfalls, real_offers, terms, real_days)
+  for minute in 0..missing.size * 60 {
+    expect shifts.count(shift => shift.span.holds(minute)) >= missing[minute / 60]
+  }
+
+  expect shifts.all(shift => shift.kind is not :call_in or shift.span.minutes() <= longest * 60)
+  expect shifts.sum(shift => terms.cost(shift, real_days)).units
+    == lowest_cost(missing, offers, small, days, longest)
 }

@@ -61,3 +61,14 @@ test "a date has its weekday's premium, and a holiday has the higher of the two 
   given.holidays = week.map(date => date)
   expect week.map(date => given.premium_on(date).units) == [450, 450, 450, 450, 500, 600, 700]
 }
+
+test "a longest call-in that's out of range, or under the minimum, is refused with its place" {
+  expect refusal_of(`"max_call_in_minutes": ` + each("180", "1440")) == "accepted"
+  expect refusal_of(`"max_call_in_minutes": 179`)
+    == `"overtime": max_call_in_minutes is less than min_call_in_minutes`
+  expect refusal_of(`"max_call_in_minutes": 1441`)
+    == `"overtime.max_call_in_minutes": must be 60 to 1440`
+  expect refusal(": 180\n", `: 0, "max_call_in_minutes": 59`)
+    == `"overtime.max_call_in_minutes": must be 60 to 1440`
+  expect refusal(": 180\n", `: 0, "max_call_in_minutes": 60`) == "accepted"
+}

@@ -5,10 +5,17 @@ import ./samples { span }
 import ./spans { Span }
 
 // The lowest cost in cents of covering `missing`, which has a count for each minute. The rates and
-// premiums have to be whole cents a minute.
-pub fn lowest_cost(missing: [Int], offers: [Shift], terms: Terms, days: [PremiumDay] = []) -> Int {
+// premiums have to be whole cents a minute. `longest` stands in for the longest call-in, which the
+// terms can't make short enough to search.
+pub fn lowest_cost(
+  missing: [Int],
+  offers: [Shift],
+  terms: Terms,
+  days: [PremiumDay] = [],
+  longest: Int? = none,
+) -> Int {
   var known = Map<Text, Int>()
-  search(missing, offers, terms, days, edit known)
+  search(missing, offers, terms, days, longest, edit known)
 }
 
 // Tries every shift that could cover the first minute that's short.
@@ -17,6 +24,7 @@ fn search(
   offers: [Shift],
   terms: Terms,
   days: [PremiumDay],
+  longest: Int?,
   edit known: Map<Text, Int>,
 ) -> Int {
   minute = missing.find_where(count => count > 0) else return 0
@@ -25,8 +33,11 @@ fn search(
 
   var costs = List<Int>()
   for end in minute + 1..=missing.size {
+    if longest is some(limit) and end - minute > limit { break }
     pay = call_in_pay(span(minute, end), terms, days)
-    costs.push(pay + search(less_one(missing, span(minute, end)), offers, terms, days, edit known))
+    costs.push(
+      pay + search(less_one(missing, span(minute, end)), offers, terms, days, longest, edit known)
+    )
   }
 
   for i, offer in offers {
@@ -40,7 +51,7 @@ fn search(
       if not (worked.start <= minute < worked.end) { continue }
       others = offers[..i] + offers[i + 1..]
       pay = pay_for(worked, terms.extension_rate, days)
-      costs.push(pay + search(less_one(missing, worked), others, terms, days, edit known))
+      costs.push(pay + search(less_one(missing, worked), others, terms, days, longest, edit known))
     }
   }
 

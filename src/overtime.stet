@@ -9,15 +9,20 @@ pub type HourlyRate = Usd where 0.01 <= it <= 1000
 // A length of time that the district sets, up to a day.
 pub type Minutes = Int where 0 <= it <= 1440
 
+pub type LongestCallIn = Int where 60 <= it <= 1440
+
 pub data Terms {
   extension_rate: HourlyRate,
   max_extension_minutes: Minutes,  // at each end of a regular shift
   call_in_rate: HourlyRate,
   min_call_in_minutes: Minutes,
   premiums: Premiums = Premiums {},
+  max_call_in_minutes: LongestCallIn? = none,
 }
+  where (max_call_in_minutes else 1440) >= min_call_in_minutes,
+    "max_call_in_minutes is less than min_call_in_minutes"
 
-Terms is Json
+Terms is Json { null_is_none = false }
 
 pub type Kind = come_early(custodian: Text) | stay_late(custodian: Text) | call_in
 
@@ -45,6 +50,21 @@ pub spec fn Shift.is_part_of(self, offer: Shift) -> Bool {
 
 pub spec fn Shift.is_on_offer(self, offers: [Shift]) -> Bool {
   @kind is :call_in or offers.any(offer => @is_part_of(offer))
+}
+
+// True unless it's a call-in that's longer than the terms allow.
+pub spec fn Terms.is_within_limit(self, shift: Shift) -> Bool {
+  if shift.kind is :call_in and @max_call_in_minutes is some(longest) {
+    shift.span.end - shift.span.start <= longest
+  }
+}
+
+pub fn Terms.is_too_long(self, shift: Shift) -> Bool {
+  claim result == not @is_within_limit(shift)
+
+  shift.kind is :call_in
+    and @max_call_in_minutes is some(longest)
+    and shift.span.minutes() > longest
 }
 
 pub fn Terms.rate(self, kind: Kind) -> HourlyRate {

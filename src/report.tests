@@ -29,11 +29,12 @@ test "each line of a report has its own building" {
 }
 
 test "each amount that includes a premium says how much, and the amounts stay aligned" {
-  given = samples.contract_of([
+  var given = samples.contract_of([
     samples.booking("Dance", "Gym", [16], "19:15", "22:15", 20),
     samples.booking("Scouts", "Library", [15, 16], "22:15", "01:45", 20),
     samples.booking("Camp", "Library", [18], "01:15", "23:45", 20),
   ])
+  given.overtime.max_call_in_minutes = 1440
   expect text(charges.plan(given)) == """
     Extra shifts  When                                          Who      Paid for       Cost
     Lincoln       Fri 2027-01-15 22:00 to Sat 2027-01-16 02:00  call-in      4:00    $180.00

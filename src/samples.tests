@@ -79,9 +79,10 @@ pub fn example_of(bookings: [Booking]) -> District { District { ..example(), boo
 // The example district, with more fields in its overtime terms.
 pub fn example_adding(fields: Str) -> District { example_with(": 180\n", ": 180, {fields}\n") }
 
-pub const contract_fields = `"premiums": {"sun": 15.00, "holiday": 30.00}`
+pub const contract_fields =
+  `"premiums": {"sun": 15.00, "holiday": 30.00}, "max_call_in_minutes": 480`
 
-// The example district under a contract with premiums, with only these bookings.
+// The example district with premiums and a longest call-in, and only these bookings.
 pub fn contract_of(bookings: [Booking]) -> District {
   District { ..example_adding(contract_fields), bookings }
 }

@@ -27,8 +27,8 @@ data Needs { shortfalls: List<Shortfall>, offers: List<Shift>, days: List<Premiu
 // never closed would have its whole year planned again for each minute that's tried.
 const nearby_minutes = 1440
 
-// True if each site has a plan that covers it, that extends shifts only as they're offered, and
-// that charges only for what it's short of.
+// True if each site has a plan that covers it, that extends shifts only as they're offered, that
+// has no call-in that's too long, and that charges only for what it's short of.
 pub spec fn is_right_for(
   plans: [BuildingPlan],
   all_sites: [Site],
@@ -41,6 +41,7 @@ pub spec fn is_right_for(
       and every extra in plans[i].extra_shifts {
         all_sites[i].is_rightly_charged(extra, crowd_limits, terms)
           and extra.shift.is_on_offer(all_sites[i].offers)
+          and terms.is_within_limit(extra.shift)
       }
   }
 }
@@ -88,6 +89,7 @@ fn plan_building(
   claim result.building == site.building and site.is_covered_by(result.extra_shifts, crowd_limits)
   claim every extra in result.extra_shifts { site.is_rightly_charged(extra, crowd_limits, terms) }
   claim every extra in result.extra_shifts { extra.shift.is_on_offer(site.offers) }
+  claim every extra in result.extra_shifts { terms.is_within_limit(extra.shift) }
 
   offers = site.offers.filter_map(offer => narrowed(offer, handovers))
   BuildingPlan {

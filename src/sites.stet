@@ -81,6 +81,7 @@ pub fn Site.extra_shifts(self, crowd_limits: [Crowd], terms: Terms) -> List<Extr
   claim @is_covered_by(result, crowd_limits)
   claim every extra in result { @is_rightly_charged(extra, crowd_limits, terms) }
   claim every extra in result { extra.shift.is_on_offer(@offers) }
+  claim every extra in result { terms.is_within_limit(extra.shift) }
   claim every i in 1..result.size { result[i - 1].shift.span.start <= result[i].shift.span.start }
 
   shortfalls = need.shortfalls(spans.all_time, @visits, crowd_limits, @regular)
@@ -98,6 +99,10 @@ pub fn Site.extra_shifts(self, crowd_limits: [Crowd], terms: Terms) -> List<Extr
   // The search for the cheapest shifts isn't proved, so its answer is checked.
   if not need.shortfalls(spans.all_time, @visits, crowd_limits, staff).is_empty() {
     panic("the extra shifts leave a booking short of custodians")
+  }
+
+  if extras.any(extra => terms.is_too_long(extra.shift)) {
+    panic("a call-in is longer than the district allows")
   }
 
   extras.sorted_by(extra => extra.shift.span.start)
