@@ -51,6 +51,7 @@ None.
   missing at each minute, and not how the bookings were written.
 - If staying late and coming early would overlap in one custodian's short break, the break is divided
   wherever is cheapest for the bookings within a day of it, and in a tie the late stay gets the time.
+  If the longest call-in is close to the minimum, the bookings up to a week away count too.
   Such breaks are divided one at a time, so two that affect each other may not be at their cheapest.
 - Where extra shifts overlap, the longer one counts as the custodian who keeps the building open.
   That goes by the times that are listed, and in a tie to an extension, and then to the earlier start.

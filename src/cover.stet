@@ -70,6 +70,22 @@ fn longest_useful_wait(terms: Terms) -> Int {
   max(terms.max_extension_minutes, 2 * terms.min_call_in_minutes)
 }
 
+// Widens `span` to take in the runs of shortfalls that it has a part in. The cheapest cover for the
+// others is the same whatever is offered within it.
+pub fn affected_by(span: Span, shortfalls: [Shortfall], terms: Terms) -> Span {
+  long_gap = longest_useful_wait(terms)
+  var start = span.start, end = span.end
+  for shortfall in shortfalls {
+    if shortfall.span.start - end <= long_gap { end = max(end, shortfall.span.end) }
+  }
+
+  for _, shortfall in reverse shortfalls {
+    if start - shortfall.span.end <= long_gap { start = min(start, shortfall.span.start) }
+  }
+
+  Span { start, end }
+}
+
 spec fn paid_for(terms: Terms, worked: Int) -> Int { max(worked, terms.min_call_in_minutes) }
 
 // The plan that's cheapest with no premiums and no longest call-in is kept, unless it's too long or

@@ -14,6 +14,12 @@ fn most_with_gaps(minimum: Int, longest: Int) -> Int? {
   if minimum < longest { minimum.ceil_div(longest - minimum) } else { none }
 }
 
+// How far a relay can run before it's free to be any length, or none if it never is.
+pub fn reach(terms: Terms) -> Int? {
+  longest = terms.max_call_in_minutes else return 0
+  longest * try most_with_gaps(terms.min_call_in_minutes, longest)
+}
+
 // True if `time` is some of the longest call-ins away from `edge`, or a few minimum periods.
 pub spec fn joins(edge: Int, time: Int, terms: Terms) -> Bool {
   longest = terms.max_call_in_minutes else return false

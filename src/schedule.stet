@@ -8,6 +8,7 @@ import ./cover
 import ./need { Crowd, Shortfall }
 import ./overtime { Kind, Shift, Terms }
 import ./premiums { PremiumDay }
+import ./relays
 import ./roster
 import ./sites { ExtraShift, Site }
 import ./spans { Span }
@@ -23,9 +24,13 @@ data Clash { late: Anchor, early: Anchor, buildings: List<Text> }
 // What one building is short of near a break, the extensions on offer there, and the premium days.
 data Needs { shortfalls: List<Shortfall>, offers: List<Shift>, days: List<PremiumDay> }
 
-// A handover is chosen for the needs within a day of its break. Without a bound, a building that's
-// never closed would have its whole year planned again for each minute that's tried.
-const nearby_minutes = 1440
+// A handover is chosen for the needs within a day of its break, or up to a week if the longest
+// call-in ties them to it. Without a bound, a building that's never closed would have its whole
+// year planned again for each minute that's tried.
+fn nearby_minutes(terms: Terms) -> Int {
+  (day, week) = (1440, 7 * 1440)
+  (relays.reach(terms) else week).clamp(day, week)
+}
 
 // True if each site has a plan that covers it, that extends shifts only as they're offered, that
 // has no call-in that's too long, and that charges only for what it's short of.
@@ -157,17 +162,20 @@ fn cheapest_handover(
   terms: Terms,
 ) -> Int {
   the_break = Span { start: clash.late.minute, end: clash.early.minute }
-  window = Span { start: the_break.start - nearby_minutes, end: the_break.end + nearby_minutes }
+  reach = nearby_minutes(terms)
+  window = Span { start: the_break.start - reach, end: the_break.end + reach }
 
   var nearby = List<Needs>()
   for site in all_sites {
     if not clash.buildings.has(site.building) { continue }
+    shortfalls = need.shortfalls(window, site.visits, crowd_limits, site.regular)
+    affected = cover.affected_by(the_break, shortfalls, terms)
     nearby.push(Needs {
-      shortfalls: need.shortfalls(window, site.visits, crowd_limits, site.regular),
+      shortfalls: shortfalls.filter(shortfall => shortfall.span.overlaps(affected)),
       offers: site.offers
-        .filter(offer => offer.span.overlaps(window))
+        .filter(offer => offer.span.overlaps(affected))
         .filter_map(offer => narrowed(offer, handovers)),
-      days: cover.payable_days(window, site.premium_days, terms),
+      days: cover.payable_days(affected, site.premium_days, terms),
     })
   }
 

@@ -1,7 +1,7 @@
 import random { Rng }
 import ./exhaustive { lowest_cost }
 import ./need { Visit }
-import ./overtime { HourlyRate, Minutes, Usd }
+import ./overtime { HourlyRate, LongestCallIn, Minutes, Usd }
 import ./samples { hours, span, usual_terms, visit }
 
 // Ana works until 10:00 and again from 12:00.
@@ -132,4 +132,68 @@ test "no other way to divide a break is cheaper, in one building or in two" (
 
 fn offered(extension: Shift, start: Int, end: Int) -> List<Shift> {
   if start < end { [Shift { ..extension, span: span(start, end) }] } else { [] }
+}
+
+// Every call-in is paid for just 8 hours. If Ana stays until 11:00, six of them cover the rest of
+// the camp, and any earlier handover takes a seventh. That saves more than Adams could, but only
+// shows two days later.
+test "a break is divided for the whole of a camp that a longest call-in ties to it" {
+  terms = Terms { ..usual_terms, min_call_in_minutes: 480, max_call_in_minutes: 480 }
+  planned = shifts(
+    [
+      site("Lincoln", [visit("Camp", 10, hours(10, 59))], [late]),
+      site("Adams", [visit("Choir", 10, span(150, 720))], [early]),
+    ],
+    terms,
+  )
+  expect planned[0] == Shift { ..late, span: hours(10, 11) }
+  expect planned.sum(shift => terms.cost(shift, [])) == 2916.00
+}
+
+// Ana's break is from hour 30 to hour 34, in needs that run for days. The search is given an hour
+// for each of its minutes, at 60 times the rates.
+test "no other way to divide a break is cheaper with a longest call-in" (seed: u32) {
+  var rng = random.new(seed)
+  longest = 2 + rng.below(7)
+  (minimum, extension_rate, call_in_rate) =
+    (longest - rng.below(3), 1 + rng.below(3), 2 + rng.below(3))
+  small = Terms {
+    extension_rate: HourlyRate(Usd(60 * extension_rate)),
+    max_extension_minutes: 4,
+    call_in_rate: HourlyRate(Usd(60 * call_in_rate)),
+    min_call_in_minutes: Minutes(minimum),
+  }
+
+  terms = Terms {
+    extension_rate: HourlyRate(Usd(extension_rate)),
+    max_extension_minutes: 240,
+    call_in_rate: HourlyRate(Usd(call_in_rate)),
+    min_call_in_minutes: Minutes(60 * minimum),
+    max_call_in_minutes: LongestCallIn(60 * longest),
+  }
+
+  camps = List.filled_by(2, _ => span(rng.below(32), 32 + rng.below(40)))
+  planned = shifts(
+    [
+      site(
+        "Lincoln",
+        [visit("Scouts", 10, hours(camps[0].start, camps[0].end))],
+        offered(late, 1800, 2040),
+      ),
+      site(
+        "Adams",
+        [visit("Choir", 10, hours(camps[1].start, camps[1].end))],
+        offered(early, 1800, 2040),
+      ),
+    ],
+    terms,
+  )
+
+  missing = camps.map(camp => List.filled_by(camp.end, hour => Int(camp.holds(hour))))
+  costs = List.filled_by(5, i => {
+    lowest_cost(missing[0], offered(late, 30, 30 + i), small, [], longest)
+      + lowest_cost(missing[1], offered(early, 30 + i, 34), small, [], longest)
+  })
+
+  expect costs.min() == planned.sum(shift => terms.cost(shift, []).units)
 }
