@@ -9,7 +9,8 @@ import ./clocks { ClockTime }
 import ./district { Booking, Building, District, Name, RegularShift, Room, SchoolTerm, Weekday }
 import ./exhaustive { lowest_cost }
 import ./need { Crowd }
-import ./overtime { HourlyRate, Minutes, Shift, Terms, Usd }
+import ./overtime { HourlyRate, LongestCallIn, Minutes, Shift, Terms, Usd }
+import ./premiums { Premium, Premiums }
 import ./sites { ExtraShift }
 import ./spans { Span }
 
@@ -109,6 +110,43 @@ fn random_district(seed: u32) -> District {
     buildings,
     bookings: List.filled_by(rng.below(9), _ => random_booking(edit rng)),
   })
+}
+
+fn random_premium(edit rng: Rng) -> Premium {
+  Premium(Usd.units(pick(edit rng, [0, 1, 1]) * rng.below(pick(edit rng, [4, 9000]))))
+}
+
+// Adds premiums, and usually a longest call-in.
+fn with_contract(seed: u32, take given: District) -> District {
+  var rng = random.new(seed ^ 1)
+  given.overtime.premiums = Premiums {
+    thu: random_premium(edit rng),
+    fri: random_premium(edit rng),
+    sat: random_premium(edit rng),
+    sun: random_premium(edit rng),
+    mon: random_premium(edit rng),
+    holiday: random_premium(edit rng),
+  }
+
+  if rng.below(4) > 0 {
+    longest = max(60, given.overtime.min_call_in_minutes) + pick(edit rng, [0, 7, 60, 240])
+    given.overtime.max_call_in_minutes = LongestCallIn(longest)
+  }
+
+  given
+}
+
+// The district as it's drawn, and then with a contract.
+fn each_district(seed: u32) -> District {
+  if each(false, true) { with_contract(seed, random_district(seed)) } else { random_district(seed) }
+}
+
+// In cents an hour.
+fn premium_at(given: District, minute: Int) -> Int {
+  day = (minute - midnight(first_date)) / 1440
+  listed = given.overtime.premiums
+  week = [listed.wed, listed.thu, listed.fri, listed.sat, listed.sun, listed.mon, listed.tue]
+  max(week[day % 7].units, if date_of(day) == given.holidays[0] { listed.holiday.units } else { 0 })
 }
 
 fn between(date: Date, from: ClockTime, to: ClockTime) -> Span {
@@ -279,12 +317,35 @@ fn check_shares(given: District, name: Str, regular: [Work], extras: [ExtraShift
     expect extra.shift.kind is :come_early(_) or not by_minute[by_minute.size - 1].is_empty()
 
     minutes = by_minute.count(minute => not minute.is_empty())
-    expect extra.shares == exact_shares(extra.cost, by_minute.flat_map(minute => minute), minutes)
+    all_portions = by_minute.flat_map(minute => minute)
+    var expected = exact_shares(extra.cost - extra.premium, all_portions, minutes)
+
+    var weighted = List<Portion>(), weight = 0
+    for i, minute in by_minute {
+      premium = premium_at(given, span.start + i)
+      if minute.is_empty() or premium == 0 { continue }
+      weighted += minute.map(portion => Portion { ..portion, count: portion.count * premium })
+      weight += premium
+    }
+
+    of_premium = if weight == 0 {
+      exact_shares(extra.premium, all_portions, minutes)
+    } else {
+      exact_shares(extra.premium, weighted, weight)
+    }
+
+    for edit share in expected {
+      share.premium = of_premium.first_where(part => part.group == share.group)?.amount else 0
+      share.amount += share.premium
+    }
+
+    expect extra.shares == expected
     staff.push(span)
   }
 }
 
-fn check_pay(extra: ExtraShift, terms: Terms) {
+fn check_pay(extra: ExtraShift, given: District) {
+  terms = given.overtime
   worked = extra.shift.span.end - extra.shift.span.start
   (rate, paid) = if extra.shift.kind is :call_in {
     (terms.call_in_rate, max(worked, terms.min_call_in_minutes))
@@ -293,7 +354,17 @@ fn check_pay(extra: ExtraShift, terms: Terms) {
   }
 
   expect extra.paid_minutes == paid
-  expect extra.cost.units == (rate.units * paid + 30) / 60
+  expect extra.shift.kind is not :call_in or worked <= (terms.max_call_in_minutes else worked)
+
+  // The paid period starts anywhere that lets it include the listed time.
+  spare = paid - worked
+  rates = List.filled_by(paid + spare, i => {
+    rate.units + premium_at(given, extra.shift.span.start - spare + i)
+  })
+
+  pays = List.filled_by(spare + 1, i => rates[i..i + paid].sum())
+  expect pays.map(pay => (pay + 30) / 60).min() == extra.cost.units
+  expect (extra.cost - extra.premium).units == (rate.units * paid + 30) / 60
   expect extra.shares.sum(share => share.amount) == extra.cost
 }
 
@@ -322,7 +393,7 @@ fn check_extensions(extras: [ExtraShift], regular: [Work], terms: Terms) {
 }
 
 test "a plan keeps the rules at every minute" (seed: u32) {
-  given = random_district(seed)
+  given = each_district(seed)
   plan = charges.plan(given)
   regular = regular_work(given)
   for building in plan.buildings {
@@ -330,7 +401,7 @@ test "a plan keeps the rules at every minute" (seed: u32) {
   }
 
   extras = plan.buildings.flat_map(building => building.extra_shifts)
-  for extra in extras { check_pay(extra, given.overtime) }
+  for extra in extras { check_pay(extra, given) }
   check_extensions(extras, regular, given.overtime)
 
   groups = Set.of(given.bookings.map(booking => booking.group)).keys().sorted()
@@ -339,6 +410,8 @@ test "a plan keeps the rules at every minute" (seed: u32) {
     own = extras.flat_map(extra => extra.shares).filter(share => share.group == bill.group)
     expect bill.lines.map(line => line.amount) == own.map(share => share.amount)
     expect bill.total == own.sum(share => share.amount)
+    expect bill.lines.map(line => line.premium) == own.map(share => share.premium)
+    expect bill.premium == own.sum(share => share.premium)
   }
 }
 
@@ -349,7 +422,7 @@ test "the order of the bookings doesn't settle a tie between two custodians" {
 }
 
 fn check_reversed(seed: u32) {
-  given = random_district(seed)
+  given = each_district(seed)
   expect charges.plan(District { ..given, bookings: given.bookings.reversed() }).bills
     == charges.plan(given).bills
 }
@@ -381,6 +454,21 @@ test "dividing bookings into parts changes no extra shift and no bill" (seed: u3
   for _ in 0..5 {
     check_divided(edit rng, random_district(u32(rng.below(1 << 32))))
     check_divided(edit rng, random_hourly_district(u32(rng.below(1 << 32))))
+  }
+}
+
+test "nor does dividing them under a contract" (seed: u32) {
+  var rng = random.new(seed)
+  check_divided(edit rng, with_contract(seed, random_district(seed)))
+  check_divided(edit rng, with_contract(seed, random_hourly_district(seed)))
+}
+
+test "a longest call-in that no shift reaches changes nothing" (seed: u32) {
+  var given = random_district(seed)
+  before = charges.plan(given)
+  given.overtime.max_call_in_minutes = 1440
+  if before.extra_shifts().all(extra => extra.paid_minutes <= 1440) {
+    expect charges.plan(given).buildings == before.buildings
   }
 }
 
@@ -420,7 +508,7 @@ test "a tie for an odd cent goes to the first name, whatever the head counts" {
 }
 
 fn check_all_shares(seed: u32) {
-  given = random_district(seed)
+  given = each_district(seed)
   regular = regular_work(given)
   for building in charges.plan(given).buildings {
     check_shares(given, building.building, regular, building.extra_shifts)
@@ -428,7 +516,7 @@ fn check_all_shares(seed: u32) {
 }
 
 test "a bill is the same if every crowd and limit is 4,000 times as large" (seed: u32) {
-  given = random_district(seed)
+  given = each_district(seed)
   large = District {
     ..given,
     crowd_limits: given.crowd_limits.map(limit => Crowd(limit * 4000)),
