@@ -74,6 +74,7 @@ fn rounded_down(cost: Usd, weights: [Weight]) -> List<Rounded> {
   require cost >= 0, not weights.is_empty()
   claim total_of(weights) > 0
   claim 0 <= cost.units - result.sum(one => one.share.amount.units) <= result.size
+  claim every one in result { one.share.premium == 0 }
   claim every one in result {
     one.share.amount >= 0 and any weight in weights {
       weight.group == one.share.group

@@ -41,10 +41,41 @@ pub spec fn earned_from(days: [PremiumDay], start: Int, minutes: Int) -> Int {
 pub fn earned(days: [PremiumDay], start: Int, minutes: Int) -> Int {
   claim result == earned_from(days, start, minutes)
   claim result >= 0
+  claim (result > 0) == any minute in start..start + minutes { premium_at(days, minute) > 0 }
 
+  proof same_by_day(days, start, minutes)
+  proof earns_on_some_minute(days, start, minutes)
   days.sum(day => {
     day.premium.units * max(0, min(start + minutes, day.span.end) - max(start, day.span.start))
   })
+}
+
+spec fn earned_on(day: PremiumDay, start: Int, minutes: Int) -> Int {
+  day.premium.units * max(0, min(start + minutes, day.span.end) - max(start, day.span.start))
+}
+
+// Adding up the minutes gives the same as adding up the days.
+proof fn same_by_day(days: [PremiumDay], start: Int, minutes: Int) {
+  claim earned_from(days, start, minutes) == days.sum(day => earned_on(day, start, minutes))
+
+  if minutes > 0 {
+    same_by_day(days, start, minutes - 1)
+    one_more_minute(days, start, minutes)
+  }
+}
+
+proof fn one_more_minute(days: [PremiumDay], start: Int, minutes: Int) {
+  require minutes > 0
+  claim days.sum(day => earned_on(day, start, minutes))
+    == days.sum(day => earned_on(day, start, minutes - 1)) + premium_at(days, start + minutes - 1)
+}
+
+proof fn earns_on_some_minute(days: [PremiumDay], start: Int, minutes: Int) {
+  claim earned_from(days, start, minutes) >= 0
+  claim (earned_from(days, start, minutes) > 0)
+    == any minute in start..start + minutes { premium_at(days, minute) > 0 }
+
+  if minutes > 0 { earns_on_some_minute(days, start, minutes - 1) }
 }
 
 // True if `amount` is the least that an unbroken period of `paid` minutes earns, when it includes
@@ -61,11 +92,63 @@ pub fn least_earned(days: [PremiumDay], listed: Span, paid: Int) -> Int {
   claim is_least_earned(result, days, listed, paid)
   claim result >= 0
 
+  // Wherever the period is placed, no minute that's worked goes without its premium.
+  claim result >= earned_from(days, listed.start, listed.end - listed.start)
+
   reach = Span { start: listed.end - paid, end: listed.start + paid }
   nearby = days.filter(day => day.span.overlaps(reach))
-  if nearby.is_empty() { return 0 }
+  prove every start in reach.start..listed.start + 1 {
+    earned_from(nearby, start, paid) == earned_from(days, start, paid)
+      and earned_from(days, start, paid)
+        >= earned_from(days, listed.start, listed.end - listed.start)
+  } by {
+    other_days_dont_matter(days, reach, start, paid)
+    longer_earns_no_less(days, listed, start, paid)
+  }
 
   var least = earned(nearby, listed.start, paid)
-  for start in reach.start..listed.start { least = min(least, earned(nearby, start, paid)) }
+  if nearby.is_empty() {
+    prove every start in reach.start..listed.start + 1 { earned_from(days, start, paid) == 0 } by {
+      same_by_day(nearby, start, paid)
+    }
+
+    return least
+  }
+
+  spec var best = listed.start
+  for start in reach.start..listed.start {
+    invariant reach.start <= best <= listed.start and least == earned_from(days, best, paid)
+    invariant 0 <= least <= earned_from(days, listed.start, paid)
+    invariant every tried in reach.start..start { least <= earned_from(days, tried, paid) }
+
+    amount = earned(nearby, start, paid)
+    spec best = if amount < least { start } else { best }
+    least = min(least, amount)
+  }
+
   least
+}
+
+proof fn other_days_dont_matter(days: [PremiumDay], reach: Span, start: Int, minutes: Int) {
+  require reach.start <= start and start + minutes <= reach.end
+
+  spec nearby = days.filter(day => day.span.overlaps(reach))
+  claim earned_from(nearby, start, minutes) == earned_from(days, start, minutes)
+
+  if minutes > 0 {
+    other_days_dont_matter(days, reach, start, minutes - 1)
+    prove premium_at(nearby, start + minutes - 1) == premium_at(days, start + minutes - 1)
+  }
+}
+
+proof fn longer_earns_no_less(days: [PremiumDay], listed: Span, start: Int, minutes: Int) {
+  require start <= listed.start and listed.end <= start + minutes
+  claim earned_from(days, start, minutes)
+    >= earned_from(days, listed.start, listed.end - listed.start)
+
+  same_by_day(days, start, minutes)
+  same_by_day(days, listed.start, listed.end - listed.start)
+  prove every day in days {
+    earned_on(day, start, minutes) >= earned_on(day, listed.start, listed.end - listed.start)
+  }
 }

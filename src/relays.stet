@@ -42,11 +42,24 @@ pub fn times_within(window: Span, edges: [Int], terms: Terms) -> List<Int> {
 
   var times = List<Int>()
   for time in window.start + 1..window.end {
+    invariant every other: Int {
+      times.has(other) == (window.start < other < time and phases.has(other.floor_mod(longest)))
+    }
+
     if phases.has(time.floor_mod(longest)) { times.push(time) }
   }
 
   most = most_with_gaps(minimum, longest) else 0
+  spec in_phase = times
   for count in -most..most + 1 {
+    invariant every time: Int {
+      times.has(time)
+        == (in_phase.has(time)
+          or (window.start < time < window.end and any done in -most..count {
+            any edge in edges { time == edge + done * minimum }
+          }))
+    }
+
     times += edges.map(edge => edge + count * minimum).filter(time => window.is_split_by(time))
   }
 

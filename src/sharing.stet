@@ -61,6 +61,7 @@ fn stakes(duty: Shortfall, weight: Int, crowd_limits: [Crowd]) -> List<Stake> {
   }
 
   // The duty is divided in full.
+  claim if is_needed(duty, crowd_limits) { not result.is_empty() }
   claim every stake in result { result.sum(other => other.parts) == weight * stake.divisor }
 
   minute = duty.span.start
@@ -91,6 +92,12 @@ proof fn head_counts_add_up(visits: [Visit], minute: Int, weight: Int) {
 
 // Nobody has a stake in the premium for a duty that's wholly on days without one.
 fn premium_stakes(duty: Shortfall, crowd_limits: [Crowd], days: [PremiumDay]) -> List<Stake> {
+  proved require is_needed(duty, crowd_limits)
+  claim result.is_empty() == not premiums.falls_on(days, duty.span)
+  claim every stake in result {
+    duty.visits.any(visit => visit.group == stake.group) and causes(stake.group, duty, crowd_limits)
+  }
+
   earned = premiums.earned(days, duty.span.start, duty.span.minutes())
   if earned > 0 { stakes(duty, earned, crowd_limits) } else { [] }
 }
@@ -99,6 +106,7 @@ fn premium_stakes(duty: Shortfall, crowd_limits: [Crowd], days: [PremiumDay]) ->
 // any rounding here could move an odd cent to the wrong group.
 fn weights(all_stakes: [Stake]) -> List<Weight> {
   claim every weight in result { all_stakes.any(stake => stake.group == weight.group) }
+  claim result.is_empty() == all_stakes.is_empty()
 
   var common = natural(1)
   for divisor in Set.of(all_stakes.map(stake => stake.divisor)) {
