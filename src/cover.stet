@@ -211,9 +211,6 @@ pub fn handover_times(
   prove every offer in offers { edges.has(offer.span.start) }
   prove every time: Int { edges.has(time) == is_edge(run, offers, days, time) }
   shifted = edges.map(time => time - minimum) + edges.map(time => time + minimum)
-  prove every time: Int {
-    shifted.has(time) == (edges.has(time + minimum) or edges.has(time - minimum))
-  }
 
   candidates = edges + shifted
   prove every time: Int {

@@ -102,18 +102,11 @@ pub fn least_earned(days: [PremiumDay], listed: Span, paid: Int) -> Int {
       and earned_from(days, start, paid)
         >= earned_from(days, listed.start, listed.end - listed.start)
   } by {
-    other_days_dont_matter(days, reach, start, paid)
     longer_earns_no_less(days, listed, start, paid)
   }
 
   var least = earned(nearby, listed.start, paid)
-  if nearby.is_empty() {
-    prove every start in reach.start..listed.start + 1 { earned_from(days, start, paid) == 0 } by {
-      same_by_day(nearby, start, paid)
-    }
-
-    return least
-  }
+  if nearby.is_empty() { return least }
 
   spec var best = listed.start
   for start in reach.start..listed.start {
@@ -129,18 +122,6 @@ pub fn least_earned(days: [PremiumDay], listed: Span, paid: Int) -> Int {
   least
 }
 
-proof fn other_days_dont_matter(days: [PremiumDay], reach: Span, start: Int, minutes: Int) {
-  require reach.start <= start and start + minutes <= reach.end
-
-  spec nearby = days.filter(day => day.span.overlaps(reach))
-  claim earned_from(nearby, start, minutes) == earned_from(days, start, minutes)
-
-  if minutes > 0 {
-    other_days_dont_matter(days, reach, start, minutes - 1)
-    prove premium_at(nearby, start + minutes - 1) == premium_at(days, start + minutes - 1)
-  }
-}
-
 proof fn longer_earns_no_less(days: [PremiumDay], listed: Span, start: Int, minutes: Int) {
   require start <= listed.start and listed.end <= start + minutes
   claim earned_from(days, start, minutes)
@@ -148,7 +129,4 @@ proof fn longer_earns_no_less(days: [PremiumDay], listed: Span, start: Int, minu
 
   same_by_day(days, start, minutes)
   same_by_day(days, listed.start, listed.end - listed.start)
-  prove every day in days {
-    earned_on(day, start, minutes) >= earned_on(day, listed.start, listed.end - listed.start)
-  }
 }

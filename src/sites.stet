@@ -143,12 +143,6 @@ fn Site.charge(
     )
   }
 
-  prove every duty in duties {
-    every visit in duty.visits { @is_short_for(visit.group, shift.span, crowd_limits) }
-  } by {
-    prove need.is_short_at(@visits, crowd_limits, staff, duty.span.start)
-  }
-
   paid_minutes = terms.paid_minutes(shift)
   ExtraShift { building: @building, shift, paid_minutes, cost, premium, shares }
 }
