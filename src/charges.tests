@@ -1,4 +1,5 @@
 import ./clocks
+import ./premiums
 import ./report
 import ./samples { booking, contract_of, example, example_of, example_with }
 
@@ -40,6 +41,11 @@ test "the first and last dates can be booked, with the longest times that are al
     ..given.overtime,
     max_extension_minutes: 1440,
     min_call_in_minutes: 1440,
+  }
+
+  if each(false, true) {
+    given.overtime.max_call_in_minutes = 1440
+    given.overtime.premiums = premiums.Premiums { mon: 1000, thu: 1000, sun: 1000, holiday: 1000 }
   }
 
   edit building = given.buildings.get("Lincoln") else panic("the example has it")

@@ -81,6 +81,26 @@ test "a booking that's entered twice is refused, and no plan is printed" with sc
   })
 }
 
+test "a mistake in the premiums or the longest call-in exits with 1, and prints no plan"
+    with scenarios {
+  with_tool(() => {
+    mistakes = [
+      `180, "max_call_in_minutes": 179`,
+      `180, "max_call_in_minutes": 1441`,
+      `0, "max_call_in_minutes": 59`,
+      `180, "premiums": {"sun": -1}`,
+      `180, "premiums": {"sun": 1000.01}`,
+      `180, "premiums": {"sun": 1.005}`,
+      `180, "premiums": {"sunday": 15}`,
+    ]
+    for mistake in mistakes {
+      refused = run_example_with(": 180\n", ": {mistake}\n")
+      expect refused.exit_code == 1 and refused.stdout == ""
+      expect refused.stderr.starts_with(`custodian-charges: "overtime`)
+    }
+  })
+}
+
 // Changes one byte of the example, or truncates it there.
 test "damaged input is refused or planned, and never crashes" (position: u16, new_byte: u8?) {
   var input = copy example_json
