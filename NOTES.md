@@ -11,7 +11,7 @@ None.
 5. A custodian is paid for the whole shift, and for at least the minimum period when called in.
 6. No shift is extended past the limit, or into the same custodian's other work.
 7. The extra shifts are the cheapest that keep these rules, apart from rounding each to the cent, and
-   from the rule below on short breaks that affect each other.
+   from the rule below on short breaks.
 8. No group is billed for having one room twice at once, and no district is refused for that unless
    it's so.
 9. Writing a booking as two, back to back, changes nobody's shift or bill.
@@ -48,7 +48,9 @@ None.
   the minimum. It waits through a gap, or through a regular shift, if that's cheaper than two.
 - Of two plans that cost the same, one with fewer shifts is preferred, or an extension to a call-in.
   Any other tie goes to the plan that the search finds first. The search sees how many custodians are
-  missing at each minute, and not how the bookings were written.
+  missing at each minute, and not how the bookings were written. If the shifts that it finds for a run
+  of bookings without premiums or a longest call-in are still allowed and no dearer than any others,
+  they're kept.
 - If staying late and coming early would overlap in one custodian's short break, the break is divided
   wherever is cheapest for the bookings within a day of it, and in a tie the late stay gets the time.
   If the longest call-in is close to the minimum, the bookings up to a week away count too.
@@ -70,7 +72,8 @@ None.
   one more date, so it can bring a custodian's overlapping shifts into view, or change which of a
   custodian's spellings is printed.
 - A clock time that happens twice means the first, and one that's skipped means the moment of the jump.
-  The report says which of the two it means, as in `01:15 CST`.
+  That goes for the midnight at which a premium starts or ends too. The report says which of the two it
+  means, as in `01:15 CST`.
 - A booking or a shift can't be longer than from one clock time to the same on the next day. A whole
   day is 00:00 to 24:00.
 - These are refused: an unknown field, zone, building or room, a date that a booking lists twice, a
