@@ -1,7 +1,9 @@
 # Notes
 
 ## Open questions about the spec
-None.
+- Which month pays for a shift that runs past midnight at the end of a month? The ticket doesn't say.
+  For now, all of it goes to the month in which it starts, so that its line and its shares are those of
+  the term's report. Dividing it at midnight would need rules for its minimum period and its odd cents.
 
 ## Rules that must always hold
 1. Every booked minute, including opening up and cleaning, has the required number of custodians.
@@ -19,6 +21,9 @@ None.
 11. A group that needed a shift only on days without a premium pays none of its premium, unless nobody
     needed it on a day with one.
 12. No call-in is longer than the district allows.
+13. Nobody is billed in one month for a shift that's wholly in another.
+14. Each extra shift is in just one month, with the cost and the shares that it has in the whole plan.
+    So a group's monthly bills add up to its bill for the whole file.
 
 ## Other rules
 - A custodian covers only the building that the shift is in.
@@ -60,6 +65,14 @@ None.
 - Half a cent of pay is rounded up. A shift's odd cents go to the shares that rounding down would cut
   the most, and in a tie to the name that sorts first.
 - Every group that has a booked date gets a bill, even for $0.00.
+- A shift's month is that of its listed start, on the district's clocks, wherever its minimum period is
+  placed. So opening up for a booking at midnight on the 1st is billed in the month before. For
+  0001-01-01, that's a month which can't be asked for.
+- A month has a bill for each group that has a booking in it, or a share of one of its shifts. A booking
+  is in each month that has a minute of its booked times, so that writing it as two changes no bill.
+  Opening up and cleaning don't count.
+- A group's name is spelled the same in every month, as the file first has it.
+- If `--month` is given twice, the last one counts.
 - Names of groups and custodians ignore case and the spaces around them, also when they're sorted.
   Two custodians anywhere in the district need different names. Names of buildings and rooms have to
   match exactly.
