@@ -1,8 +1,10 @@
 // The library's entry point. `plan` takes what a district supplies, and returns the extra shifts
-// and each group's bill. It uses no files, clock or network.
+// and each group's bill. `plan_month` returns one month of that. They use no files, clock or
+// network.
 import zone { Zone }
 import ./billing { Bill }
 import ./district { District }
+import ./months { BillingMonth }
 import ./overtime { Usd }
 import ./roster
 import ./schedule { BuildingPlan }
@@ -69,6 +71,32 @@ pub fn plan(given: District) -> Plan fails timetable.Problem uses nothing {
   prove every site in table.sites {
     every visit in site.visits { groups.has(visit.group) }
   }
+
+  Plan {
+    clocks: table.clocks,
+    buildings,
+    bills: billing.bills(groups, all_extra_shifts(buildings)),
+  }
+}
+
+// Returns the extra shifts that start in `month`, with a bill for each group that shares one of
+// them or has a booking in the month.
+pub fn plan_month(given: District, month: BillingMonth) -> Plan fails timetable.Problem
+    uses nothing {
+  // The whole district is planned, since a booking in another month can change a shift in this one.
+  table = timetable.lay_out(given)
+  buildings = schedule.plan_buildings(table.sites, given.crowd_limits, given.overtime)
+    .map(one => BuildingPlan {
+      building: one.building,
+      extra_shifts: one.extra_shifts.filter(
+        extra => months.of_shift(extra.shift, table.clocks) == month
+      ),
+    })
+
+  groups = table.sites
+    .flat_map(site => site.visits)
+    .filter(visit => months.is_booked_in(month, visit, table.clocks))
+    .map(visit => visit.group)
 
   Plan {
     clocks: table.clocks,

@@ -1,9 +1,10 @@
 // Short ways to write the values that many tests need.
 import json
 import random { Rng }
-import time { Date }
+import time { Date, YearMonth }
 import ./clocks { ClockTime }
 import ./district { Booking, BookingDate, District, Name }
+import ./months { BillingMonth }
 import ./need { Crowd, Visit }
 import ./overtime { Terms, Usd }
 import ./premiums { Premium, PremiumDay }
@@ -67,6 +68,15 @@ pub fn booking(group: Name, room: Str, days: [Int], from: Str, to: Str, crowd: C
     to: clock(to),
     crowd,
   }
+}
+
+// A booking of the example's library for 20 people, on any dates.
+pub fn library_booking(group: Name, dates: [Str], from: Str, to: Str) -> Booking {
+  Booking { ..booking(group, "Library", [], from, to, 20), dates: dates.map(text => date(text)) }
+}
+
+pub fn month(text: Str) -> BillingMonth {
+  BillingMonth(YearMonth.parse(text) else panic("that's a month"))
 }
 
 pub fn date(text: Str) -> BookingDate { BookingDate(Date.parse(text) else panic("that's a date")) }

@@ -1,0 +1,21 @@
+// Says which month an extra shift or a booking is billed in, by the district's own clocks.
+import time { YearMonth }
+import zone { Zone }
+import ./clocks
+import ./need { Visit }
+import ./overtime { Shift }
+
+pub type BillingMonth = YearMonth where it.year >= 1, "must be from 0001-01 to 9999-12"
+
+pub fn at(minute: Int, local: Zone) -> YearMonth {
+  local.to_local(clocks.moment(minute)).date.year_month()
+}
+
+// A shift that runs on into the next month isn't divided, so it's billed once and in full.
+pub fn of_shift(shift: Shift, local: Zone) -> YearMonth { at(shift.span.start, local) }
+
+// A booking that runs on into the next month is in both, as it would be if it were written as two.
+// None is long enough to reach a third.
+pub fn is_booked_in(month: YearMonth, visit: Visit, local: Zone) -> Bool {
+  at(visit.event.start, local) == month or at(visit.event.end - 1, local) == month
+}
