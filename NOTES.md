@@ -72,7 +72,7 @@
   is in each month that has a minute of its booked times, so that writing it as two changes no bill.
   Opening up and cleaning don't count.
 - A group's name is spelled the same in every month, as the file first has it.
-- If `--month` is given twice, the last one counts.
+- Giving `--month` twice is a wrong option.
 - Names of groups and custodians ignore case and the spaces around them, also when they're sorted.
   Two custodians anywhere in the district need different names. Names of buildings and rooms have to
   match exactly.

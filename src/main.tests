@@ -1,7 +1,7 @@
 // These tests run the real main on a simulated machine.
 import tasks
 import server/scenarios { CommandResult, run_command, start_command }
-import ./samples { example_json }
+import ./samples { example_json, library_booking }
 
 const example_output: Str = embed "../examples/district.out"
 
@@ -118,5 +118,125 @@ test "a reader that goes away ends the tool with 141" with scenarios {
     process = start_command("district.json")
     process.close_output()
     expect process.wait_for_exit(1m) == 141
+  })
+}
+
+// The example, with bookings in February and March too.
+fn three_months() -> District {
+  var given = samples.example()
+  given.bookings.push(library_booking("Troop 12", ["2027-02-06"], "10:00", "11:30"))
+  given.bookings.push(library_booking("Choir", ["2027-02-09", "2027-03-02"], "18:00", "20:00"))
+  given
+}
+
+fn run_month(month: Str, given: District) -> CommandResult {
+  run_command("--month {month}", input: json.encode(given))
+}
+
+test "with no month, the report has every month's shifts and bills" with scenarios {
+  with_tool(() => {
+    lines = run_command("", input: json.encode(three_months())).stdout.lines().map(line => "{line}")
+    expect lines.count(line => line.starts_with("Lincoln")) == 5
+    expect lines[6].starts_with("Total") and lines[6].ends_with(" $702.00")
+    expect lines.filter(line => line.starts_with("Bill for")) == [
+      "Bill for Basketball League: $387.00",
+      "Bill for Chess Club: $0.00",
+      "Bill for Choir: $0.00",
+      "Bill for Troop 12: $315.00",
+    ]
+  })
+}
+
+test "a month may come before or after the file, or with standard input" with scenarios {
+  with_tool(() => {
+    input = json.encode(three_months())
+    scenarios.write_file("term.json", input)
+    january = CommandResult { stdout: example_output }
+    expect run_command("--month 2027-01 term.json") == january
+    expect run_command("term.json --month 2027-01") == january
+    expect run_command("--month 2027-01", input: input) == january
+    expect run_command("- --month 2027-01", input: input) == january
+  })
+}
+
+test "a month's report has its own shifts, and a bill for each group that came" with scenarios {
+  with_tool(() => {
+    february = """
+      Extra shifts  When                           Who      Paid for     Cost
+      Lincoln       Sat 2027-02-06 09:45 to 11:45  call-in      3:00  $135.00
+      Total                                                           $135.00
+
+      Bill for Choir: $0.00
+
+      Bill for Troop 12: $135.00
+        Lincoln  Sat 2027-02-06 09:45 to 11:45  call-in  $135.00
+
+      """
+    expect run_month("2027-02", three_months()) == CommandResult { stdout: february }
+  })
+}
+
+test "a month with no extra shifts, or with nothing to bill, says so" with scenarios {
+  with_tool(() => {
+    expect run_month("2027-03", three_months())
+      == CommandResult { stdout: "No extra shifts are needed.\n\nBill for Choir: $0.00\n" }
+    for month in ["2028-01", "0001-01", "9999-12"] {
+      expect run_month(month, three_months()) == CommandResult {
+        stdout: "No extra shifts are needed.\n\nThere are no bookings to bill.\n",
+      }
+    }
+  })
+}
+
+test "each month shows its own premiums" with scenarios {
+  with_tool(() => {
+    var given = three_months()
+    given.overtime.premiums.sun = 15.00
+    given.bookings.push(library_booking("Runners", ["2027-01-31", "2027-02-07"], "19:00", "20:00"))
+    for (month, day, total) in [("2027-01", "31", "$747.00"), ("2027-02", "07", "$315.00")] {
+      printed = run_month(month, given).stdout
+      bill = """
+        Bill for Runners: $180.00 (premium $45.00)
+          Lincoln  Sun {month}-{day} 18:45 to 20:15  call-in  $180.00 (premium $45.00)
+
+
+        """
+      expect printed.contains(bill)
+      expect printed.lines().any(line => {
+        line.starts_with("Total") and line.ends_with(" {total} (premium $45.00)")
+      })
+    }
+  })
+}
+
+test "a month that isn't YYYY-MM from 0001-01 exits with 2, and prints no report" with scenarios {
+  with_tool(() => {
+    wrong = [
+      "2027-13", "2027-00", "2027-1", "2027-01-16", "0000-01", "January", "+027-01", "10000-01", "",
+    ]
+    for month in wrong {
+      refused = run_month(month, three_months())
+      expect refused.exit_code == 2 and refused.stdout == ""
+      expect refused.stderr.starts_with("custodian-charges: --month")
+    }
+  })
+}
+
+test "a second month is refused, so that the first isn't left unbilled" with scenarios {
+  with_tool(() => {
+    refused = run_command("--month 2027-01 --month 2027-02 district.json")
+    expect refused.exit_code == 2 and refused.stdout == ""
+    expect refused.stderr.contains("--month was given twice")
+  })
+}
+
+test "a mistake in another month is refused too" with scenarios {
+  with_tool(() => {
+    var given = three_months()
+    given.bookings[5].room = "Pool"
+    expect run_month("2027-01", given) == CommandResult {
+      exit_code: 1,
+      stderr: "custodian-charges: bookings[5]: its building has no room named \"Pool\"\n",
+    }
   })
 }
