@@ -1,5 +1,5 @@
 // Checks whole plans for random districts against the rules, a minute at a time. It works from the
-// district as it's given, and calls nothing of the library's but `plan`.
+// district as it's given, and calls nothing of the library's but `plan` and `plan_month`.
 import big { Integer }
 import random { Rng }
 import time { Date }
@@ -8,9 +8,11 @@ import ./charges
 import ./clocks { ClockTime }
 import ./district { Booking, Building, District, Name, RegularShift, Room, SchoolTerm, Weekday }
 import ./exhaustive { lowest_cost }
+import ./months { BillingMonth }
 import ./need { Crowd }
 import ./overtime { HourlyRate, LongestCallIn, Minutes, Shift, Terms, Usd }
 import ./premiums { Premium, Premiums }
+import ./samples
 import ./sites { ExtraShift }
 import ./spans { Span }
 
@@ -613,4 +615,74 @@ test "no other plan for a district is cheaper" (seed: u32) {
   }
 
   expect charges.plan(given).cost().units == lowest_cost(missing, offers, terms)
+}
+
+// Moves a district by whole weeks, so that one of its nights is the end of a month. Its times are
+// read on clocks that are `hours_ahead` of UTC.
+fn moved(take given: District, days: Int, hours_ahead: Int) -> District {
+  given.time_zone = if hours_ahead < 0 { "Etc/GMT+{-hours_ahead}" } else { "Etc/GMT-{hours_ahead}" }
+  given.school_terms = given.school_terms.map(term => SchoolTerm {
+    from: later(term.from, days),
+    to: later(term.to, days),
+  })
+
+  given.holidays = given.holidays.map(date => later(date, days))
+  for edit booking in given.bookings { booking.dates = [later(booking.dates[0], days)] }
+  given
+}
+
+fn later(date: Date, days: Int) -> Date { date.plus_days(days) else panic("that's a date") }
+
+test "each month has its own shifts and groups, and the months add up to the plan" (seed: u32) {
+  var rng = random.new(seed ^ 2)
+
+  // These are a Saturday, a Sunday and a Monday.
+  first = pick(edit rng, [
+    samples.date("2028-01-01"),
+    samples.date("2027-08-01"),
+    samples.date("2027-03-01"),
+  ])
+  hours_ahead = rng.below(27) - 12
+  given = moved(each_district(seed), time.days_between(first_date, first) / 7 * 7, hours_ahead)
+  whole = charges.plan(given)
+  (before, after) = (BillingMonth(later(first, -1).year_month()), BillingMonth(first.year_month()))
+  (old_month, new_month) = (charges.plan_month(given, before), charges.plan_month(given, after))
+
+  turn = midnight(first) - hours_ahead * 60
+  expect old_month.extra_shifts()
+    == whole.extra_shifts().filter(extra => extra.shift.span.start < turn)
+  expect new_month.extra_shifts()
+    == whole.extra_shifts().filter(extra => extra.shift.span.start >= turn)
+  check_month_bills(
+    old_month,
+    given.bookings.filter(one => between(one.dates[0], one.from, one.to).start < midnight(first)),
+  )
+  check_month_bills(
+    new_month,
+    given.bookings.filter(one => between(one.dates[0], one.from, one.to).end > midnight(first)),
+  )
+
+  for bill in whole.bills {
+    monthly = (old_month.bills + new_month.bills).filter(one => one.group == bill.group)
+    expect monthly.sum(one => one.total) == bill.total
+    expect monthly.sum(one => one.premium) == bill.premium
+  }
+
+  divided = District {
+    ..given,
+    bookings: given.bookings.flat_map(booking => random_parts(edit rng, booking)),
+  }
+
+  expect charges.plan_month(divided, before).bills == old_month.bills
+  expect charges.plan_month(divided, after).bills == new_month.bills
+}
+
+fn check_month_bills(month: charges.Plan, bookings: [Booking]) {
+  shares = month.extra_shifts().flat_map(extra => extra.shares)
+  groups = bookings.map(booking => "{booking.group}") + shares.map(share => share.group)
+  expect month.bills.map(bill => bill.group) == Set.of(groups).keys().sorted()
+  for bill in month.bills {
+    expect bill.lines.map(line => line.amount)
+      == shares.filter(share => share.group == bill.group).map(share => share.amount)
+  }
 }
