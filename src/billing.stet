@@ -42,6 +42,7 @@ pub fn bills(groups: [Text], extras: [ExtraShift]) -> List<Bill> {
   claim result.sum(bill => bill.total.units) == extras.sum(extra => extra.cost.units)
   claim every bill in result { bill.is_itemized_from(extras) }
   claim every group in groups { result.count(bill => bill.group == group) == 1 }
+  claim every bill in result { not bill.lines.is_empty() or groups.has(bill.group) }
 
   all_lines = lines_of(extras)
   by_group = all_lines.group_by(line => line.group)

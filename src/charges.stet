@@ -83,26 +83,104 @@ pub fn plan(given: District) -> Plan fails timetable.Problem uses nothing {
 // them or has a booking in the month.
 pub fn plan_month(given: District, month: BillingMonth) -> Plan fails timetable.Problem
     uses nothing {
+  // A month has just the whole plan's shifts that start in it, with the same costs and shares.
+  claim if plan(given) returns whole {
+    succeeds
+      and identical(result.clocks, whole.clocks)
+      and is_month_of(result.buildings, month, whole.buildings, whole.clocks)
+  }
+
+  // A mistake is refused whichever month is asked for.
+  claim if timetable.lay_out(given) returns _ { succeeds } else { fails }
+
+  claim if succeeds {
+    every bill in result.bills {
+      bill.total.units == billing.cents_owed(bill.group, result.extra_shifts())
+        and bill.is_itemized_from(result.extra_shifts())
+    }
+  }
+
+  claim if succeeds {
+    result.bills.sum(bill => bill.total.units)
+      == result.extra_shifts().sum(extra => extra.cost.units)
+  }
+
+  // Nobody is billed for a shift that's wholly in another month.
+  claim if succeeds {
+    every bill in result.bills {
+      every line in bill.lines {
+        any minute in line.shift.span.start..line.shift.span.end {
+          months.at(minute, result.clocks) == month
+        }
+      }
+    }
+  }
+
+  // Every group that's booked in the month gets one bill, and no other group gets an empty one.
+  claim if timetable.lay_out(given) returns laid_out {
+    succeeds and every site in laid_out.sites {
+      every visit in site.visits {
+        if months.is_booked_in(month, visit, laid_out.clocks) {
+          result.bills.count(bill => bill.group == visit.group) == 1
+        }
+      }
+    }
+  }
+
+  claim if timetable.lay_out(given) returns laid_out {
+    succeeds and every bill in result.bills {
+      not bill.lines.is_empty() or any site in laid_out.sites {
+        any visit in site.visits {
+          visit.group == bill.group and months.is_booked_in(month, visit, laid_out.clocks)
+        }
+      }
+    }
+  }
+
   // The whole district is planned, since a booking in another month can change a shift in this one.
   table = timetable.lay_out(given)
-  buildings = schedule.plan_buildings(table.sites, given.crowd_limits, given.overtime)
-    .map(one => BuildingPlan {
-      building: one.building,
-      extra_shifts: one.extra_shifts.filter(
-        extra => months.of_shift(extra.shift, table.clocks) == month
-      ),
-    })
-
-  groups = table.sites
-    .flat_map(site => site.visits)
-    .filter(visit => months.is_booked_in(month, visit, table.clocks))
-    .map(visit => visit.group)
-
-  Plan {
-    clocks: table.clocks,
-    buildings,
-    bills: billing.bills(groups, all_extra_shifts(buildings)),
+  all_months = schedule.plan_buildings(table.sites, given.crowd_limits, given.overtime)
+  buildings = only_month(month, all_months, table.clocks)
+  groups = months.groups_booked_in(month, table.sites, table.clocks)
+  extras = all_extra_shifts(buildings)
+  prove every one in buildings {
+    every extra in one.extra_shifts { months.at(extra.shift.span.start, table.clocks) == month }
   }
+
+  prove every extra in extras { months.at(extra.shift.span.start, table.clocks) == month }
+  prove every line in billing.every_line(extras) {
+    months.at(line.shift.span.start, table.clocks) == month
+  }
+
+  bills = billing.bills(groups, extras)
+  prove every bill in bills {
+    every line in bill.lines { months.at(line.shift.span.start, table.clocks) == month }
+  }
+
+  Plan { clocks: table.clocks, buildings, bills }
+}
+
+// True if each building has just those of its shifts in `whole` that start in the month.
+pub spec fn is_month_of(
+  part: [BuildingPlan],
+  month: BillingMonth,
+  whole: [BuildingPlan],
+  local: Zone,
+) -> Bool {
+  part.size == whole.size and every i in 0..part.size {
+    part[i].building == whole[i].building
+      and part[i].extra_shifts
+        == whole[i].extra_shifts.filter(extra => months.at(extra.shift.span.start, local) == month)
+  }
+}
+
+fn only_month(month: BillingMonth, buildings: [BuildingPlan], local: Zone) -> List<BuildingPlan> {
+  claim is_month_of(result, month, buildings, local)
+
+  buildings.map(one => BuildingPlan {
+    building: one.building,
+    extra_shifts: one.extra_shifts.filter(extra => months.of_shift(extra.shift, local) == month),
+  })
 }
 
 // The bills and the claims about them both start from this list, so it mustn't lose a shift.

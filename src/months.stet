@@ -4,6 +4,7 @@ import zone { Zone }
 import ./clocks
 import ./need { Visit }
 import ./overtime { Shift }
+import ./sites { Site }
 
 pub type BillingMonth = YearMonth where it.year >= 1, "must be from 0001-01 to 9999-12"
 
@@ -18,4 +19,23 @@ pub fn of_shift(shift: Shift, local: Zone) -> YearMonth { at(shift.span.start, l
 // None is long enough to reach a third.
 pub fn is_booked_in(month: YearMonth, visit: Visit, local: Zone) -> Bool {
   at(visit.event.start, local) == month or at(visit.event.end - 1, local) == month
+}
+
+pub fn groups_booked_in(month: YearMonth, all_sites: [Site], local: Zone) -> List<Text> {
+  claim every site in all_sites {
+    every visit in site.visits {
+      if is_booked_in(month, visit, local) { result.has(visit.group) }
+    }
+  }
+
+  claim every group in result {
+    any site in all_sites {
+      any visit in site.visits { visit.group == group and is_booked_in(month, visit, local) }
+    }
+  }
+
+  all_sites
+    .flat_map(site => site.visits)
+    .filter(visit => is_booked_in(month, visit, local))
+    .map(visit => visit.group)
 }
