@@ -40,6 +40,14 @@ test "$total" -gt 0
 test "$total" = "$(($(cents '^Total' one) * 100))"
 test "$total" = "$(cents '^Bill for' all)"
 
+# A month of the year has just the lines that start in it, and its bills add up to those.
+district 100 | "$PROGRAM" --month 2027-03 > march
+grep '^School [0-9]*  *... 2027-03-' all | tr -s ' ' > expected
+test -s expected
+grep '^School' march | tr -s ' ' | diff expected -
+test "$(cents '^Total' march)" = "$(cents '^School' expected)"
+test "$(cents '^Total' march)" = "$(cents '^Bill for' march)"
+
 # A booking that's entered again is found, with the whole year between the two.
 again='{"group": "group 0", "building": "School 0", "room": "Gym", "crowd": 1,'
 again="$again"' "dates": ["2027-01-01"], "from": "08:29", "to": "09:00"}'
