@@ -72,6 +72,37 @@ test "a mistake in the district exits with 1, and a file that can't be read with
   })
 }
 
+fn scouts_json(from: Str, to: Str) -> Text {
+  scouts = samples.booking("Scouts", "Library", [16], "11:11", "22:22", 20)
+  json.encode(samples.example_of([scouts])).replace("11:11", from).replace("22:22", to)
+}
+
+test "an hour with one digit is refused, in a booking or a regular shift" with scenarios {
+  with_tool(() => {
+    rule = "must be a time from 00:00 to 24:00, as HH:MM on the 24-hour clock"
+    mistakes = [("9:00", "1:00", "from"), ("10:00", "2:00", "to"), ("9:00", "13:00", "from")]
+    for (from, to, field) in mistakes {
+      expect run_command("", input: scouts_json(from, to)) == CommandResult {
+        exit_code: 1,
+        stderr: "custodian-charges: \"bookings[0].{field}\": {rule}\n",
+      }
+    }
+
+    refused = run_example_with(`"13:00", "to": "21:00"`, `"1:00", "to": "9:00"`)
+    expect refused.exit_code == 1 and refused.stdout == ""
+    expect refused.stderr.contains("term_shifts[1].from") and refused.stderr.contains(rule)
+  })
+}
+
+test "a booking from 09:00 to 01:00 is overnight" with scenarios {
+  with_tool(() => {
+    for (to, total) in [("13:00", "$202.50"), ("01:00", "$742.50")] {
+      printed = run_command("", input: scouts_json("09:00", to)).stdout
+      expect printed.contains("Bill for Scouts: {total}\n")
+    }
+  })
+}
+
 test "a booking that's entered twice is refused, and no plan is printed" with scenarios {
   with_tool(() => {
     league = samples.booking("League", "Gym", [12], "18:00", "20:00", 60)
