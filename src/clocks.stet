@@ -18,6 +18,9 @@ pub ClockTime is FromText {
   misfit = "must be a time from 00:00 to 24:00"
 
   fn read(text: Str) -> ClockTime? {
+    // Any other way of writing a time could mean something else, as 1:00 does on a 12-hour clock.
+    claim if result is some(clock) { is_written_as(clock, text.bytes) }
+
     (hour, some(minute)) = text.cut(':') else return none
     if hour.size > 2 or minute.size != 2 { return none }
     hours = try hour.parse_digits(10)
@@ -25,6 +28,17 @@ pub ClockTime is FromText {
     if minutes > 59 { return none }
     ClockTime { minutes: try MinuteOfDay.of(hours * 60 + minutes) }
   }
+}
+
+// True if `text` is the time's four digits on the 24-hour clock, with a colon in the middle.
+spec fn is_written_as(clock: ClockTime, text: [u8]) -> Bool {
+  (hours, minutes) = (clock.minutes / 60, clock.minutes % 60)
+  text.size == 5
+    and text[0] == '0' + hours / 10
+    and text[1] == '0' + hours % 10
+    and text[2] == ':'
+    and text[3] == '0' + minutes / 10
+    and text[4] == '0' + minutes % 10
 }
 
 // Returns the real time between two clock times, which ends on the next day if `to` is before
