@@ -15,14 +15,14 @@ pub ClockTime is Shown {
 }
 
 pub ClockTime is FromText {
-  misfit = "must be a time from 00:00 to 24:00"
+  misfit = "must be a time from 00:00 to 24:00, as HH:MM on the 24-hour clock"
 
   fn read(text: Str) -> ClockTime? {
     // Any other way of writing a time could mean something else, as 1:00 does on a 12-hour clock.
     claim if result is some(clock) { is_written_as(clock, text.bytes) }
 
     (hour, some(minute)) = text.cut(':') else return none
-    if hour.size > 2 or minute.size != 2 { return none }
+    if hour.size != 2 or minute.size != 2 { return none }
     hours = try hour.parse_digits(10)
     minutes = try minute.parse_digits(10)
     if minutes > 59 { return none }

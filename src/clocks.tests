@@ -15,7 +15,8 @@ test "a clock time reads back as it's written" (clock: ClockTime) {
   expect ClockTime.read("{clock}") == clock
 }
 
-expect ClockTime.read("9:05") == ClockTime { minutes: 545 }
+expect ClockTime.read("09:05") == ClockTime { minutes: 545 }
+expect ClockTime.read("9:05") is none
 
 expect ClockTime.read(each("", "9", ":30", "9:5", "12:60", "24:01", "-1:00", "12:00:00", "7:00pm"))
   is none

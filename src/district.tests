@@ -23,7 +23,8 @@ test "a value that makes no sense is refused, with its place" {
   expect refusal(`36.00`, `-36.00`) == `"overtime.extension_rate": must be 0.01 to 1000`
   expect refusal(`36.00`, `36.005`)
     == `"overtime.extension_rate": must have at most 2 digits after the point`
-  expect refusal(`"18:00"`, `"6pm"`) == `"bookings[0].from": must be a time from 00:00 to 24:00`
+  expect refusal(`"18:00"`, `"6pm"`)
+    == `"bookings[0].from": must be a time from 00:00 to 24:00, as HH:MM on the 24-hour clock`
   expect refusal(`"14:00"`, `"06:00"`)
     == `"buildings.*.term_shifts[0], line 17": starts and ends at the same time`
   expect refusal(`2027-03-19`, `2026-03-19`) == `"school_terms[0]": ends before it starts`
