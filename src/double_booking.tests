@@ -25,6 +25,45 @@ test "one minute of overlap is refused, however the group's name is typed" {
     == "bookings[2]: its group already has that room on 2027-01-12, in bookings[0]"
 }
 
+fn troop(name: Name, day: Int) -> Booking {
+  samples.booking(name, "Library", [day], "10:00", "12:00", 60)
+}
+
+fn totals(bookings: [Booking]) -> List<Text> {
+  charges.plan(example_of(bookings)).bills.map(bill => "{bill.group} {bill.total}")
+}
+
+test "a group is the same whatever white space is between its words" {
+  respaced = Name(each("Troop\u{a0}12", "Troop  12", "Troop\t12"))
+  expect answer(example_of([troop("Troop 12", 16), troop(respaced, 16)]))
+    == "bookings[1]: its group already has that room on 2027-01-16, in bookings[0]"
+  expect totals([troop("Troop 12", 16), troop(respaced, 9)]) == ["Troop 12 270.00"]
+  expect totals([troop(respaced, 16), troop("Troop 12", 9)]) == ["{respaced} 270.00"]
+}
+
+test "a name with no space between its words is another group" {
+  expect totals([troop("Troop 12", 16), troop("Troop12", 9)])
+    == ["Troop 12 135.00", "Troop12 135.00"]
+}
+
+test "a custodian is the same whatever white space is between their names" {
+  var given = example_of([troop("Troop 12", 16)])
+  edit building = given.buildings.get("Lincoln") else panic("the example has it")
+  building.term_shifts[0].custodian = "Mary Lee"
+  building.term_shifts[1].custodian = "Mary  Lee"
+  expect answer(given) == "Mary Lee has two shifts at once on 2027-01-11"
+}
+
+test "the names of buildings and rooms have to be spaced exactly" {
+  var given = samples.example_with("Library", "Old Library")
+  given.bookings[0].room = "Old  Library"
+  expect answer(given) == `bookings[0]: its building has no room named "Old  Library"`
+
+  given = samples.example_with("Lincoln", "Lincoln High")
+  given.bookings[0].building = "Lincoln  High"
+  expect answer(given) == `bookings[0]: there's no building named "Lincoln  High"`
+}
+
 test "a booking that passes midnight clashes with one on the next morning" {
   night = in_gym("Scouts", [15], "20:00", "08:00", crowd: 20)
   mornings = in_gym("Scouts", [23, 16], "07:00", "09:00", crowd: 20)
