@@ -3,6 +3,7 @@
 import big { Integer }
 import random { Rng }
 import time { Date }
+import unicode
 import ./cents { Share }
 import ./charges
 import ./clocks { ClockTime }
@@ -490,6 +491,47 @@ test "the way that names are typed changes nothing but their spelling on the bil
   }
 
   expect accounts(retyped).lower_ascii() == accounts(given).lower_ascii()
+}
+
+// Puts "The" before a name, with any run of white space between them or with one plain space. So
+// the white space is the first thing that tells two names apart.
+fn with_article(edit rng: Rng, name: Str, is_plain: Bool) -> Name {
+  spaces: List<Text> = [" ", "\t", "\n", "\u{85}", "\u{a0}", "\u{2003}", "\u{202f}", "\u{3000}"]
+  gap = List.filled_by(1 + rng.below(3), _ => pick(edit rng, spaces)).join("")
+  Name(if is_plain { "The {name}" } else { "The{gap}{name}" })
+}
+
+fn with_articles(seed: u32, is_plain: Bool) -> District {
+  var rng = random.new(seed), given = random_district(seed)
+  for edit booking in given.bookings {
+    booking.group = with_article(edit rng, booking.group, is_plain)
+  }
+
+  for _, edit building in given.buildings {
+    for edit shift in building.term_shifts {
+      shift.custodian = with_article(edit rng, shift.custodian, is_plain)
+    }
+
+    for edit shift in building.vacation_shifts {
+      shift.custodian = with_article(edit rng, shift.custodian, is_plain)
+    }
+  }
+
+  given
+}
+
+// Leaves out white space, both as it's typed and as a record prints it.
+fn unspaced(text: Str) -> Text {
+  unicode.words(text).join("").replace(`\t`, "").replace(`\n`, "")
+}
+
+test "nor does the white space inside them" (seed: u32) {
+  (spaced, plain) = (with_articles(seed, is_plain: false), with_articles(seed, is_plain: true))
+  expect unspaced(accounts(spaced)) == unspaced(accounts(plain))
+  if plain.bookings.first() is some(again) {
+    twice = District { ..spaced, bookings: spaced.bookings + [again] }
+    expect charges.plan(twice) fails :room_booked_twice(_)
+  }
 }
 
 fn accounts(given: District) -> Text {
