@@ -14,8 +14,8 @@
 6. No shift is extended past the limit, or into the same custodian's other work.
 7. The extra shifts are the cheapest that keep these rules, apart from rounding each to the cent, and
    from the rule below on short breaks.
-8. No group is billed for having one room twice at once, and no district is refused for that unless
-   it's so.
+8. No group is billed for having one room twice at once, however its name is spaced, and no district
+   is refused for that unless it's so.
 9. Writing a booking as two, back to back, changes nobody's shift or bill.
 10. Every minute that's worked on a premium day is paid with that premium, once.
 11. A group that needed a shift only on days without a premium pays none of its premium, unless nobody
@@ -73,9 +73,9 @@
   Opening up and cleaning don't count.
 - A group's name is spelled the same in every month, as the file first has it.
 - Giving `--month` twice is a wrong option.
-- Names of groups and custodians ignore case and the spaces around them, also when they're sorted.
-  Two custodians anywhere in the district need different names. Names of buildings and rooms have to
-  match exactly.
+- Names of groups and custodians ignore case and the spaces around them, and any run of white space
+  inside one counts as one plain space, also when they're sorted. Two custodians anywhere in the
+  district need different names. Names of buildings and rooms have to match exactly.
 - Two groups may have one room at once, and one group may have two rooms. Their crowds add up.
 - A district is refused if one group has the same room of the same building twice at any real minute
   of the booked times. Opening up and cleaning don't count, so one booking may start as another ends.

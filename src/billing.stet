@@ -1,7 +1,7 @@
 // Gathers the shares of the extra shifts into one bill for each group.
-import unicode
 import ./overtime { Shift, Usd }
 import ./sites { ExtraShift }
+import ./spellings
 
 // A group's share of one extra shift. Here and in a bill, `premium` is the part that's owed to
 // premium days.
@@ -70,7 +70,7 @@ pub fn bills(groups: [Text], extras: [ExtraShift]) -> List<Bill> {
     one_bill_each(clear, unbilled, group)
   }
 
-  (owing + clear).sorted_by(bill => unicode.name_key(bill.group))
+  (owing + clear).sorted_by(bill => spellings.key(bill.group))
 }
 
 proof fn one_bill_each(all_bills: [Bill], names: [Text], group: Text) {

@@ -1,7 +1,7 @@
 // Divides money in proportion to weights of any size, and rounds only to the cent.
 import big { Nat }
-import unicode
 import ./overtime { Usd }
+import ./spellings
 
 pub data Weight { group: Text, size: Nat }
 
@@ -43,7 +43,7 @@ pub fn split(cost: Usd, weights: [Weight]) -> List<Share> {
     shares.push(Share { ..one.share, amount: Usd.units(one.share.amount.units + extra) })
   }
 
-  shares.sorted_by(share => unicode.name_key(share.group))
+  shares.sorted_by(share => spellings.key(share.group))
 }
 
 // Adds each group's share of a premium to its share of the ordinary cost, and keeps their order.

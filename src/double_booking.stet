@@ -1,11 +1,11 @@
 // Finds where a group has booked one room twice at once.
 import time { Date }
-import unicode
 import zone { Zone }
 import ./clocks
 import ./diary { Diary }
 import ./district { Booking }
 import ./spans { Span }
+import ./spellings
 
 // `booking` and `earlier` are positions in the list of bookings. `date` is as `booking` lists it.
 pub data DoubleBooking { booking: Int, date: Date, earlier: Int }
@@ -19,9 +19,7 @@ spec fn is_held_at(booking: Booking, date: Date, minute: Int, local: Zone) -> Bo
 }
 
 spec fn is_same_rental(a: Booking, b: Booking) -> Bool {
-  unicode.name_key(a.group) == unicode.name_key(b.group)
-    and a.building == b.building
-    and a.room == b.room
+  spellings.key(a.group) == spellings.key(b.group) and a.building == b.building and a.room == b.room
 }
 
 // True if `other` gives the same group the same room, at some minute of `booking` on that date.
@@ -95,7 +93,7 @@ pub fn first(bookings: [Booking], local: Zone) -> DoubleBooking? {
 }
 
 spec fn Rental.is_for(self, booking: Booking) -> Bool {
-  @group_key == unicode.name_key(booking.group)
+  @group_key == spellings.key(booking.group)
     and @building == booking.building
     and @room == booking.room
 }
@@ -103,11 +101,7 @@ spec fn Rental.is_for(self, booking: Booking) -> Bool {
 fn rental(booking: Booking) -> Rental {
   claim result.is_for(booking)
 
-  Rental {
-    group_key: unicode.name_key(booking.group),
-    building: booking.building,
-    room: booking.room,
-  }
+  Rental { group_key: spellings.key(booking.group), building: booking.building, room: booking.room }
 }
 
 fn event_on(booking: Booking, date: Date, local: Zone) -> Span? {

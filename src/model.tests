@@ -520,14 +520,24 @@ fn with_articles(seed: u32, is_plain: Bool) -> District {
   given
 }
 
-// Leaves out white space, both as it's typed and as a record prints it.
-fn unspaced(text: Str) -> Text {
-  unicode.words(text).join("").replace(`\t`, "").replace(`\n`, "")
+// Each bill and its lines, and then the order of each shift's shares, without any white space.
+fn unspaced_accounts(given: District) -> List<Text> {
+  plan = charges.plan(given)
+  var rows = List<Text>()
+  for bill in plan.bills {
+    rows.push("{bill.group} {bill.total}")
+    rows += bill.lines.map(line => {
+      "{line.building} {line.shift.kind.custodian() else ""} {line.shift.span} {line.amount}"
+    })
+  }
+
+  rows += plan.extra_shifts().flat_map(extra => extra.shares.map(share => share.group))
+  rows.map(row => unicode.words(row).join(""))
 }
 
 test "nor does the white space inside them" (seed: u32) {
   (spaced, plain) = (with_articles(seed, is_plain: false), with_articles(seed, is_plain: true))
-  expect unspaced(accounts(spaced)) == unspaced(accounts(plain))
+  expect unspaced_accounts(spaced) == unspaced_accounts(plain)
   if plain.bookings.first() is some(again) {
     twice = District { ..spaced, bookings: spaced.bookings + [again] }
     expect charges.plan(twice) fails :room_booked_twice(_)

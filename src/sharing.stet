@@ -5,11 +5,11 @@
 // shift in proportion to its minutes. The shift's premium is divided separately, with each minute
 // weighted by the premium of its date.
 import big { Nat }
-import unicode
 import ./cents { Share, Weight }
 import ./need { Crowd, Shortfall, Visit }
 import ./overtime { Usd }
 import ./premiums { PremiumDay }
+import ./spellings
 
 // A group's part of a duty, which is `parts / divisor` of the unit that the duty is weighed in.
 data Stake { group: Text, parts: Int, divisor: Int }
@@ -114,7 +114,7 @@ fn weights(all_stakes: [Stake]) -> List<Weight> {
   }
 
   unique_names(all_stakes.map(stake => stake.group))
-    .sorted_by(group => unicode.name_key(group))
+    .sorted_by(group => spellings.key(group))
     .map(group => Weight { group, size: weight_of(group, all_stakes, common) })
 }
 

@@ -1,7 +1,6 @@
 // Lays a district's bookings and weekly shifts out in real time, building by building.
 import time { Date }
 import tzdata
-import unicode
 import zone { Zone }
 import ./clocks
 import ./district { Booking, District }
@@ -135,7 +134,7 @@ pub fn lay_out(given: District) -> Timetable {
   // The offers' order settles ties between custodians, so it mustn't depend on the bookings, or on
   // how a name is spelled.
   regular = weekly.regular_shifts(given, local)
-    .sorted_by(worked => (unicode.name_key(worked.custodian), worked.span.start))
+    .sorted_by(worked => (spellings.key(worked.custodian), worked.span.start))
   offered = offers_by_building(regular, given.overtime.max_extension_minutes)
 
   // Any other mistake in the district is reported before this one.
