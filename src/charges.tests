@@ -225,3 +225,89 @@ test "a camp on the weekend when the clocks go forward is covered in real minute
   ]
   expect owed(contract_of([camp])) == ["Scouts 2505.00 345.00"]
 }
+
+fn on_tuesdays(custodian: district.Name, from: Str, to: Str) -> district.RegularShift {
+  district.RegularShift {
+    custodian,
+    days: [:tue],
+    from: samples.clock(from),
+    to: samples.clock(to),
+  }
+}
+
+// A building with only these shifts, and a gym that takes no time to open up or to clean.
+fn gym_with(term_shifts: [district.RegularShift]) -> district.Building {
+  district.Building {
+    opening_minutes: 0,
+    rooms: Map.of_pairs([("Gym", district.Room { cleaning_minutes: 0 })]),
+    term_shifts,
+    vacation_shifts: [],
+  }
+}
+
+test "two custodians' short breaks are divided together" {
+  var given = example_of([
+    booking("Fair", "Gym", [12], "16:00", "17:30", 150),
+    booking("Fair", "Gym", [12], "17:30", "18:00", 350),
+  ])
+  given.buildings["Lincoln"] = gym_with([
+    on_tuesdays("Ana", "12:00", "16:00"),
+    on_tuesdays("Ben", "13:30", "17:30"),
+    on_tuesdays("Ana", "18:00", "21:00"),
+    on_tuesdays("Ben", "18:00", "21:00"),
+  ])
+  expect totals(given) == ["Fair 171.00"]
+  expect shifts(given) == ["call-in 16:00-18:00", "Ana 17:30-18:00", "Ben 17:30-18:00"]
+}
+
+test "one custodian's two short breaks are divided together" {
+  var given = example_of([booking("Fair", "Gym", [12], "12:15", "16:30", 150)])
+  given.overtime = overtime.Terms {
+    extension_rate: 42.60,
+    max_extension_minutes: 180,
+    call_in_rate: 46.80,
+    min_call_in_minutes: 195,
+    max_call_in_minutes: 210,
+  }
+
+  anas_day = gym_with([
+    on_tuesdays("Ana", "10:45", "11:45"),
+    on_tuesdays("Ana", "13:15", "15:30"),
+    on_tuesdays("Ana", "17:15", "21:00"),
+  ])
+  given.buildings["Lincoln"] = district.Building { ..anas_day, opening_minutes: 45 }
+  expect totals(given) == ["Fair 389.40"]
+  expect plan(given).extra_shifts().map(extra => extra.cost).sorted()
+    == [42.60, 42.60, 152.10, 152.10]
+}
+
+// Ana and Ben change places during their breaks.
+fn two_schools(is_adams_first: Bool) -> District {
+  var buildings: List<(Text, district.Building)> = [
+    (
+      "Lincoln",
+      gym_with([on_tuesdays("Ana", "18:00", "21:00"), on_tuesdays("Ben", "13:30", "17:30")]),
+    ),
+    (
+      "Adams",
+      gym_with([on_tuesdays("Ana", "12:30", "16:30"), on_tuesdays("Ben", "18:30", "19:30")]),
+    ),
+  ]
+  if is_adams_first { buildings.reverse() }
+  District {
+    ..example(),
+    buildings: Map.of_pairs(buildings),
+    bookings: [
+      booking("League", "Gym", [12], "16:30", "18:30", 150),
+      district.Booking { ..booking("Fair", "Gym", [12], "14:30", "17:00", 350), building: "Adams" },
+      district.Booking {
+        ..booking("Dance", "Gym", [12], "17:00", "18:30", 150),
+        building: "Adams",
+      },
+    ],
+  }
+}
+
+test "two short breaks between two buildings are divided together" {
+  expect plan(two_schools(is_adams_first: each(false, true))).cost() == 522.00
+}

@@ -81,7 +81,7 @@ pub fn month(text: Str) -> BillingMonth {
 
 pub fn date(text: Str) -> BookingDate { BookingDate(Date.parse(text) else panic("that's a date")) }
 
-fn clock(text: Str) -> ClockTime { ClockTime.read(text) else panic("that's a time") }
+pub fn clock(text: Str) -> ClockTime { ClockTime.read(text) else panic("that's a time") }
 
 // The example district, with only these bookings.
 pub fn example_of(bookings: [Booking]) -> District { District { ..example(), bookings } }

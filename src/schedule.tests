@@ -197,3 +197,15 @@ test "no other way to divide a break is cheaper with a longest call-in" (seed: u
 
   expect costs.min() == planned.sum(shift => terms.cost(shift, []).units)
 }
+
+// One call-in serves two of the brief visits, so the eleventh is dear unless Ana takes the first.
+// That saves more than Adams could, but only shows on the next afternoon.
+test "a break is divided for the whole of a row of visits that shared call-ins tie to it" {
+  visits = List.filled_by(11, i => visit("Scouts", 10, span(600 + 170 * i, 610 + 170 * i)))
+  planned = shifts([
+    site("Lincoln", visits, [late]),
+    site("Adams", [visit("Choir", 10, hours(10, 12))], [early]),
+  ])
+  expect planned[0] == Shift { ..late, span: span(600, 610) }
+  expect planned.sum(shift => usual_terms.cost(shift, [])) == 816.00
+}
