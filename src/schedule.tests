@@ -209,3 +209,114 @@ test "a break is divided for the whole of a row of visits that shared call-ins t
   expect planned[0] == Shift { ..late, span: span(600, 610) }
   expect planned.sum(shift => usual_terms.cost(shift, [])) == 816.00
 }
+
+// The custodian works in the building numbered `before` until the break, and in `after` from its
+// end.
+data Break { custodian: Text, span: Span, before: Int, after: Int }
+
+// Three buildings, of which the breaks use some. Every time in it is a quarter of an hour.
+data Evening { sites: List<Site>, breaks: List<Break>, terms: Terms }
+
+fn quarters(edit rng: Rng, least: Int, most: Int) -> Int {
+  15 * (least + rng.below(most - least + 1))
+}
+
+fn random_terms(edit rng: Rng) -> Terms {
+  minimum = quarters(edit rng, 0, 12)
+  longest = max(60, minimum + quarters(edit rng, 0, 4))
+  Terms {
+    extension_rate: HourlyRate(Usd(24 + 6 * rng.below(5))),
+    max_extension_minutes: Minutes(quarters(edit rng, 4, 8)),
+    call_in_rate: 45.00,
+    min_call_in_minutes: Minutes(minimum),
+    max_call_in_minutes: if rng.below(2) == 0 { LongestCallIn(longest) } else { none },
+  }
+}
+
+// There are two breaks, which are one custodian's or two custodians'.
+fn random_evening(edit rng: Rng) -> Evening {
+  terms = random_terms(edit rng)
+  building_count = 1 + rng.below(3)
+  var pauses = List<Break>()
+  for i in 0..2 {
+    is_same_custodian = i == 1 and rng.below(3) == 0
+    start = quarters(edit rng, 1, 10) + if is_same_custodian { pauses[0].span.end } else { 120 }
+    pauses.push(Break {
+      custodian: if i == 0 or is_same_custodian { "Ana" } else { "Ben" },
+      span: span(start, start + quarters(edit rng, 2, 8)),
+      before: rng.below(building_count),
+      after: rng.below(building_count),
+    })
+  }
+
+  midnight = quarters(edit rng, 0, 30)
+  days = [samples.premium_day(span(midnight, midnight + 1440), 30.00)].first_items(rng.below(2))
+  all_sites = List.filled_by(building_count, number => {
+    visits = List.filled_by(1 + rng.below(4), _ => {
+      start = pauses[rng.below(2)].span.start + quarters(edit rng, -12, 4)
+      visit("Fair", Crowd(100), span(start, start + quarters(edit rng, 2, 20)))
+    })
+
+    Site { ..site("School {number}", visits, []), premium_days: days }
+  })
+
+  Evening { sites: all_sites, breaks: pauses, terms }
+}
+
+// Offers each late stay until its break's minute in `until`, and each early start from its minute
+// in `from`.
+fn Evening.offering(self, until: [Int], from: [Int]) -> List<Site> {
+  limit = @terms.max_extension_minutes
+  var all_sites = copy @sites
+  for i, pause in @breaks {
+    Span { start, end } = pause.span
+    all_sites[pause.before].offers += offered(
+      Shift { ..late, kind: :stay_late(pause.custodian) },
+      start,
+      min(until[i], start + limit),
+    )
+    all_sites[pause.after].offers += offered(
+      Shift { ..early, kind: :come_early(pause.custodian) },
+      max(from[i], end - limit),
+      end,
+    )
+  }
+
+  all_sites
+}
+
+fn Evening.with_every_offer(self) -> List<Site> {
+  @offering(@breaks.map(pause => pause.span.end), @breaks.map(pause => pause.span.start))
+}
+
+const each_hundred: List<Crowd> = [100, 200, 300]
+
+fn Evening.price(self, extras: [ExtraShift]) -> Int {
+  cover.price(extras.map(extra => extra.shift), @terms, @sites[0].premium_days)
+}
+
+// Plans the buildings for every pair of handovers. With those fixed, no offers overlap, and the
+// tests of `cover` check such plans against an exhaustive search.
+fn Evening.lowest_price(self) -> Int {
+  var prices = List<Int>()
+  for first in @breaks[0].span.start..=@breaks[0].span.end by 15 {
+    for second in @breaks[1].span.start..=@breaks[1].span.end by 15 {
+      all_sites = @offering([first, second], [first, second])
+      prices.push(@price(all_sites.flat_map(one => one.extra_shifts(each_hundred, @terms))))
+    }
+  }
+
+  prices.min() else panic("a break has two ends")
+}
+
+fn check_two_breaks(edit rng: Rng) {
+  evening = random_evening(edit rng)
+  plans = plan_buildings(evening.with_every_offer(), each_hundred, evening.terms)
+  expect evening.price(plans.flat_map(plan => plan.extra_shifts)) == evening.lowest_price()
+}
+
+// Few evenings are hard, so each seed tries several. A price includes the preferences in a tie.
+test "no other way to divide two breaks is cheaper, in one building or several" (seed: u32) {
+  var rng = random.new(seed)
+  for _ in 0..8 { check_two_breaks(edit rng) }
+}
