@@ -4,25 +4,16 @@
 // for the second, perhaps in another building. Both are on offer at first. If the plan takes both
 // and they overlap, the break is divided at a handover, which neither may pass, and it's planned
 // again.
+import ./breaks { Anchor, Clash, Needs, anchor, narrowed }
 import ./cover
-import ./need { Crowd, Shortfall }
-import ./overtime { Kind, Shift, Terms }
-import ./premiums { PremiumDay }
+import ./need { Crowd }
+import ./overtime { Shift, Terms }
 import ./relays
 import ./roster
 import ./sites { ExtraShift, Site }
 import ./spans { Span }
 
 pub data BuildingPlan { building: Text, extra_shifts: List<ExtraShift> }
-
-// Identifies an extension whatever its length, by the minute at which it joins its regular shift.
-data Anchor { kind: Kind, minute: Int }
-
-// A late stay and an early start that overlap in one break, and the buildings that they're in.
-data Clash { late: Anchor, early: Anchor, buildings: List<Text> }
-
-// What one building is short of near a break, the extensions on offer there, and the premium days.
-data Needs { shortfalls: List<Shortfall>, offers: List<Shift>, days: List<PremiumDay> }
 
 // A handover is chosen for the needs within a day of its break, or up to a week if the longest
 // call-in ties them to it. Without a bound, a building that's never closed would have its whole
@@ -103,36 +94,6 @@ fn plan_building(
   }
 }
 
-fn anchor(extension: Shift) -> Anchor {
-  minute = if extension.kind is :come_early(_) { extension.span.end } else { extension.span.start }
-  Anchor { kind: extension.kind, minute }
-}
-
-// Cuts an offer short at its handover, if it has one. Returns none if that leaves nothing.
-fn narrowed(offer: Shift, handovers: Map<Anchor, Int>) -> Shift? {
-  claim if result is some(kept) { kept.is_part_of(offer) }
-
-  // It keeps every minute on its own side of the handover, and no others.
-  claim every minute: Int {
-    (result is some(kept) and kept.span.holds(minute))
-      == (offer.span.holds(minute)
-        and if handovers.get(anchor(offer)) is some(cut) {
-          if offer.kind is :come_early(_) { minute >= cut } else { minute < cut }
-        } else {
-          true
-        })
-  }
-
-  handover = handovers.get(anchor(offer)) else return offer
-  (start, end) = if offer.kind is :come_early(_) {
-    (max(handover, offer.span.start), offer.span.end)
-  } else {
-    (offer.span.start, min(handover, offer.span.end))
-  }
-
-  if start < end { Shift { kind: offer.kind, span: Span { start, end } } } else { none }
-}
-
 // Returns each late stay that overlaps the same custodian's early start, with that start.
 fn clashes(plans: [BuildingPlan]) -> List<Clash> {
   extras = plans.flat_map(plan => plan.extra_shifts)
@@ -161,7 +122,7 @@ fn cheapest_handover(
   crowd_limits: [Crowd],
   terms: Terms,
 ) -> Int {
-  the_break = Span { start: clash.late.minute, end: clash.early.minute }
+  the_break = clash.span()
   reach = nearby_minutes(terms)
   window = Span { start: the_break.start - reach, end: the_break.end + reach }
 
@@ -179,19 +140,5 @@ fn cheapest_handover(
     })
   }
 
-  minutes = nearby.flat_map(
-    needs => cover.handover_times(the_break, needs.shortfalls, needs.offers, terms, needs.days)
-  )
-  prices = Set.of(minutes).keys().map(minute => {
-    handover = Map.of_pairs([(clash.late, minute), (clash.early, minute)])
-    (nearby.sum(needs => needs.lowest_price(handover, terms)), minute)
-  })
-
-  best = prices.min_by(((price, minute)) => (price, -minute)) else panic("a break has two ends")
-  best.1
-}
-
-fn Needs.lowest_price(self, handovers: Map<Anchor, Int>, terms: Terms) -> Int {
-  offers = @offers.filter_map(offer => narrowed(offer, handovers))
-  cover.price(cover.cheapest(@shortfalls, offers, terms, @days), terms, @days)
+  breaks.cheapest_handover(clash, nearby, terms)
 }

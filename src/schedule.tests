@@ -3,6 +3,7 @@ import ./exhaustive { lowest_cost }
 import ./need { Visit }
 import ./overtime { HourlyRate, LongestCallIn, Minutes, Usd }
 import ./samples { hours, span, usual_terms, visit }
+import ./premiums
 
 // Ana works until 10:00 and again from 12:00.
 const late = Shift { kind: :stay_late("Ana"), span: Span { start: 600, end: 720 } }
@@ -107,7 +108,7 @@ test "no other way to divide a break is cheaper, in one building or in two" (
 
   (lincoln, adams) = (random_need(edit rng), random_need(edit rng))
   (stay, start) = (offered(late, 2, 2 + limit), offered(early, 6 - limit, 6))
-  days: List<PremiumDay> = if has_premiums { samples.random_days(edit rng, 8) } else { [] }
+  days: List<premiums.PremiumDay> = if has_premiums { samples.random_days(edit rng, 8) } else { [] }
   var all_sites: List<Site> = if is_one_building {
     [site("Lincoln", visits_for(lincoln), stay + start)]
   } else {
