@@ -30,18 +30,32 @@ pub fn cheapest(
   require every offer in offers { offer.span.minutes() <= terms.max_extension_minutes }
   claim every shift in result { shift.is_on_offer(offers) }
 
+  runs(shortfalls, terms).flat_map(run => cheapest_for_run(run, offers, terms, days))
+}
+
+// Divides the shortfalls into runs. The cheapest cover for one is the same whatever is done for the
+// others.
+fn runs(shortfalls: [Shortfall], terms: Terms) -> List<[Shortfall]> {
   long_gap = longest_useful_wait(terms)
-  var shifts = List<Shift>(), first = 0
+  var found = List<[Shortfall]>(), first = 0
   for i, shortfall in shortfalls {
     if shortfalls.get(i + 1) is some(next) and next.span.start - shortfall.span.end <= long_gap {
       continue
     }
 
-    shifts += cheapest_for_run(shortfalls[first..i + 1], offers, terms, days)
+    found.push(shortfalls[first..i + 1])
     first = i + 1
   }
 
-  shifts
+  found
+}
+
+pub fn run_spans(shortfalls: [Shortfall], terms: Terms) -> List<Span> {
+  runs(shortfalls, terms).map(run => span_of(run))
+}
+
+fn span_of(run: [Shortfall]) -> Span {
+  Span { start: run[0].span.start, end: run[run.size - 1].span.end }
 }
 
 // What `cheapest` makes as low as it can, which is the unrounded pay and the tokens.
@@ -70,22 +84,6 @@ fn longest_useful_wait(terms: Terms) -> Int {
   max(terms.max_extension_minutes, 2 * terms.min_call_in_minutes)
 }
 
-// Widens `span` to take in the runs of shortfalls that it has a part in. The cheapest cover for the
-// others is the same whatever is offered within it.
-pub fn affected_by(span: Span, shortfalls: [Shortfall], terms: Terms) -> Span {
-  long_gap = longest_useful_wait(terms)
-  var start = span.start, end = span.end
-  for shortfall in shortfalls {
-    if shortfall.span.start - end <= long_gap { end = max(end, shortfall.span.end) }
-  }
-
-  for _, shortfall in reverse shortfalls {
-    if start - shortfall.span.end <= long_gap { start = min(start, shortfall.span.start) }
-  }
-
-  Span { start, end }
-}
-
 spec fn paid_for(terms: Terms, worked: Int) -> Int { max(worked, terms.min_call_in_minutes) }
 
 // The plan that's cheapest with no premiums and no longest call-in is kept, unless it's too long or
@@ -98,7 +96,7 @@ fn cheapest_for_run(
 ) -> List<Shift> {
   claim every shift in result { shift.is_on_offer(offers) }
 
-  needed = Span { start: run[0].span.start, end: run[run.size - 1].span.end }
+  needed = span_of(run)
   nearby = offers.filter(offer => offer.span.overlaps(needed))
   plain = search(needed, run, nearby, Terms { ..terms, max_call_in_minutes: none }, [])
   is_allowed = not plain.any(shift => terms.is_too_long(shift))

@@ -4,24 +4,15 @@
 // for the second, perhaps in another building. Both are on offer at first. If the plan takes both
 // and they overlap, the break is divided at a handover, which neither may pass, and it's planned
 // again.
-import ./breaks { Anchor, Clash, Needs, anchor, narrowed }
-import ./cover
+import ./breaks { Anchor, Clash, anchor, narrowed }
 import ./need { Crowd }
+import ./neighbors { Neighbors }
 import ./overtime { Shift, Terms }
-import ./relays
 import ./roster
 import ./sites { ExtraShift, Site }
 import ./spans { Span }
 
 pub data BuildingPlan { building: Text, extra_shifts: List<ExtraShift> }
-
-// A handover is chosen for the needs within a day of its break, or up to a week if the longest
-// call-in ties them to it. Without a bound, a building that's never closed would have its whole
-// year planned again for each minute that's tried.
-fn nearby_minutes(terms: Terms) -> Int {
-  (day, week) = (1440, 7 * 1440)
-  (relays.reach(terms) else week).clamp(day, week)
-}
 
 // True if each site has a plan that covers it, that extends shifts only as they're offered, that
 // has no call-in that's too long, and that charges only for what it's short of.
@@ -61,15 +52,17 @@ pub fn plan_buildings(
   claim roster.has_nobody_twice(all_shifts(result))
 
   // Each round settles at least one break for good, so the rounds come to an end.
-  var handovers = Map<Anchor, Int>()
+  var handovers = Map<Anchor, Int>(), all_found = List<Clash>()
   loop {
     plans = all_sites.map(site => plan_building(site, handovers, crowd_limits, terms))
     if roster.is_workable(all_shifts(plans)) { return plans }
 
     found = clashes(plans)
     if found.is_empty() { panic("the extra shifts use one extension twice") }
+    all_found += found
+    nearby = Neighbors(all_found, all_sites, crowd_limits, terms)
     for clash in found {
-      minute = cheapest_handover(clash, all_sites, handovers, crowd_limits, terms)
+      minute = breaks.cheapest_handover(clash, nearby.needs([copy clash], handovers), terms)
       handovers[clash.late] = minute
       handovers[clash.early] = minute
     }
@@ -112,33 +105,4 @@ fn clashes(plans: [BuildingPlan]) -> List<Clash> {
   }
 
   found
-}
-
-// Returns the minute at which it's cheapest to divide the break, and the latest in a tie.
-fn cheapest_handover(
-  clash: Clash,
-  all_sites: [Site],
-  handovers: Map<Anchor, Int>,
-  crowd_limits: [Crowd],
-  terms: Terms,
-) -> Int {
-  the_break = clash.span()
-  reach = nearby_minutes(terms)
-  window = Span { start: the_break.start - reach, end: the_break.end + reach }
-
-  var nearby = List<Needs>()
-  for site in all_sites {
-    if not clash.buildings.has(site.building) { continue }
-    shortfalls = need.shortfalls(window, site.visits, crowd_limits, site.regular)
-    affected = cover.affected_by(the_break, shortfalls, terms)
-    nearby.push(Needs {
-      shortfalls: shortfalls.filter(shortfall => shortfall.span.overlaps(affected)),
-      offers: site.offers
-        .filter(offer => offer.span.overlaps(affected))
-        .filter_map(offer => narrowed(offer, handovers)),
-      days: cover.payable_days(affected, site.premium_days, terms),
-    })
-  }
-
-  breaks.cheapest_handover(clash, nearby, terms)
 }

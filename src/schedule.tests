@@ -1,4 +1,5 @@
 import random { Rng }
+import ./cover
 import ./exhaustive { lowest_cost }
 import ./need { Visit }
 import ./overtime { HourlyRate, LongestCallIn, Minutes, Usd }

@@ -1,0 +1,88 @@
+// Finds the needs and the other breaks that matter to how a short break is divided.
+import ./breaks { Anchor, Clash, Needs }
+import ./cover
+import ./need { Crowd }
+import ./overtime { Terms }
+import ./relays
+import ./sites { Site }
+import ./spans { Span }
+
+const day = 1440
+const week = 7 * day
+
+// A building that has had a clash. `runs` has the span of each run of its shortfalls.
+type Contested { site: read Site, runs: List<Span>, clashes: List<Clash> }
+
+pub type Neighbors { buildings: List<Contested>, crowd_limits: [Crowd], terms: Terms }
+
+// `clashes` are all that have been found so far. A break that has never had one limits no plan.
+pub fn Neighbors.new(
+  clashes: [Clash],
+  all_sites: [Site],
+  crowd_limits: [Crowd],
+  terms: Terms,
+) -> Neighbors {
+  var buildings = List<Contested>()
+  for site in all_sites {
+    own = clashes.filter(clash => clash.buildings.has(site.building))
+    if own.is_empty() { continue }
+    shortfalls = need.shortfalls(spans.all_time, site.visits, crowd_limits, site.regular)
+    buildings.push(Contested { site, runs: cover.run_spans(shortfalls, terms), clashes: own })
+  }
+
+  Neighbors { buildings, crowd_limits, terms }
+}
+
+// Returns the time that's taken up by the building's runs which the breaks have a part in, as far
+// as `reach` minutes from those breaks.
+fn Contested.affected_by(self, group: [Clash], reach: Int) -> Span? {
+  var starts = List<Int>(), ends = List<Int>()
+  for clash in group {
+    if not clash.buildings.has(@site.building) { continue }
+    for run in @runs.filter(run => run.overlaps(clash.span())) {
+      starts.push(max(run.start, clash.late.minute - reach))
+      ends.push(min(run.end, clash.early.minute + reach))
+    }
+  }
+
+  Span { start: try starts.min(), end: try ends.max() }
+}
+
+// Returns the other breaks that have a part in the same runs, within a week.
+fn Neighbors.tied_to(self, clash: Clash) -> List<Clash> {
+  var others = List<Clash>()
+  for building in @buildings {
+    affected = building.affected_by([copy clash], week) else continue
+    for other in building.clashes {
+      if other.span().overlaps(affected) and other != clash { _ = others.push_unique(copy other) }
+    }
+  }
+
+  others
+}
+
+// A break is divided for the needs within a week of it. Without a bound, a building that's never
+// closed would have its whole year planned again for each minute that's tried. Such a building may
+// have breaks every day, so where more than two are tied together it's only a day, unless the
+// longest call-in ties later needs to them.
+fn Neighbors.reach(self, group: [Clash]) -> Int {
+  if group.all(clash => @tied_to(clash).size <= 1) { return week }
+  (relays.reach(@terms) else week).clamp(day, week)
+}
+
+// Returns what the breaks' buildings are short of near them, and what the `handovers` leave on
+// offer there.
+pub fn Neighbors.needs(self, group: [Clash], handovers: Map<Anchor, Int>) -> List<Needs> {
+  reach = @reach(group)
+  @buildings.filter_map(building => {
+    affected = try building.affected_by(group, reach)
+    site = building.site
+    Needs {
+      shortfalls: need.shortfalls(affected, site.visits, @crowd_limits, site.regular),
+      offers: site.offers
+        .filter(offer => offer.span.overlaps(affected))
+        .filter_map(offer => breaks.narrowed(offer, handovers)),
+      days: cover.payable_days(affected, site.premium_days, @terms),
+    }
+  })
+}
