@@ -12,8 +12,9 @@
 4. A group's bill is its shares and nothing else, so the bills add up to what the district pays.
 5. A custodian is paid for the whole shift, and for at least the minimum period when called in.
 6. No shift is extended past the limit, or into the same custodian's other work.
-7. The extra shifts are the cheapest that keep these rules, apart from rounding each to the cent, and
-   from the rule below on short breaks.
+7. The extra shifts are the cheapest that keep these rules, apart from rounding each to the cent. The
+   only exceptions are where more than two short breaks affect each other, or a need runs on for over
+   a week from one.
 8. No group is billed for having one room twice at once, however its name is spaced, and no district
    is refused for that unless it's so.
 9. Writing a booking as two, back to back, changes nobody's shift or bill.
@@ -57,9 +58,11 @@
   of bookings without premiums or a longest call-in are still allowed and no dearer than any others,
   they're kept.
 - If staying late and coming early would overlap in one custodian's short break, the break is divided
-  wherever is cheapest for the bookings within a day of it, and in a tie the late stay gets the time.
-  If the longest call-in is close to the minimum, the bookings up to a week away count too.
-  Such breaks are divided one at a time, so two that affect each other may not be at their cheapest.
+  wherever is cheapest for the runs of need that it has a part in, as far as a week from it. In a tie
+  the late stay gets the time. It's then divided again together with the nearest such break in those
+  runs, if that's cheaper, unless several are as near.
+- Where more than two such breaks share runs, each is divided for the need within a day of it, or up to
+  a week if the longest call-in is close to the minimum.
 - Where extra shifts overlap, the longer one counts as the custodian who keeps the building open.
   That goes by the times that are listed, and in a tie to an extension, and then to the earlier start.
 - Half a cent of pay is rounded up. A shift's odd cents go to the shares that rounding down would cut

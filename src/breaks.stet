@@ -1,8 +1,10 @@
-// Finds where it's cheapest to divide a short break between a late stay and an early start.
+// Finds where it's cheapest to divide a short break between a late stay and an early start, or to
+// divide two breaks at once.
 import ./cover
 import ./need { Shortfall }
 import ./overtime { Kind, Shift, Terms }
 import ./premiums { PremiumDay }
+import ./relays
 import ./spans { Span }
 
 // Identifies an extension whatever its length, by the minute at which it joins its regular shift.
@@ -47,21 +49,75 @@ pub fn narrowed(offer: Shift, handovers: Map<Anchor, Int>) -> Shift? {
   if start < end { Shift { kind: offer.kind, span: Span { start, end } } } else { none }
 }
 
-// Returns the minute at which it's cheapest to divide the break, and the latest in a tie.
-pub fn cheapest_handover(clash: Clash, nearby: [Needs], terms: Terms) -> Int {
-  minutes = nearby.flat_map(
-    needs => cover.handover_times(clash.span(), needs.shortfalls, needs.offers, terms, needs.days)
-  )
-  prices = Set.of(minutes).keys().map(minute => {
-    handover = Map.of_pairs([(clash.late, minute), (clash.early, minute)])
-    (nearby.sum(needs => needs.lowest_price(handover, terms)), minute)
-  })
-
-  best = prices.min_by(((price, minute)) => (price, -minute)) else panic("a break has two ends")
-  best.1
+// Returns the cheapest handovers for a `group` of one break or two. The `current` ones are kept
+// unless others are cheaper. Any other tie for one break goes to the latest minute.
+pub fn cheapest_handovers(
+  group: [Clash],
+  current: [Int],
+  nearby: [Needs],
+  terms: Terms,
+) -> List<Int> {
+  var search = Search { group, nearby, terms, best: current, lowest: 0 }
+  search.lowest = search.lower_bound(current.map(minute => [minute]))
+  search.try_all(handover_choices(group, nearby, terms))
+  search.best
 }
 
-fn Needs.lowest_price(self, handovers: Map<Anchor, Int>, terms: Terms) -> Int {
-  offers = @offers.filter_map(offer => narrowed(offer, handovers))
-  cover.price(cover.cheapest(@shortfalls, offers, terms, @days), terms, @days)
+// Lists the minutes that are worth trying for each break, in order.
+fn handover_choices(group: [Clash], nearby: [Needs], terms: Terms) -> List<List<Int>> {
+  alone = group.map(clash => nearby.flat_map(needs => {
+    cover.handover_times(clash.span(), needs.shortfalls, needs.offers, terms, needs.days)
+  }))
+
+  List.filled_by(group.size, i => {
+    others = (alone[..i] + alone[i + 1..]).flat_map(minutes => minutes)
+    Set.of(alone[i] + times_following(others, group[i].span(), terms)).keys().sorted()
+  })
+}
+
+// One break's late stay may hand over to the other's early start, directly or through call-ins.
+// This lists the times inside `window` that can follow in that way from the other's `handovers`.
+fn times_following(handovers: [Int], window: Span, terms: Terms) -> List<Int> {
+  minimum = terms.min_call_in_minutes
+  near = handovers.flat_map(minute => [minute - minimum, minute, minute + minimum])
+  near.filter(minute => window.is_split_by(minute)) + relays.times_within(window, handovers, terms)
+}
+
+// `best` has a handover for each of the `group`, and `lowest` is its price.
+type Search { group: [Clash], nearby: [Needs], terms: Terms, best: List<Int>, lowest: Int }
+
+// Tries every way to take a minute from each list of `choices`. It halves the longest list until
+// there's one way left, or it's plain that none of them beats the best so far.
+fn Search.try_all(edit self, choices: [List<Int>]) {
+  price = @lower_bound(choices)
+  if price >= @lowest { return }
+
+  longest = choices.find_max_by(minutes => minutes.size) else panic("there's a break to divide")
+  minutes = choices[longest]
+  if minutes.size == 1 {
+    @best = choices.map(only => only[0])
+    @lowest = price
+    return
+  }
+
+  for half in [minutes[minutes.size / 2..], minutes[..minutes.size / 2]] {
+    var fewer = copy choices
+    fewer[longest] = half
+    @try_all(fewer)
+  }
+}
+
+// Lets each late stay run until the last of its break's `choices`, and each early start from the
+// first. So none of those has a lower price, and it's exact if each break has only one.
+fn Search.lower_bound(self, choices: [List<Int>]) -> Int {
+  var limits = Map<Anchor, Int>()
+  for i, minutes in choices {
+    limits[@group[i].late] = minutes[minutes.size - 1]
+    limits[@group[i].early] = minutes[0]
+  }
+
+  @nearby.sum(needs => {
+    offers = needs.offers.filter_map(offer => narrowed(offer, limits))
+    cover.lowest_price(needs.shortfalls, offers, @terms, needs.days)
+  })
 }

@@ -260,6 +260,27 @@ test "two custodians' short breaks are divided together" {
   expect shifts(given) == ["call-in 16:00-18:00", "Ana 17:30-18:00", "Ben 17:30-18:00"]
 }
 
+// The two fairs are near enough to be one run of need, but no shift is worth sharing.
+test "each of two pairs of short breaks is divided together" {
+  var given = example_of([
+    booking("Morning", "Gym", [12], "08:00", "09:30", 150),
+    booking("Morning", "Gym", [12], "09:30", "10:00", 350),
+    booking("Evening", "Gym", [12], "16:00", "17:30", 150),
+    booking("Evening", "Gym", [12], "17:30", "18:00", 350),
+  ])
+  given.buildings["Lincoln"] = gym_with([
+    on_tuesdays("Cy", "04:00", "08:00"),
+    on_tuesdays("Di", "05:30", "09:30"),
+    on_tuesdays("Cy", "10:00", "13:00"),
+    on_tuesdays("Di", "10:00", "13:00"),
+    on_tuesdays("Ana", "12:00", "16:00"),
+    on_tuesdays("Ben", "13:30", "17:30"),
+    on_tuesdays("Ana", "18:00", "21:00"),
+    on_tuesdays("Ben", "18:00", "21:00"),
+  ])
+  expect totals(given) == ["Evening 171.00", "Morning 171.00"]
+}
+
 test "one custodian's two short breaks are divided together" {
   var given = example_of([booking("Fair", "Gym", [12], "12:15", "16:30", 150)])
   given.overtime = overtime.Terms {

@@ -33,6 +33,22 @@ pub fn cheapest(
   runs(shortfalls, terms).flat_map(run => cheapest_for_run(run, offers, terms, days))
 }
 
+// The price of the shifts that `cheapest` returns. It's quicker, since it needn't settle ties.
+pub fn lowest_price(
+  shortfalls: [Shortfall],
+  offers: [Shift],
+  terms: Terms,
+  days: [PremiumDay],
+) -> Int {
+  runs(shortfalls, terms).sum(run => {
+    needed = span_of(run)
+    nearby = offers.filter(offer => offer.span.overlaps(needed))
+    nearby_days = payable_days(needed, days, terms)
+    shifts = search(with_room_before(needed, terms), run, nearby, terms, nearby_days)
+    price(shifts, terms, nearby_days)
+  })
+}
+
 // Divides the shortfalls into runs. The cheapest cover for one is the same whatever is done for the
 // others.
 fn runs(shortfalls: [Shortfall], terms: Terms) -> List<[Shortfall]> {
@@ -104,10 +120,13 @@ fn cheapest_for_run(
   plain_price = price(plain, terms, nearby_days)
   if is_allowed and plain_price == price(plain, terms, []) { return plain }
 
-  // A minimum period may be cheaper if it's placed before the first need.
-  window = Span { ..needed, start: needed.start - terms.min_call_in_minutes }
-  best = search(window, run, nearby, terms, nearby_days)
+  best = search(with_room_before(needed, terms), run, nearby, terms, nearby_days)
   if is_allowed and plain_price <= price(best, terms, nearby_days) { plain } else { best }
+}
+
+// A minimum period may be cheaper if it's placed before the first need.
+fn with_room_before(needed: Span, terms: Terms) -> Span {
+  Span { ..needed, start: needed.start - terms.min_call_in_minutes }
 }
 
 // Returns the premium days that a shift could be paid on, if it's for a need within `needed`.

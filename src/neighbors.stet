@@ -61,6 +61,19 @@ fn Neighbors.tied_to(self, clash: Clash) -> List<Clash> {
   others
 }
 
+// Returns the break to divide together with this one, which is the nearest that's tied to it. If
+// several are as near, more than two affect each other, and trying every pair would be slow.
+pub fn Neighbors.partner(self, clash: Clash) -> Clash? {
+  others = @tied_to(clash)
+  least = try others.map(other => minutes_between(clash, other)).min()
+  nearest = others.filter(other => minutes_between(clash, other) == least)
+  if nearest.size == 1 { nearest[0] } else { none }
+}
+
+fn minutes_between(a: Clash, b: Clash) -> Int {
+  max(0, max(a.late.minute, b.late.minute) - min(a.early.minute, b.early.minute))
+}
+
 // A break is divided for the needs within a week of it. Without a bound, a building that's never
 // closed would have its whole year planned again for each minute that's tried. Such a building may
 // have breaks every day, so where more than two are tied together it's only a day, unless the

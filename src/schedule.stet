@@ -3,7 +3,7 @@
 // A custodian with a short break between two shifts could stay late after the first or come early
 // for the second, perhaps in another building. Both are on offer at first. If the plan takes both
 // and they overlap, the break is divided at a handover, which neither may pass, and it's planned
-// again.
+// again. Two breaks that affect each other are divided together.
 import ./breaks { Anchor, Clash, anchor, narrowed }
 import ./need { Crowd }
 import ./neighbors { Neighbors }
@@ -51,7 +51,8 @@ pub fn plan_buildings(
   claim is_right_for(result, all_sites, crowd_limits, terms)
   claim roster.has_nobody_twice(all_shifts(result))
 
-  // Each round settles at least one break for good, so the rounds come to an end.
+  // Each round divides at least one more break, and a divided break never clashes, so the rounds
+  // come to an end.
   var handovers = Map<Anchor, Int>(), all_found = List<Clash>()
   loop {
     plans = all_sites.map(site => plan_building(site, handovers, crowd_limits, terms))
@@ -60,12 +61,40 @@ pub fn plan_buildings(
     found = clashes(plans)
     if found.is_empty() { panic("the extra shifts use one extension twice") }
     all_found += found
-    nearby = Neighbors(all_found, all_sites, crowd_limits, terms)
-    for clash in found {
-      minute = breaks.cheapest_handover(clash, nearby.needs([copy clash], handovers), terms)
-      handovers[clash.late] = minute
-      handovers[clash.early] = minute
-    }
+    divide_all(found, edit handovers, Neighbors(all_found, all_sites, crowd_limits, terms), terms)
+  }
+}
+
+// Divides each break by itself, and then again together with its partner, if it has one.
+fn divide_all(found: [Clash], edit handovers: Map<Anchor, Int>, nearby: Neighbors, terms: Terms) {
+  for clash in found { divide([copy clash], edit handovers, nearby, terms) }
+
+  var paired = Set<(Anchor, Anchor)>()
+  for clash in found {
+    partner = nearby.partner(clash) else continue
+    if paired.has((partner.late, clash.late)) { continue }
+    paired.add((clash.late, partner.late))
+    divide([copy clash, partner], edit handovers, nearby, terms)
+  }
+}
+
+// Moves the handovers of a `group` of breaks to where they're cheapest, given all the others. A new
+// one starts out at the end of its break.
+fn divide(group: [Clash], edit handovers: Map<Anchor, Int>, nearby: Neighbors, terms: Terms) {
+  current = group.map(clash => handovers.get(clash.late) else clash.early.minute)
+  for clash in group {
+    _ = handovers.swap_remove(clash.late)
+    _ = handovers.swap_remove(clash.early)
+  }
+
+  for i, minute in breaks.cheapest_handovers(
+    group,
+    current,
+    nearby.needs(group, handovers),
+    terms,
+  ) {
+    handovers[group[i].late] = minute
+    handovers[group[i].early] = minute
   }
 }
 
