@@ -100,6 +100,9 @@ fn Search.try_all(edit self, choices: [List<Int>]) {
     return
   }
 
+  saving = @terms.call_in_rate.units - @terms.extension_rate.units
+  if saving > 0 and @lower_bound(choices, toll: saving) >= @lowest { return }
+
   for half in [minutes[minutes.size / 2..], minutes[..minutes.size / 2]] {
     var fewer = copy choices
     fewer[longest] = half
@@ -109,15 +112,28 @@ fn Search.try_all(edit self, choices: [List<Int>]) {
 
 // Lets each late stay run until the last of its break's `choices`, and each early start from the
 // first. So none of those has a lower price, and it's exact if each break has only one.
-fn Search.lower_bound(self, choices: [List<Int>]) -> Int {
-  var limits = Map<Anchor, Int>()
+//
+// Where every minute of a break saves a call-in's minute, any overlap makes that bound too low to
+// rule anything out. So each minute that's worked in an undecided break may be charged a `toll`,
+// with the break's whole length refunded. That's still a bound, since nobody can work for longer.
+fn Search.lower_bound(self, choices: [List<Int>], toll: Int = 0) -> Int {
+  var limits = Map<Anchor, Int>(), tolled = List<Anchor>(), refund = 0
   for i, minutes in choices {
-    limits[@group[i].late] = minutes[minutes.size - 1]
-    limits[@group[i].early] = minutes[0]
+    clash = @group[i]
+    limits[clash.late] = minutes[minutes.size - 1]
+    limits[clash.early] = minutes[0]
+    if minutes.size > 1 {
+      tolled += [clash.late, clash.early]
+      refund += toll * clash.span().minutes()
+    }
   }
 
-  @nearby.sum(needs => {
+  prices = @nearby.map(needs => {
     offers = needs.offers.filter_map(offer => narrowed(offer, limits))
-    cover.lowest_price(needs.shortfalls, offers, @terms, needs.days)
+    cover.lowest_price(needs.shortfalls, offers, @terms, needs.days, extension => {
+      if tolled.has(anchor(extension)) { toll * extension.span.minutes() } else { 0 }
+    })
   })
+
+  prices.sum() - refund
 }

@@ -33,19 +33,22 @@ pub fn cheapest(
   runs(shortfalls, terms).flat_map(run => cheapest_for_run(run, offers, terms, days))
 }
 
-// The price of the shifts that `cheapest` returns. It's quicker, since it needn't settle ties.
+// The lowest price of any cover, if each extension also costs its `surcharge`. It's quicker than
+// `cheapest`, since it needn't settle ties.
 pub fn lowest_price(
   shortfalls: [Shortfall],
   offers: [Shift],
   terms: Terms,
   days: [PremiumDay],
+  surcharge: fn(Shift) -> Int,
 ) -> Int {
   runs(shortfalls, terms).sum(run => {
     needed = span_of(run)
     nearby = offers.filter(offer => offer.span.overlaps(needed))
     nearby_days = payable_days(needed, days, terms)
-    shifts = search(with_room_before(needed, terms), run, nearby, terms, nearby_days)
+    shifts = search(with_room_before(needed, terms), run, nearby, terms, nearby_days, surcharge)
     price(shifts, terms, nearby_days)
+      + shifts.filter(shift => shift.kind is not :call_in).sum(surcharge)
   })
 }
 
@@ -114,13 +117,13 @@ fn cheapest_for_run(
 
   needed = span_of(run)
   nearby = offers.filter(offer => offer.span.overlaps(needed))
-  plain = search(needed, run, nearby, Terms { ..terms, max_call_in_minutes: none }, [])
+  plain = search(needed, run, nearby, Terms { ..terms, max_call_in_minutes: none }, [], _ => 0)
   is_allowed = not plain.any(shift => terms.is_too_long(shift))
   nearby_days = payable_days(needed, days, terms)
   plain_price = price(plain, terms, nearby_days)
   if is_allowed and plain_price == price(plain, terms, []) { return plain }
 
-  best = search(with_room_before(needed, terms), run, nearby, terms, nearby_days)
+  best = search(with_room_before(needed, terms), run, nearby, terms, nearby_days, _ => 0)
   if is_allowed and plain_price <= price(best, terms, nearby_days) { plain } else { best }
 }
 
@@ -143,6 +146,7 @@ fn search(
   offers: [Shift],
   terms: Terms,
   days: [PremiumDay],
+  surcharge: fn(Shift) -> Int,
 ) -> List<Shift> {
   proved require every offer in offers { offer.span.overlaps(window) }
   claim every shift in result { shift.is_on_offer(offers) }
@@ -157,7 +161,9 @@ fn search(
   for offer in offers {
     invariant every choice in extensions { choice.shift.is_on_offer(offers) }
 
-    extensions += network.add_extension(offer, window, terms, days)
+    extensions += network.add_extension(offer, window, shift => {
+      terms.unrounded_pay(shift, days) + surcharge(shift)
+    })
   }
 
   flows = network.solve(peak)
@@ -409,8 +415,7 @@ fn Network.add_extension(
   edit self,
   offer: Shift,
   window: Span,
-  terms: Terms,
-  days: [PremiumDay],
+  pay: fn(Shift) -> Int,
 ) -> List<Choice> {
   proved require @times.is_sorted() and @times.has(max(offer.span.start, window.start))
   claim every choice in result { choice.shift.is_part_of(offer) }
@@ -430,7 +435,7 @@ fn Network.add_extension(
     }
 
     shift = Shift { kind: offer.kind, span }
-    edge = @add_edge(from, to, 1, terms.unrounded_pay(shift, days) + extension_token)
+    edge = @add_edge(from, to, 1, pay(shift) + extension_token)
     choices.push(Choice { shift, edge })
   }
 
