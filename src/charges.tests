@@ -332,3 +332,47 @@ fn two_schools(is_adams_first: Bool) -> District {
 test "two short breaks between two buildings are divided together" {
   expect plan(two_schools(is_adams_first: each(false, true))).cost() == 522.00
 }
+
+test "each group's bill is the same whichever of two buildings is listed first" {
+  expect totals(two_schools(is_adams_first: true)) == totals(two_schools(is_adams_first: false))
+}
+
+test "nor does their order settle a tie between two ways to divide the breaks" {
+  var given = example_of([
+    booking("League", "Gym", [12], "16:30", "17:30", 150),
+    district.Booking { ..booking("Fair", "Gym", [12], "16:30", "21:00", 350), building: "Adams" },
+    district.Booking { ..booking("Dance", "Gym", [12], "17:30", "21:00", 20), building: "Adams" },
+  ])
+  lincoln = gym_with([on_tuesdays("Ana", "12:00", "16:30"), on_tuesdays("Ben", "18:30", "22:00")])
+  adams = gym_with([on_tuesdays("Ben", "12:00", "16:30"), on_tuesdays("Ana", "18:30", "22:00")])
+  given.buildings = Map.of_pairs([("Lincoln", lincoln), ("Adams", adams)])
+  reordered = District {
+    ..given,
+    buildings: Map.of_pairs([("Adams", adams), ("Lincoln", lincoln)]),
+  }
+
+  expect totals(reordered) == totals(given)
+  expect plan(given).buildings.map(one => one.building) == ["Lincoln", "Adams"]
+  expect plan(reordered).buildings.map(one => one.building) == ["Adams", "Lincoln"]
+}
+
+fn saturday(day: Int) -> District {
+  District {
+    ..samples.example_adding(`"max_call_in_minutes": 480`),
+    bookings: [
+      booking("Scouts", "Library", [day], "11:00", "12:00", 20),
+      booking("League", "Gym", [day], "14:00", "20:00", 60),
+    ],
+  }
+}
+
+test "the same bookings have the same shifts and shares from one Saturday to the next" {
+  (first, second) = (saturday(9), saturday(16))
+  expect plan(first).cost() == 450.00
+  expect totals(second) == totals(first) and shifts(second) == shifts(first)
+
+  both = District { ..first, bookings: first.bookings + second.bookings }
+  shares = plan(first).extra_shifts().map(extra => extra.shares)
+  expect shifts(both) == shifts(first) + shifts(first)
+  expect plan(both).extra_shifts().map(extra => extra.shares) == shares + shares
+}
