@@ -1,0 +1,102 @@
+// Checks that a day's shifts and shares don't depend on which week it's in.
+import random { Rng }
+import ./charges { Plan }
+import ./clocks { ClockTime }
+import ./district { Booking, BookingDate, District, Name, RegularShift }
+import ./need { Crowd }
+import ./overtime { LongestCallIn, Minutes }
+import ./samples
+
+const day = 1440
+
+// Day 0 is a Monday, and the example's term and this file's weeks have no change of the clocks.
+fn date_of(number: Int) -> BookingDate {
+  BookingDate(samples.date("2027-01-25").plus_days(number) else panic("that's a date"))
+}
+
+fn half_hours(count: Int) -> ClockTime { ClockTime { minutes: 30 * count } }
+
+// Its times are in half hours from midnight.
+fn booked(group: Name, days: [Int], from: Int, to: Int, crowd: Int) -> Booking {
+  Booking {
+    ..samples.library_booking(group, [], "00:00", "24:00"),
+    dates: days.map(number => date_of(number)),
+    from: half_hours(from),
+    to: half_hours(to),
+    crowd: Crowd(crowd),
+  }
+}
+
+fn random_bookings(edit rng: Rng, days: [Int]) -> List<Booking> {
+  List.filled_by(2 + rng.below(3), i => {
+    from = 12 + rng.below(24)
+    booked(Name("Club {i}"), days, from, from + 1 + rng.below(11), [20, 60, 150, 350][rng.below(4)])
+  })
+}
+
+// The example with no bookings, any longest call-in, and custodians who may have a short break.
+fn random_school(edit rng: Rng) -> District {
+  var given = samples.example_of([]), roster = List<RegularShift>()
+  given.overtime.min_call_in_minutes = Minutes(60 * (3 + rng.below(2)))
+  if rng.below(8) > 0 {
+    given.overtime.max_call_in_minutes = LongestCallIn(240 + 10 * rng.below(30))
+  }
+
+  if rng.below(4) == 0 { given.overtime.premiums.sun = 15.00 }
+
+  for custodian in ["Ana", "Ben"] {
+    var from = 16 + rng.below(10)
+    for _ in 0..1 + rng.below(2) {
+      to = from + 4 + rng.below(4)
+      days: List<district.Weekday> = [:mon, :tue, :wed, :thu, :fri]
+      roster.push(RegularShift { custodian, days, from: half_hours(from), to: half_hours(to) })
+      from = to + 1 + rng.below(4)
+    }
+  }
+
+  edit building = given.buildings.get("Lincoln") else panic("the example has it")
+  building.term_shifts = roster
+  given
+}
+
+// Describes the shifts that start in a week, with times that count from its first midnight.
+fn shifts_in(week: Int, plan: Plan) -> List<Text> {
+  monday = clocks.whole_day(date_of(7 * week), plan.clocks) else panic("it isn't skipped")
+  plan.extra_shifts().filter_map(extra => {
+    start = extra.shift.span.start - monday.start
+    if not (0 <= start < 7 * day) { return none }
+    "{extra.shift.kind} at {start} for {extra.shift.span.minutes()}: {extra.shares}"
+  })
+}
+
+fn days_in_weeks(weekday: Int, weeks: Int) -> List<Int> {
+  List.filled_by(weeks, week => 7 * week + weekday)
+}
+
+test "a day's bookings get the same shifts and shares in any week" (seed: u32) {
+  var rng = random.new(seed), given = random_school(edit rng)
+  given.bookings = random_bookings(edit rng, days_in_weeks(rng.below(7), 6))
+  plan = charges.plan(given)
+  for week in 1..6 { expect shifts_in(week, plan) == shifts_in(0, plan) }
+}
+
+// The school is in use from 06:00 to 22:00, so a call-in may be able to wait through the night.
+// The first and last weeks have other neighbors, and are left out.
+fn check_busy_weeks(seed: u32) {
+  var rng = random.new(seed), given = random_school(edit rng)
+  every_day = List.filled_by(28, number => number)
+  given.bookings = [
+    booked("Early", every_day, 12, 13 + rng.below(11), 20),
+    booked("Late", every_day, 43 - rng.below(11), 44, 20),
+  ]
+  for weekday in 0..7 {
+    given.bookings += random_bookings(edit rng, days_in_weeks(weekday, 4))
+  }
+
+  plan = charges.plan(given)
+  expect shifts_in(2, plan) == shifts_in(1, plan)
+}
+
+test "so they do in a school that's busy from morning to night every day" (seed: u32) {
+  check_busy_weeks(seed)
+}
