@@ -116,7 +116,8 @@ fn plan_building(
   }
 }
 
-// Returns each late stay that overlaps the same custodian's early start, with that start.
+// Returns each late stay that overlaps the same custodian's early start, with that start. Their
+// order settles ties, so it goes by time and the building's name, and not by its place in the file.
 fn clashes(plans: [BuildingPlan]) -> List<Clash> {
   extras = plans.flat_map(plan => plan.extra_shifts)
   by_kind = extras.group_by(extra => extra.shift.kind)
@@ -133,5 +134,5 @@ fn clashes(plans: [BuildingPlan]) -> List<Clash> {
     })
   }
 
-  found
+  found.sorted_by(clash => (clash.late.minute, clash.buildings[0][..]))
 }
