@@ -26,6 +26,8 @@
 14. Each extra shift is in just one month, with the cost and the shares that it has in the whole plan.
     So a group's monthly bills add up to its bill for the whole file.
 15. The order of the buildings changes no shift and no amount, only the order of a report's lines.
+16. A day's bookings get the same shifts and shares in any week that has the same roster, premiums,
+    clocks and neighboring bookings.
 
 ## Other rules
 - A custodian covers only the building that the shift is in.

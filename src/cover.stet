@@ -156,7 +156,7 @@ fn search(
   var network = Network.new(handover_times(window, run, offers, terms, days))
   missing = network.missing_counts(run)
   network.add_free_edges(missing, peak)
-  call_ins = network.add_call_ins(terms, days)
+  call_ins = network.add_call_ins(missing, terms, days)
   var extensions = List<Choice>()
   for offer in offers {
     invariant every choice in extensions { choice.shift.is_on_offer(offers) }
@@ -339,14 +339,20 @@ fn call_in_pay(start: Int, end: Int, terms: Terms, days: [PremiumDay]) -> Int {
 // start and end.
 //
 // With a longest call-in, the line is cut into blocks, so that nobody can move along it too far.
-fn Network.add_call_ins(edit self, terms: Terms, days: [PremiumDay]) -> CallInEdges {
+fn Network.add_call_ins(
+  edit self,
+  missing: [Int],
+  terms: Terms,
+  days: [PremiumDay],
+) -> CallInEdges {
   minimum = terms.min_call_in_minutes
+  blocks = @block_starts(missing, terms)
   working = @add_nodes(@times.size)
 
   var edges = CallInEdges {}
   for i in 0..@times.size {
     time = @times[i]
-    if i > 0 and block_start(time, terms) <= @times[i - 1] {
+    if i > 0 and blocks[i] == blocks[i - 1] {
       pay = call_in_pay(@times[i - 1], time, terms, days)
       _ = @add_edge(working + i - 1, working + i, unlimited, pay)
     }
@@ -358,20 +364,21 @@ fn Network.add_call_ins(edit self, terms: Terms, days: [PremiumDay]) -> CallInEd
   }
 
   if terms.max_call_in_minutes is some(longest) {
-    @add_limited_call_ins(edit edges, working, longest, terms, days)
+    @add_limited_call_ins(edit edges, working, blocks, longest, terms, days)
   }
 
   edges
 }
 
-// The times at which a call-in may end are as wide as a block, so they lie in two blocks at most.
-// For those in the first, it jumps to the earliest of them on the `working` line. For those in the
-// second, it jumps to the latest on a third line, and moves back from there. It pays as far as that
-// block's start with the jump, and for the rest as it leaves.
+// No block is wider than the times at which a call-in may end. In the block that its minimum period
+// ends in, it jumps to the earliest of those on the `working` line. In each later block, it jumps
+// to the latest on a third line, and moves back from there. It pays as far as that block's start
+// with the jump, and for the rest as it leaves.
 fn Network.add_limited_call_ins(
   edit self,
   edit edges: CallInEdges,
   working: Int,
+  blocks: [Int],
   longest: Int,
   terms: Terms,
   days: [PremiumDay],
@@ -379,34 +386,44 @@ fn Network.add_limited_call_ins(
   backward = @add_nodes(@times.size)
   for i in 0..@times.size {
     time = @times[i]
-    own_block = block_start(time, terms)
-    if i > 0 and own_block <= @times[i - 1] {
+    if i > 0 and blocks[i] == blocks[i - 1] {
       _ = @add_edge(backward + i, backward + i - 1, unlimited, 0)
     }
 
-    rest = call_in_pay(own_block, time, terms, days)
+    rest = call_in_pay(blocks[i], time, terms, days)
     edges.ends.push(Count { time, edge: @add_edge(backward + i, i, unlimited, rest) })
 
-    second_block = block_start(time + longest, terms)
-    earliest = @node_at(time + terms.min_call_in_minutes) + 1
-    if earliest < @times.size and @times[earliest] < second_block {
+    after_minimum = time + terms.min_call_in_minutes
+    earliest = @node_at(after_minimum) + 1
+    if earliest < @times.size and blocks[earliest] <= after_minimum {
       cost = call_in_pay(time, @times[earliest], terms, days) + call_in_token
       edges.starts.push(Count { time, edge: @add_edge(i, working + earliest, unlimited, cost) })
     }
 
-    latest = @node_at(time + longest)
-    if @times[latest] >= second_block {
-      cost = call_in_pay(time, second_block, terms, days) + call_in_token
+    var latest = @node_at(time + longest)
+    while blocks[latest] > after_minimum {
+      cost = call_in_pay(time, blocks[latest], terms, days) + call_in_token
       edges.starts.push(Count { time, edge: @add_edge(i, backward + latest, unlimited, cost) })
+      latest = @node_at(blocks[latest] - 1)
     }
   }
 }
 
-// Returns the first minute of the block that `time` is in. A block has a minute for each length
-// that a call-in may be paid for, so without a longest call-in there's only one.
-fn block_start(time: Int, terms: Terms) -> Int {
-  longest = terms.max_call_in_minutes else return Int.min_value()
-  time - time.floor_mod(longest - terms.min_call_in_minutes + 1)
+// Returns the first minute of the block that each time is in. A block has at most a minute for each
+// length that a call-in may be paid for, so without a longest call-in there's only one.
+//
+// The blocks settle ties between equally cheap plans. So they're counted from where the need last
+// began, which is the same on any day that has the same bookings.
+fn Network.block_starts(self, missing: [Int], terms: Terms) -> List<Int> {
+  longest = terms.max_call_in_minutes else return List.filled(@times.size, @times[0])
+  width = longest - terms.min_call_in_minutes + 1
+  var origin = @times[0], starts = List<Int>()
+  for i, time in @times {
+    if 0 < i < missing.size and missing[i - 1] == 0 and missing[i] > 0 { origin = time }
+    starts.push(time - (time - origin) % width)
+  }
+
+  starts
 }
 
 // There's an edge for each length that the extension could have. They share a node that only one
