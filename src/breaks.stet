@@ -71,16 +71,18 @@ fn handover_choices(group: [Clash], nearby: [Needs], terms: Terms) -> List<List<
 
   List.filled_by(group.size, i => {
     others = (alone[..i] + alone[i + 1..]).flat_map(minutes => minutes)
-    Set.of(alone[i] + times_following(others, group[i].span(), terms)).keys().sorted()
+    Set.of(alone[i] + times_following(others, group[i].span(), nearby, terms)).keys().sorted()
   })
 }
 
 // One break's late stay may hand over to the other's early start, directly or through call-ins.
 // This lists the times inside `window` that can follow in that way from the other's `handovers`.
-fn times_following(handovers: [Int], window: Span, terms: Terms) -> List<Int> {
+fn times_following(handovers: [Int], window: Span, nearby: [Needs], terms: Terms) -> List<Int> {
   minimum = terms.min_call_in_minutes
   near = handovers.flat_map(minute => [minute - minimum, minute, minute + minimum])
-  near.filter(minute => window.is_split_by(minute)) + relays.times_within(window, handovers, terms)
+  short = nearby.flat_map(needs => needs.shortfalls.map(shortfall => shortfall.span))
+  near.filter(minute => window.is_split_by(minute))
+    + relays.times_within(window, handovers, short, terms)
 }
 
 // `best` has a handover for each of the `group`, and `lowest` is its price.

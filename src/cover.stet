@@ -222,7 +222,9 @@ pub fn handover_times(
     if window.start < time < window.end {
       result.has(time)
         == (is_handover_time(run, offers, days, terms.min_call_in_minutes, time) or any edge: Int {
-          is_edge(run, offers, days, edge) and relays.joins(edge, time, terms)
+          is_edge(run, offers, days, edge) and relays.joins(edge, time, terms, minute => {
+            run.any(one => one.span.holds(minute)) and not is_edge(run, offers, days, minute)
+          })
         })
     }
   }
@@ -241,7 +243,7 @@ pub fn handover_times(
   }
 
   var times = candidates.filter(time => window.is_split_by(time))
-  times += relays.times_within(window, edges, terms)
+  times += relays.times_within(window, edges, run.map(shortfall => shortfall.span), terms)
   times += [window.start, window.end]
 
   spec unsorted = times

@@ -100,3 +100,5 @@ fn check_busy_weeks(seed: u32) {
 test "so they do in a school that's busy from morning to night every day" (seed: u32) {
   check_busy_weeks(seed)
 }
+
+test "a relay from another week doesn't settle a tie" { check_busy_weeks(43) }
