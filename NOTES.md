@@ -57,9 +57,10 @@
   the minimum. It waits through a gap, or through a regular shift, if that's cheaper than two.
 - Of two plans that cost the same, one with fewer shifts is preferred, or an extension to a call-in.
   Any other tie goes to the plan that the search finds first. The search sees how many custodians are
-  missing at each minute, and not how the bookings were written. If the shifts that it finds for a run
-  of bookings without premiums or a longest call-in are still allowed and no dearer than any others,
-  they're kept.
+  missing at each minute, and not how the bookings were written or which week they're in. If the shifts
+  that it finds for a run of bookings without premiums or a longest call-in are still allowed and no
+  dearer than any others, they're kept. With a longest call-in, that goes for each stretch of
+  overlapping shifts by itself.
 - If staying late and coming early would overlap in one custodian's short break, the break is divided
   wherever is cheapest for the runs of need that it has a part in, as far as a week from it. In a tie
   the late stay gets the time. It's then divided again together with the nearest such break in those

@@ -118,13 +118,29 @@ fn cheapest_for_run(
   needed = span_of(run)
   nearby = offers.filter(offer => offer.span.overlaps(needed))
   plain = search(needed, run, nearby, Terms { ..terms, max_call_in_minutes: none }, [], _ => 0)
-  is_allowed = not plain.any(shift => terms.is_too_long(shift))
   nearby_days = payable_days(needed, days, terms)
-  plain_price = price(plain, terms, nearby_days)
-  if is_allowed and plain_price == price(plain, terms, []) { return plain }
+  if is_worth_keeping(plain, price(plain, terms, []), terms, nearby_days) { return plain }
 
   best = search(with_room_before(needed, terms), run, nearby, terms, nearby_days, _ => 0)
-  if is_allowed and plain_price <= price(best, terms, nearby_days) { plain } else { best }
+
+  // With a longest call-in, that's decided for each stretch in which the two plans' shifts overlap.
+  // Otherwise one long booking would settle the ties on every day of the run.
+  stretches: List<Span> = if terms.max_call_in_minutes is none {
+    [spans.all_time]
+  } else {
+    spans.merged((plain + best).map(shift => shift.span))
+  }
+
+  stretches.flat_map(stretch => {
+    own = plain.filter(shift => shift.span.overlaps(stretch))
+    others = best.filter(shift => shift.span.overlaps(stretch))
+    lowest = price(others, terms, nearby_days)
+    if is_worth_keeping(own, lowest, terms, nearby_days) { own } else { others }
+  })
+}
+
+fn is_worth_keeping(shifts: [Shift], lowest: Int, terms: Terms, days: [PremiumDay]) -> Bool {
+  not shifts.any(shift => terms.is_too_long(shift)) and price(shifts, terms, days) <= lowest
 }
 
 // A minimum period may be cheaper if it's placed before the first need.

@@ -15,6 +15,25 @@ pub fn Span.overlaps(self, other: Span) -> Bool { @start < other.end and other.s
 // Returns true if a cut at `minute` would leave some of the span on each side.
 pub fn Span.is_split_by(self, minute: Int) -> Bool { @start < minute < @end }
 
+// Joins the spans that overlap, and returns them in order.
+pub fn merged(all_spans: [Span]) -> List<Span> {
+  var joined = List<Span>()
+  for span in all_spans.sorted_by(span => span.start) {
+    if edit joined.last() is some(last) and last.overlaps(span) {
+      last.end = max(last.end, span.end)
+    } else {
+      joined.push(span)
+    }
+  }
+
+  joined
+}
+
+test "spans are merged where they overlap, and not where they touch" {
+  given = [(9, 12), (0, 8), (2, 3), (7, 9)].map(((start, end)) => Span { start, end })
+  expect merged(given) == [Span { start: 0, end: 9 }, Span { start: 9, end: 12 }]
+}
+
 test "spans that only touch don't overlap" {
   first = Span { start: 0, end: 60 }
   expect first.holds(0) and first.holds(59) and not first.holds(60)

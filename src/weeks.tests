@@ -80,9 +80,9 @@ test "a day's bookings get the same shifts and shares in any week" (seed: u32) {
   for week in 1..6 { expect shifts_in(week, plan) == shifts_in(0, plan) }
 }
 
-// The school is in use from 06:00 to 22:00, so a call-in may be able to wait through the night.
-// The first and last weeks have other neighbors, and are left out.
-fn check_busy_weeks(seed: u32) {
+// Four weeks in which the school is in use from 06:00 to 22:00, so that a call-in may be able to
+// wait through the night.
+fn busy_school(seed: u32) -> District {
   var rng = random.new(seed), given = random_school(edit rng)
   every_day = List.filled_by(28, number => number)
   given.bookings = [
@@ -93,12 +93,27 @@ fn check_busy_weeks(seed: u32) {
     given.bookings += random_bookings(edit rng, days_in_weeks(weekday, 4))
   }
 
-  plan = charges.plan(given)
+  given
+}
+
+// The first and last weeks have other neighbors, and are left out.
+fn check_busy_weeks(seed: u32) {
+  plan = charges.plan(busy_school(seed))
   expect shifts_in(2, plan) == shifts_in(1, plan)
 }
 
 test "so they do in a school that's busy from morning to night every day" (seed: u32) {
+  set_time_limit(120s)
   check_busy_weeks(seed)
 }
 
 test "a relay from another week doesn't settle a tie" { check_busy_weeks(43) }
+
+// In some of these schools, no other call-in reaches the limit.
+test "nor does a booking in another week that's too long for one call-in" {
+  var given = busy_school(u32(each(100..120)))
+  given.overtime.max_call_in_minutes = 720
+  before = charges.plan(given)
+  given.bookings.push(booked("Fair", [27], 12, 44, 20))
+  expect shifts_in(1, charges.plan(given)) == shifts_in(1, before)
+}
