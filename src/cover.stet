@@ -90,17 +90,25 @@ fn longest_useful_wait(terms: Terms) -> Int {
   // No extension reaches across such a gap.
   claim result >= terms.max_extension_minutes
 
-  // Two call-ins are paid for no longer than one that waits through it.
+  // A call-in that waits through it is too long, or two are paid for no longer.
   claim every before: Span {
     every after: Span {
-      if after.start - before.end > result {
+      if after.start - before.end > result and may_last(terms, after.end - before.start) {
         paid_for(terms, before.end - before.start) + paid_for(terms, after.end - after.start)
           <= paid_for(terms, after.end - before.start)
       }
     }
   }
 
+  // A run is planned again for each break in it, so none may go on across a gap unless some shift
+  // could work a minute on each side.
+  claim result <= terms.max_extension_minutes or may_last(terms, result + 2)
+
   max(terms.max_extension_minutes, 2 * terms.min_call_in_minutes)
+}
+
+spec fn may_last(terms: Terms, worked: Int) -> Bool {
+  worked <= (terms.max_call_in_minutes else worked)
 }
 
 spec fn paid_for(terms: Terms, worked: Int) -> Int { max(worked, terms.min_call_in_minutes) }

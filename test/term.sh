@@ -59,3 +59,23 @@ grep -q '^Total  *\$3,494,400\.00$' term
 timeout 30 "$PROGRAM" term.json --month 2027-01 > january
 grep '^School [0-9]*  *... 2027-01-' term | tr -s ' ' > expected
 grep '^School' january | tr -s ' ' | diff expected -
+
+now() { date +%s%3N; }
+
+# No call-in of these lengths can wait through the seven hours of the night. So one file has just
+# the shifts of its days' own files, and should take about as long as they do together.
+for lengths in "240 240" "240 250" "300 300" "420 420" "120 180"; do
+  for day in $(seq 0 62); do district 10 "$day" $((day + 1)) $lengths > "day$day.json"; done
+  district 10 0 63 $lengths > weeks.json
+
+  started=$(now)
+  for day in $(seq 0 62); do "$PROGRAM" "day$day.json"; done > days
+  by_day=$(($(now) - started))
+
+  started=$(now)
+  "$PROGRAM" weeks.json > weeks
+  test $(($(now) - started)) -le $((2 * by_day + 1000))
+
+  grep -E '^ *School' days | tr -s ' ' | sort > expected
+  grep -E '^ *School' weeks | tr -s ' ' | sort | diff expected -
+done
