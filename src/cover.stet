@@ -104,7 +104,9 @@ fn longest_useful_wait(terms: Terms) -> Int {
   // could work a minute on each side.
   claim result <= terms.max_extension_minutes or may_last(terms, result + 2)
 
-  max(terms.max_extension_minutes, 2 * terms.min_call_in_minutes)
+  var wait = 2 * terms.min_call_in_minutes
+  if terms.max_call_in_minutes is some(longest) { wait = min(wait, longest - 2) }
+  max(terms.max_extension_minutes, wait)
 }
 
 spec fn may_last(terms: Terms, worked: Int) -> Bool {
