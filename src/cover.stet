@@ -235,6 +235,7 @@ pub fn handover_times(
   terms: Terms,
   days: [PremiumDay],
 ) -> List<Int> {
+  spec all_edges = edge_times(run, offers, days)
   claim result.is_sorted()
   claim result.has(window.start) and result.has(window.end)
   claim every time in result { window.start <= time <= window.end }
@@ -243,24 +244,21 @@ pub fn handover_times(
   }
 
   // These times settle ties between equally cheap plans. So they follow from how many custodians
-  // are missing at each minute, and not from where one booking ends and the next begins.
+  // are missing at each minute, and not from where one booking ends and the next begins. `joins`
+  // only asks of the spans whether a minute is in any of them.
   claim every time: Int {
     if window.start < time < window.end {
       result.has(time)
-        == (is_handover_time(run, offers, days, terms.min_call_in_minutes, time) or any edge: Int {
-          is_edge(run, offers, days, edge) and relays.joins(edge, time, terms, minute => {
-            run.any(one => one.span.holds(minute)) and not is_edge(run, offers, days, minute)
+        == (is_handover_time(run, offers, days, terms.min_call_in_minutes, time)
+          or any edge in all_edges {
+            relays.joins(edge, time, all_edges, run.map(shortfall => shortfall.span), terms)
           })
-        })
     }
   }
 
   minimum = terms.min_call_in_minutes
-  edges = changes_in_need(run)
-    + offers.flat_map(offer => [offer.span.start, offer.span.end])
-    + days.flat_map(day => [day.span.start, day.span.end])
+  edges = edge_times(run, offers, days)
   prove every offer in offers { edges.has(offer.span.start) }
-  prove every time: Int { edges.has(time) == is_edge(run, offers, days, time) }
   shifted = edges.map(time => time - minimum) + edges.map(time => time + minimum)
 
   candidates = edges + shifted
@@ -277,6 +275,14 @@ pub fn handover_times(
   times.dedup()
   prove every time: Int { times.has(time) == unsorted.has(time) }
   times
+}
+
+fn edge_times(run: [Shortfall], offers: [Shift], days: [PremiumDay]) -> List<Int> {
+  claim every time: Int { result.has(time) == is_edge(run, offers, days, time) }
+
+  changes_in_need(run)
+    + offers.flat_map(offer => [offer.span.start, offer.span.end])
+    + days.flat_map(day => [day.span.start, day.span.end])
 }
 
 // Lists the minutes at which the number of missing custodians changes. A shortfall also ends
