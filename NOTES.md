@@ -1,9 +1,9 @@
 # Notes
 
 ## Open questions about the spec
-- Which month pays for a shift that runs past midnight at the end of a month? The ticket doesn't say.
-  For now, all of it goes to the month in which it starts, so that its line and its shares are those of
-  the term's report. Dividing it at midnight would need rules for its minimum period and its odd cents.
+- Which bookings are a day's neighbors, in rule 16? The ticket doesn't say. For now they're those in the
+  same run of need, as README.md gives it, and in the runs that a short break ties to that one. A change
+  days away in a long run seldom moves a tie, but it can.
 
 ## Rules that must always hold
 1. Every booked minute, including opening up and cleaning, has the required number of custodians.
@@ -25,7 +25,7 @@
 13. Nobody is billed in one month for a shift that's wholly in another.
 14. Each extra shift is in just one month, with the cost and the shares that it has in the whole plan.
     So a group's monthly bills add up to its bill for the whole file.
-15. The order of the buildings changes no shift and no amount, only the order of a report's lines.
+15. The order of the buildings changes no shift and no amount.
 16. A day's bookings get the same shifts and shares in any week that has the same roster, premiums,
     clocks and neighboring bookings.
 
@@ -51,7 +51,8 @@
 - Time that's paid but not needed, such as the rest of a minimum period or a wait between bookings, is
   shared in the same proportions as the shift's needed time.
 - A bill isn't capped at what the group would pay alone. Two crowds that only pass a limit together
-  would each be capped at nothing, and their custodian would go unpaid.
+  would each be capped at nothing, and their custodian would go unpaid. A bill may also rise when one
+  call-in serves its group and another.
 - An extension has no minimum, and includes any wait between the regular shift and the booking.
 - A call-in is listed from the first minute that it's needed to the last, and is paid for at least
   the minimum. It waits through a gap, or through a regular shift, if that's cheaper than two.
@@ -67,18 +68,21 @@
   runs, if that's cheaper, unless several are as near.
 - Where more than two such breaks share runs, each is divided for the need within a day of it, or up to
   a week if the longest call-in is close to the minimum.
+- Breaks are divided in order of time, and then of the name of the building that the custodian leaves.
 - Where extra shifts overlap, the longer one counts as the custodian who keeps the building open.
   That goes by the times that are listed, and in a tie to an extension, and then to the earlier start.
 - Half a cent of pay is rounded up. A shift's odd cents go to the shares that rounding down would cut
   the most, and in a tie to the name that sorts first.
 - Every group that has a booked date gets a bill, even for $0.00.
-- A shift's month is that of its listed start, on the district's clocks, wherever its minimum period is
-  placed. So opening up for a booking at midnight on the 1st is billed in the month before. For
-  0001-01-01, that's a month which can't be asked for.
+- A shift that passes a month's last midnight belongs wholly to the month in which it starts. That goes
+  by its listed start, on the district's clocks, wherever its minimum period is placed. So opening up
+  for a booking at midnight on the 1st is billed in the month before. For 0001-01-01, that's a month
+  which can't be asked for.
 - A month has a bill for each group that has a booking in it, or a share of one of its shifts. A booking
   is in each month that has a minute of its booked times, so that writing it as two changes no bill.
   Opening up and cleaning don't count.
-- A group's name is spelled the same in every month, as the file first has it.
+- A group's name is spelled the same in every month, as the file first has it. A custodian's is spelled
+  as in the first building that they work in, so reordering the buildings can change that.
 - Giving `--month` twice is a wrong option.
 - Names of groups and custodians ignore case and the spaces around them, and any run of white space
   inside one counts as one plain space, also when they're sorted. Two custodians anywhere in the
