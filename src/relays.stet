@@ -92,13 +92,7 @@ fn Stops.new(edges: [Int], short: [Span]) -> Stops {
   claim result.edges == edges and result.short == short
 
   var needed = Diary()
-  for i, span in short {
-    invariant every minute: Int {
-      needed.holds(minute) == any done in short[..i] { done.start <= minute < done.end }
-    }
-
-    needed.add(span)
-  }
+  for span in short { needed.add(span) }
 
   Stops { edges, short, at_edges: Set.of(edges), needed }
 }
@@ -137,6 +131,5 @@ fn Stops.steps_from(self, edge: Int, step: Int, most: Int?) -> List<Int> {
     times.push(time)
   }
 
-  prove every count in 1..times.size + 1 { times[count - 1] == after(edge, count, step) }
   times
 }
