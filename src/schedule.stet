@@ -87,12 +87,8 @@ fn divide(group: [Clash], edit handovers: Map<Anchor, Int>, nearby: Neighbors, t
     _ = handovers.swap_remove(clash.early)
   }
 
-  for i, minute in breaks.cheapest_handovers(
-    group,
-    current,
-    nearby.needs(group, handovers),
-    terms,
-  ) {
+  best = breaks.cheapest_handovers(group, current, nearby.needs(group, handovers), terms)
+  for i, minute in best {
     handovers[group[i].late] = minute
     handovers[group[i].early] = minute
   }
