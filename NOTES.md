@@ -1,10 +1,5 @@
 # Notes
 
-## Open questions about the spec
-- Which bookings are a day's neighbors, in rule 16? The ticket doesn't say. For now they're those in the
-  same run of need, as README.md gives it, and in the runs that a short break ties to that one. A change
-  days away in a long run seldom moves a tie, but it can.
-
 ## Rules that must always hold
 1. Every booked minute, including opening up and cleaning, has the required number of custodians.
 2. A group is never charged for cover that regular staff already provide.
@@ -27,7 +22,8 @@
     So a group's monthly bills add up to its bill for the whole file.
 15. The order of the buildings changes no shift and no amount.
 16. A day's bookings get the same shifts and shares in any week that has the same roster, premiums,
-    clocks and neighboring bookings.
+    clocks and neighbors. A day's neighbors are the bookings in the same run of need, and in the runs
+    that a short break ties to that one.
 
 ## Other rules
 - A custodian covers only the building that the shift is in.
