@@ -1,7 +1,7 @@
 import ./clocks
 import ./premiums
 import ./report
-import ./samples { booking, contract_of, example, example_of, example_with }
+import ./samples { booking, contract_of, example, example_of, example_with, regular_shift }
 
 fn totals(given: District) -> List<Text> {
   plan(given).bills.map(bill => "{bill.group} {bill.total}")
@@ -94,6 +94,64 @@ test "crowds add up for one group in two rooms, and for two groups in one room" 
   expect totals(two_groups) == ["Choir 67.50", "League 67.50"]
 }
 
+test "a group's bill can rise when one call-in serves it and a later group" {
+  choir = booking("Choir", "Library", [12], "19:00", "21:30", 20)
+  expect shifts(example_of([choir])) == ["Ben 21:00-21:45"]
+  expect totals(example_of([choir])) == ["Choir 27.00"]
+
+  with_dance = example_of([choir, booking("Dance", "Gym", [12], "23:00", "23:15", 20)])
+  expect shifts(with_dance) == ["call-in 21:00-00:00"]
+  expect totals(with_dance) == ["Choir 50.63", "Dance 84.37"]
+}
+
+test "two rooms' cleaning times don't add up" {
+  given = example_of([
+    booking("League", "Gym", [16], "09:00", "13:00", 20),
+    booking("Scouts", "Library", [16], "09:00", "13:00", 20),
+  ])
+  expect shifts(given) == ["call-in 08:45-13:45"]
+  expect totals(given) == ["League 123.75", "Scouts 101.25"]
+}
+
+test "no crowd limit adds no custodian, and a limit that's listed twice adds two" {
+  var given = example_of([booking("Fair", "Library", [16], "09:00", "13:00", 101)])
+  given.crowd_limits = []
+  expect shifts(given) == ["call-in 08:45-13:15"]
+  expect totals(given) == ["Fair 202.50"]
+
+  given.crowd_limits = [100, 100]
+  expect plan(given).extra_shifts().map(extra => extra.shift.kind)
+    == List.filled(3, overtime.Kind.call_in)
+  expect totals(given) == ["Fair 562.50"]
+}
+
+test "a night shift runs on into a holiday, but doesn't start on one" {
+  var given = example_of([booking("Runners", "Library", [18], "01:00", "02:00", 20)])
+  samples.lincoln(edit given).term_shifts.push(regular_shift("Cy", [:sun, :mon], "22:00", "06:00"))
+  expect totals(given) == ["Runners 0.00"]
+
+  given.bookings = [booking("Runners", "Library", [19], "01:00", "02:00", 20)]
+  expect shifts(given) == ["call-in 00:45-02:15"]
+  expect totals(given) == ["Runners 135.00"]
+}
+
+test "a custodian is spelled as in the first building that they work in" {
+  var given = example_of([booking("Choir", "Library", [12], "19:00", "21:30", 20)])
+  given.buildings["Adams"] = district.Building {
+    ..samples.lincoln(given),
+    term_shifts: [regular_shift("BEN", [:sat], "08:00", "12:00")],
+    vacation_shifts: [],
+  }
+
+  expect report.text(plan(given)).contains("Ben stays late")
+  expect totals(given) == ["Choir 27.00"]
+
+  given.buildings =
+    Map.of(given.buildings.entry_list().reversed(), entry => (entry.key, entry.value))
+  expect report.text(plan(given)).contains("BEN stays late")
+  expect totals(given) == ["Choir 27.00"]
+}
+
 test "writing the scouts' afternoon in two parts doesn't change the choir's evening" {
   evening: List<district.Booking> = [
     booking("League", "Gym", [16], "18:30", "19:30", 350),
@@ -171,13 +229,7 @@ test "a wait through a night that has a premium gives way to two call-ins, or to
   expect owed(given) == ["Choir 135.00 0.00", "Runners 180.00 45.00"]
 
   edit building = given.buildings.get("Lincoln") else panic("the example has it")
-  building.term_shifts.push(district.RegularShift {
-    custodian: "Cy",
-    days: [:sun],
-    from: clocks.ClockTime { minutes: 60 },
-    to: clocks.ClockTime { minutes: 9 * 60 },
-  })
-
+  building.term_shifts.push(regular_shift("Cy", [:sun], "01:00", "09:00"))
   expect shifts(given) == ["Cy 23:00-01:00"]
   expect owed(given) == ["Choir 87.00 15.00", "Runners 0.00 0.00"]
 }
@@ -227,12 +279,7 @@ test "a camp on the weekend when the clocks go forward is covered in real minute
 }
 
 fn on_tuesdays(custodian: district.Name, from: Str, to: Str) -> district.RegularShift {
-  district.RegularShift {
-    custodian,
-    days: [:tue],
-    from: samples.clock(from),
-    to: samples.clock(to),
-  }
+  regular_shift(custodian, [:tue], from, to)
 }
 
 // A building with only these shifts, and a gym that takes no time to open up or to clean.

@@ -112,6 +112,21 @@ test "a booking that's entered twice is refused, and no plan is printed" with sc
   })
 }
 
+test "a custodian's overlapping shifts are refused only within a week of a booking" with scenarios {
+  with_tool(() => {
+    var given = samples.example_of([library_booking("Choir", ["2027-03-14"], "18:00", "20:00")])
+    second_shift = samples.regular_shift("Ana", [:mon], "12:00", "20:00")
+    samples.lincoln(edit given).vacation_shifts.push(second_shift)
+    expect run_command("", input: json.encode(given)).stdout.contains("Bill for Choir: $135.00\n")
+
+    given.bookings[0].dates = [samples.date("2027-03-15")]
+    expect run_command("", input: json.encode(given)) == CommandResult {
+      exit_code: 1,
+      stderr: "custodian-charges: Ana has two shifts at once on 2027-03-22\n",
+    }
+  })
+}
+
 test "a mistake in the premiums or the longest call-in exits with 1, and prints no plan"
     with scenarios {
   with_tool(() => {

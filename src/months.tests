@@ -31,6 +31,26 @@ test "a shift that runs on into the next month is billed in full in the one wher
   expect owed(given, "2027-08") == ["Scouts 0.00 0.00"]
 }
 
+test "a call-in that lasts for 40 days is all billed in its first month" {
+  first = samples.date("2027-06-28")
+  shelter = Booking {
+    ..samples.booking("Shelter", "Gym", [], "00:00", "24:00", 20),
+    dates: List.filled_by(40, days => {
+      district.BookingDate(first.plus_days(days) else panic("that's a date"))
+    }),
+  }
+
+  var given = example_of([shelter])
+  samples.lincoln(edit given).vacation_shifts = []
+  june = charges.plan_month(given, samples.month("2027-06")).extra_shifts()
+  expect june.size == 1 and june[0].shift.kind is :call_in and june[0].paid_minutes == 961 * 60
+  expect owed(given, "2027-06") == ["Shelter 43245.00 0.00"]
+
+  later = each("2027-07", "2027-08")
+  expect charges.plan_month(given, samples.month(later)).extra_shifts().is_empty()
+  expect owed(given, later) == ["Shelter 0.00 0.00"]
+}
+
 test "each call-in of a relay is billed in its own month" {
   given = contract_of([library_booking("Camp", ["2022-12-31"], "16:15", "07:45")])
   expect owed(given, "2022-12") == ["Camp 360.00 0.00"]

@@ -3,7 +3,7 @@ import json
 import random { Rng }
 import time { Date, YearMonth }
 import ./clocks { ClockTime }
-import ./district { Booking, BookingDate, District, Name }
+import ./district { Booking, BookingDate, Building, District, Name, RegularShift, Weekday }
 import ./months { BillingMonth }
 import ./need { Crowd, Visit }
 import ./overtime { Terms, Usd }
@@ -51,6 +51,11 @@ pub const example_json: [u8] = embed "../examples/district.json"
 
 pub fn example() -> District { json.decode_strict<District>(example_json) }
 
+// The example's only building.
+pub fn lincoln(given: District) -> edit Building {
+  given.buildings.get("Lincoln") else panic("the example has it")
+}
+
 // The example district, with each `before` in its JSON replaced by `after`.
 pub fn example_with(before: Str, after: Str) -> District {
   expect example_json.contains(before)
@@ -73,6 +78,10 @@ pub fn booking(group: Name, room: Str, days: [Int], from: Str, to: Str, crowd: C
 // A booking of the example's library for 20 people, on any dates.
 pub fn library_booking(group: Name, dates: [Str], from: Str, to: Str) -> Booking {
   Booking { ..booking(group, "Library", [], from, to, 20), dates: dates.map(text => date(text)) }
+}
+
+pub fn regular_shift(custodian: Name, days: [Weekday], from: Str, to: Str) -> RegularShift {
+  RegularShift { custodian, days, from: clock(from), to: clock(to) }
 }
 
 pub fn month(text: Str) -> BillingMonth {
