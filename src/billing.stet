@@ -1,5 +1,6 @@
 // Gathers the shares of the extra shifts into one bill for each group.
-import ./overtime { Shift, Usd }
+import ./money { Usd }
+import ./overtime { Shift }
 import ./sites { ExtraShift }
 import ./spellings
 

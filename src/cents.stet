@@ -1,6 +1,6 @@
 // Divides money in proportion to weights of any size, and rounds only to the cent.
 import big { Nat }
-import ./overtime { Usd }
+import ./money { Usd }
 import ./spellings
 
 pub data Weight { group: Text, size: Nat }

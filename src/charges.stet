@@ -4,8 +4,8 @@
 import zone { Zone }
 import ./billing { Bill }
 import ./district { District }
+import ./money { Usd }
 import ./months { BillingMonth }
-import ./overtime { Usd }
 import ./roster
 import ./schedule { BuildingPlan }
 import ./sites { ExtraShift }

@@ -1,4 +1,5 @@
 import ./clocks
+import ./overtime
 import ./premiums
 import ./report
 import ./samples { booking, contract_of, example, example_of, example_with, regular_shift }

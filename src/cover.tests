@@ -1,6 +1,7 @@
 import random
 import ./exhaustive { lowest_cost }
-import ./overtime { HourlyRate, LongestCallIn, Minutes, Usd }
+import ./money { Usd }
+import ./overtime { HourlyRate, LongestCallIn, Minutes }
 import ./premiums { Premium }
 import ./samples { hours, premium_day, span, usual_terms }
 

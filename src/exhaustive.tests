@@ -1,5 +1,6 @@
 // Finds the lowest cost by trying everything, for tests to compare the library's choices with.
-import ./overtime { Shift, Terms, Usd }
+import ./money { Usd }
+import ./overtime { Shift, Terms }
 import ./premiums { PremiumDay }
 import ./samples { span }
 import ./spans { Span }

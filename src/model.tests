@@ -9,9 +9,10 @@ import ./charges
 import ./clocks { ClockTime }
 import ./district { Booking, Building, District, Name, RegularShift, Room, SchoolTerm, Weekday }
 import ./exhaustive { lowest_cost }
+import ./money { Usd }
 import ./months { BillingMonth }
 import ./need { Crowd }
-import ./overtime { HourlyRate, LongestCallIn, Minutes, Shift, Terms, Usd }
+import ./overtime { HourlyRate, LongestCallIn, Minutes, Shift, Terms }
 import ./premiums { Premium, Premiums }
 import ./samples
 import ./sites { ExtraShift }

@@ -1,9 +1,9 @@
 // The district's overtime terms, and what an extra shift costs under them.
 import json { Json }
+import ./money { Usd }
 import ./premiums { PremiumDay, Premiums }
 import ./spans { Span }
 
-pub type Usd = Decimal(2)
 pub type HourlyRate = Usd where 0.01 <= it <= 1000
 
 // A length of time that the district sets, up to a day.

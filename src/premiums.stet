@@ -1,6 +1,6 @@
 // The extra pay that a district gives for working on certain days.
 import time { Date }
-import ./overtime { Usd }
+import ./money { Usd }
 import ./spans { Span }
 
 // Dollars an hour, on top of the usual rate.

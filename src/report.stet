@@ -4,7 +4,8 @@ import zone { Zone }
 import ./billing { Bill }
 import ./charges { Plan }
 import ./clocks
-import ./overtime { Kind, Usd }
+import ./money { Usd }
+import ./overtime { Kind }
 import ./spans { Span }
 
 pub fn text(plan: Plan) -> Text { "{shifts_table(plan)}\n{bills_table(plan)}" }

@@ -4,9 +4,10 @@ import random { Rng }
 import time { Date, YearMonth }
 import ./clocks { ClockTime }
 import ./district { Booking, BookingDate, Building, District, Name, RegularShift, Weekday }
+import ./money { Usd }
 import ./months { BillingMonth }
 import ./need { Crowd, Visit }
-import ./overtime { Terms, Usd }
+import ./overtime { Terms }
 import ./premiums { Premium, PremiumDay }
 import ./spans { Span }
 

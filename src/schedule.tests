@@ -1,8 +1,9 @@
 import random { Rng }
 import ./cover
 import ./exhaustive { lowest_cost }
+import ./money { Usd }
 import ./need { Visit }
-import ./overtime { HourlyRate, LongestCallIn, Minutes, Usd }
+import ./overtime { HourlyRate, LongestCallIn, Minutes }
 import ./samples { hours, span, usual_terms, visit }
 import ./premiums
 

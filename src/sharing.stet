@@ -6,8 +6,8 @@
 // weighted by the premium of its date.
 import big { Nat }
 import ./cents { Share, Weight }
+import ./money { Usd }
 import ./need { Crowd, Shortfall, Visit }
-import ./overtime { Usd }
 import ./premiums { PremiumDay }
 import ./spellings
 

@@ -1,8 +1,9 @@
 // Plans one building's extra shifts: finds its shortfalls, covers them and divides the cost.
 import ./cents { Share }
 import ./cover
+import ./money { Usd }
 import ./need { Crowd, Shortfall, Visit }
-import ./overtime { Shift, Terms, Usd }
+import ./overtime { Shift, Terms }
 import ./premiums { PremiumDay }
 import ./sharing
 import ./spans { Span }
