@@ -11,8 +11,8 @@ import ./schedule { BuildingPlan }
 import ./sites { ExtraShift }
 import ./timetable
 
-// `clocks` is the district's zone, for showing a span as local times.
-pub data Plan { clocks: Zone, buildings: List<BuildingPlan>, bills: List<Bill> }
+// `time_zone` is the district's, for showing a span as local times.
+pub data Plan { time_zone: Zone, buildings: List<BuildingPlan>, bills: List<Bill> }
 
 pub fn Plan.extra_shifts(self) -> List<ExtraShift> { all_extra_shifts(@buildings) }
 
@@ -73,7 +73,7 @@ pub fn plan(given: District) -> Plan fails timetable.Problem uses nothing {
   }
 
   Plan {
-    clocks: table.clocks,
+    time_zone: table.time_zone,
     buildings,
     bills: billing.bills(groups, all_extra_shifts(buildings)),
   }
@@ -86,8 +86,8 @@ pub fn plan_month(given: District, month: BillingMonth) -> Plan fails timetable.
   // A month has just the whole plan's shifts that start in it, with the same costs and shares.
   claim if plan(given) returns whole {
     succeeds
-      and identical(result.clocks, whole.clocks)
-      and is_month_of(result.buildings, month, whole.buildings, whole.clocks)
+      and identical(result.time_zone, whole.time_zone)
+      and is_month_of(result.buildings, month, whole.buildings, whole.time_zone)
   }
 
   // A mistake is refused whichever month is asked for.
@@ -110,7 +110,7 @@ pub fn plan_month(given: District, month: BillingMonth) -> Plan fails timetable.
     every bill in result.bills {
       every line in bill.lines {
         any minute in line.shift.span.start..line.shift.span.end {
-          months.at(minute, result.clocks) == month
+          months.at(minute, result.time_zone) == month
         }
       }
     }
@@ -120,7 +120,7 @@ pub fn plan_month(given: District, month: BillingMonth) -> Plan fails timetable.
   claim if timetable.lay_out(given) returns laid_out {
     succeeds and every site in laid_out.sites {
       every visit in site.visits {
-        if months.is_booked_in(month, visit, laid_out.clocks) {
+        if months.is_booked_in(month, visit, laid_out.time_zone) {
           result.bills.count(bill => bill.group == visit.group) == 1
         }
       }
@@ -131,7 +131,7 @@ pub fn plan_month(given: District, month: BillingMonth) -> Plan fails timetable.
     succeeds and every bill in result.bills {
       not bill.lines.is_empty() or any site in laid_out.sites {
         any visit in site.visits {
-          visit.group == bill.group and months.is_booked_in(month, visit, laid_out.clocks)
+          visit.group == bill.group and months.is_booked_in(month, visit, laid_out.time_zone)
         }
       }
     }
@@ -140,24 +140,24 @@ pub fn plan_month(given: District, month: BillingMonth) -> Plan fails timetable.
   // The whole district is planned, since a booking in another month can change a shift in this one.
   table = timetable.lay_out(given)
   all_months = schedule.plan_buildings(table.sites, given.crowd_limits, given.overtime)
-  buildings = only_month(month, all_months, table.clocks)
-  groups = months.groups_booked_in(month, table.sites, table.clocks)
+  buildings = only_month(month, all_months, table.time_zone)
+  groups = months.groups_booked_in(month, table.sites, table.time_zone)
   extras = all_extra_shifts(buildings)
   prove every one in buildings {
-    every extra in one.extra_shifts { months.at(extra.shift.span.start, table.clocks) == month }
+    every extra in one.extra_shifts { months.at(extra.shift.span.start, table.time_zone) == month }
   }
 
-  prove every extra in extras { months.at(extra.shift.span.start, table.clocks) == month }
+  prove every extra in extras { months.at(extra.shift.span.start, table.time_zone) == month }
   prove every line in billing.every_line(extras) {
-    months.at(line.shift.span.start, table.clocks) == month
+    months.at(line.shift.span.start, table.time_zone) == month
   }
 
   bills = billing.bills(groups, extras)
   prove every bill in bills {
-    every line in bill.lines { months.at(line.shift.span.start, table.clocks) == month }
+    every line in bill.lines { months.at(line.shift.span.start, table.time_zone) == month }
   }
 
-  Plan { clocks: table.clocks, buildings, bills }
+  Plan { time_zone: table.time_zone, buildings, bills }
 }
 
 // True if each building has just those of its shifts in `whole` that start in the month.
@@ -165,21 +165,28 @@ pub spec fn is_month_of(
   part: [BuildingPlan],
   month: BillingMonth,
   whole: [BuildingPlan],
-  local: Zone,
+  time_zone: Zone,
 ) -> Bool {
   part.size == whole.size and every i in 0..part.size {
     part[i].building == whole[i].building
-      and part[i].extra_shifts
-        == whole[i].extra_shifts.filter(extra => months.at(extra.shift.span.start, local) == month)
+      and part[i].extra_shifts == whole[i].extra_shifts.filter(
+        extra => months.at(extra.shift.span.start, time_zone) == month
+      )
   }
 }
 
-fn only_month(month: BillingMonth, buildings: [BuildingPlan], local: Zone) -> List<BuildingPlan> {
-  claim is_month_of(result, month, buildings, local)
+fn only_month(
+  month: BillingMonth,
+  buildings: [BuildingPlan],
+  time_zone: Zone,
+) -> List<BuildingPlan> {
+  claim is_month_of(result, month, buildings, time_zone)
 
   buildings.map(one => BuildingPlan {
     building: one.building,
-    extra_shifts: one.extra_shifts.filter(extra => months.of_shift(extra.shift, local) == month),
+    extra_shifts: one.extra_shifts.filter(
+      extra => months.of_shift(extra.shift, time_zone) == month
+    ),
   })
 }
 

@@ -12,7 +12,7 @@ fn shifts(given: District) -> List<Text> {
   planned = plan(given)
   planned.extra_shifts().map(extra => {
     ends = [extra.shift.span.start, extra.shift.span.end]
-    times = ends.map(minute => planned.clocks.format("%H:%M", clocks.moment(minute)))
+    times = ends.map(minute => planned.time_zone.format("%H:%M", clocks.moment(minute)))
     "{extra.shift.kind.custodian() else "call-in"} {times.join("-")}"
   })
 }

@@ -43,30 +43,30 @@ spec fn is_written_as(clock: ClockTime, text: [u8]) -> Bool {
 
 // Returns the real time between two clock times, which ends on the next day if `to` is before
 // `from`. Returns none if no time passes, as when the clocks skip all of it.
-pub fn span_on(date: Date, from: ClockTime, to: ClockTime, clocks: Zone) -> Span? {
-  start = minute_at(date, from.minutes, clocks)
+pub fn span_on(date: Date, from: ClockTime, to: ClockTime, time_zone: Zone) -> Span? {
+  start = minute_at(date, from.minutes, time_zone)
   end = minute_at(
     date,
     if to.minutes < from.minutes { to.minutes + 1440 } else { to.minutes },
-    clocks,
+    time_zone,
   )
   if start < end { Span { start, end } } else { none }
 }
 
 // Returns the real time from a date's midnight to the next, or none if the clocks skip all of it.
-pub fn whole_day(date: Date, clocks: Zone) -> Span? {
-  span_on(date, ClockTime { minutes: 0 }, ClockTime { minutes: 1440 }, clocks)
+pub fn whole_day(date: Date, time_zone: Zone) -> Span? {
+  span_on(date, ClockTime { minutes: 0 }, ClockTime { minutes: 1440 }, time_zone)
 }
 
 // A time that the clocks show twice is the first, and one that they skip is the moment when they
 // jump. So a later clock time is never an earlier minute, and shifts that meet on paper really do.
-fn minute_at(date: Date, minutes_after_midnight: Int, clocks: Zone) -> Int {
+fn minute_at(date: Date, minutes_after_midnight: Int, time_zone: Zone) -> Int {
   as_utc = date.start_of_day() + 1m * minutes_after_midnight
   wall = zone.LocalTime { date: time.date(as_utc), time: time.time_of_day(as_utc) }
-  instant = match clocks.to_moment(wall) {
+  instant = match time_zone.to_moment(wall) {
     :unique(only) => only
     :ambiguous(first, _) => first
-    :skipped(before, _) => clocks.next_change(before) else panic("the clocks jump after this")
+    :skipped(before, _) => time_zone.next_change(before) else panic("the clocks jump after this")
   }
 
   instant.seconds().floor_div(60)

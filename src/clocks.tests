@@ -45,11 +45,11 @@ test "a skipped time is the jump, and a repeated time is the first" {
 }
 
 // Watches the clocks from well before, until they first show `minutes` after midnight or later.
-fn first_showing(date: Date, minutes: Int, local: Zone) -> Int {
+fn first_showing(date: Date, minutes: Int, time_zone: Zone) -> Int {
   wanted = date.day_number() * 1440 + minutes
   var minute = wanted - 15 * 60
   loop {
-    wall = local.to_local(Moment.from_seconds(minute * 60))
+    wall = time_zone.to_local(Moment.from_seconds(minute * 60))
     if wall.date.day_number() * 1440 + wall.time.hour * 60 + wall.time.minute >= wanted {
       return minute
     }
@@ -74,17 +74,17 @@ test "a span runs between the minutes when the clocks first reach its times" (
     ("Asia/Kathmandu", "1969-12-31"),  // Minutes before 1970 are negative.
   ]
   for (name, day) in changes {
-    local = tzdata.load(name) else panic("that's a zone")
+    time_zone = tzdata.load(name) else panic("that's a zone")
     for days in -1..=0 {
       date = Date.parse(day)?.plus_days(days) else panic("that's a date")
-      start = first_showing(date, from.minutes, local)
+      start = first_showing(date, from.minutes, time_zone)
       end = first_showing(
         date,
         to.minutes + if to.minutes < from.minutes { 1440 } else { 0 },
-        local,
+        time_zone,
       )
       expected: Span? = if start < end { Span { start, end } } else { none }
-      expect span_on(date, from, to, local) == expected
+      expect span_on(date, from, to, time_zone) == expected
     }
   }
 }

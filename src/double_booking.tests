@@ -114,9 +114,9 @@ fn random_booking(edit rng: Rng, first_date: Date) -> Booking {
   }
 }
 
-fn minutes_of(booking: Booking, dates: [Date], local: Zone) -> Set<Int> {
+fn minutes_of(booking: Booking, dates: [Date], time_zone: Zone) -> Set<Int> {
   var minutes = Set<Int>()
-  for event in dates.filter_map(date => clocks.span_on(date, booking.from, booking.to, local)) {
+  for event in dates.filter_map(date => clocks.span_on(date, booking.from, booking.to, time_zone)) {
     for minute in event.start..event.end { minutes.add(minute) }
   }
 
@@ -124,14 +124,15 @@ fn minutes_of(booking: Booking, dates: [Date], local: Zone) -> Set<Int> {
 }
 
 // Compares the minutes of each booked date with those of every earlier booking.
-fn expected_answer(bookings: [Booking], local: Zone) -> Text {
+fn expected_answer(bookings: [Booking], time_zone: Zone) -> Text {
   for i, booking in bookings {
     for date in booking.dates {
       for j, other in bookings[..i] {
         if (other.group == "Cafe") == (booking.group == "Cafe")
             and other.building == booking.building
             and other.room == booking.room
-            and minutes_of(other, other.dates, local).has_any(minutes_of(booking, [date], local)) {
+            and minutes_of(other, other.dates, time_zone)
+              .has_any(minutes_of(booking, [date], time_zone)) {
           return "bookings[{i}]: its group already has that room on {date}, in bookings[{j}]"
         }
       }
@@ -149,16 +150,18 @@ test "a district is refused just when a group has one room twice at some minute"
     vacation_shifts: [],
   }
 
-  local = tzdata.load(given.time_zone) else panic("that's a zone")
+  time_zone = tzdata.load(given.time_zone) else panic("that's a zone")
   for first_date in ["2027-01-15", "2027-03-12", "2027-11-05", "1969-12-30"] {
     drawn =
       List.filled_by(2 + rng.below(8), _ => random_booking(edit rng, samples.date(first_date)))
 
     // A booking that takes no time is refused for that.
     given.bookings = drawn.filter(booking => {
-      booking.dates.all(date => clocks.span_on(date, booking.from, booking.to, local) is not none)
+      booking.dates.all(
+        date => clocks.span_on(date, booking.from, booking.to, time_zone) is not none
+      )
     })
 
-    expect answer(given) == expected_answer(given.bookings, local)
+    expect answer(given) == expected_answer(given.bookings, time_zone)
   }
 }

@@ -88,7 +88,7 @@ test "a booking that passes the month's end has the same bills as one that's wri
 
 // The clocks go back from midnight, go back to midnight, and skip midnight.
 test "a month may end as the clocks change" {
-  (time_zone, last, first, choir, runners) = each(
+  (zone_name, last, first, choir, runners) = each(
     ("Africa/Cairo", "2024-10-31", "2024-11-01", "78.75", "101.25"),
     ("America/Havana", "2020-10-31", "2020-11-01", "33.75", "146.25"),
     ("America/Asuncion", "2023-09-30", "2023-10-01", "50.63", "84.37"),
@@ -97,7 +97,7 @@ test "a month may end as the clocks change" {
     library_booking("Choir", [last], "23:30", "24:00"),
     library_booking("Runners", [first], "00:00", "02:00"),
   ])
-  given.time_zone = time_zone
+  given.time_zone = zone_name
   expect owed(given, last[..7]) == ["Choir {choir} 0.00", "Runners {runners} 0.00"]
   expect owed(given, first[..7]) == ["Runners 0.00 0.00"]
 }

@@ -18,7 +18,7 @@ fn shifts_table(plan: Plan) -> Text {
   for extra in extras {
     rows.push([
       extra.building,
-      when(extra.shift.span, plan.clocks),
+      when(extra.shift.span, plan.time_zone),
       who(extra.shift.kind),
       "{extra.paid_minutes / 60}:{(extra.paid_minutes % 60).zero_pad(2)}",
       money(extra.cost),
@@ -34,14 +34,14 @@ fn shifts_table(plan: Plan) -> Text {
 
 fn bills_table(plan: Plan) -> Text {
   if plan.bills.is_empty() { return "There are no bookings to bill.\n" }
-  plan.bills.map(bill => bill_table(bill, plan.clocks)).join("\n")
+  plan.bills.map(bill => bill_table(bill, plan.time_zone)).join("\n")
 }
 
-fn bill_table(bill: Bill, local: Zone) -> Text {
+fn bill_table(bill: Bill, time_zone: Zone) -> Text {
   heading = unicode.format_table([["Bill for {bill.group}: {money(bill.total)}"]], [])
   rows: List<List<Text>> = bill.lines.map(line => [
     "  {line.building}",
-    when(line.shift.span, local),
+    when(line.shift.span, time_zone),
     who(line.shift.kind),
     money(line.amount),
   ])
@@ -65,17 +65,17 @@ fn with_premiums(lines: Str, premiums: [Usd]) -> Text {
 }
 
 // The end has a date of its own only if that's different.
-fn when(span: Span, local: Zone) -> Text {
+fn when(span: Span, time_zone: Zone) -> Text {
   (start, end) = (clocks.moment(span.start), clocks.moment(span.end))
-  is_one_day = local.to_local(start).date == local.to_local(end).date
-  end_date = if is_one_day { "" } else { local.format("%a %F ", end) }
-  "{local.format("%a %F", start)} {clock(start, local)} to {end_date}{clock(end, local)}"
+  is_one_day = time_zone.to_local(start).date == time_zone.to_local(end).date
+  end_date = if is_one_day { "" } else { time_zone.format("%a %F ", end) }
+  "{time_zone.format("%a %F", start)} {clock(start, time_zone)} to {end_date}{clock(end, time_zone)}"
 }
 
 // A time that the clocks show twice says which one it is, as in "01:15 CST".
-fn clock(moment: Moment, local: Zone) -> Text {
-  is_shown_twice = local.to_moment(local.to_local(moment)) is :ambiguous(_, _)
-  local.format(if is_shown_twice { "%H:%M %Z" } else { "%H:%M" }, moment)
+fn clock(moment: Moment, time_zone: Zone) -> Text {
+  is_shown_twice = time_zone.to_moment(time_zone.to_local(moment)) is :ambiguous(_, _)
+  time_zone.format(if is_shown_twice { "%H:%M %Z" } else { "%H:%M" }, moment)
 }
 
 fn who(kind: Kind) -> Text {

@@ -83,11 +83,11 @@ test "no two spans around a clock change are printed alike" {
     ("America/Santiago", "2027-04-04T03:00:00Z"),
     ("America/Chicago", "2027-03-14T08:00:00Z"),
   )
-  (local, middle) = (zone_named(name), minute_of(change))
+  (time_zone, middle) = (zone_named(name), minute_of(change))
   var printed = Set<Text>()
   for start in middle - 120..middle + 120 by 15 {
     for end in start + 15..middle + 135 by 15 {
-      line = when(Span { start, end }, local)
+      line = when(Span { start, end }, time_zone)
       expect not printed.has(line)
       printed.add(line)
     }

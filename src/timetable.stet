@@ -41,7 +41,7 @@ pub Problem is Shown {
 
 // There's a site for each building, in the order that they were given. `regular` has all of their
 // regular shifts.
-pub data Timetable { clocks: Zone, sites: List<Site>, regular: List<Worked> }
+pub data Timetable { time_zone: Zone, sites: List<Site>, regular: List<Worked> }
 
 pub spec fn has_allowed_offers(site: Site, regular: [Worked], limit: Int) -> Bool {
   every offer in site.offers { roster.allows(regular, site.building, offer, limit) }
@@ -60,12 +60,12 @@ pub spec fn is_visit_for(
   booking: Booking,
   date: Date,
   given: District,
-  local: Zone,
+  time_zone: Zone,
 ) -> Bool {
   building = given.buildings.get(booking.building) else return false
   room = building.rooms.get(booking.room) else return false
   visit.crowd == booking.crowd
-    and clocks.span_on(date, booking.from, booking.to, local) == visit.event
+    and clocks.span_on(date, booking.from, booking.to, time_zone) == visit.event
     and visit.stay.start == visit.event.start - building.opening_minutes
     and visit.stay.end == visit.event.end + room.cleaning_minutes
 }
@@ -83,10 +83,10 @@ pub spec fn are_visits_for(
   found: [Visit],
   dates: [BookedDate],
   given: District,
-  local: Zone,
+  time_zone: Zone,
 ) -> Bool {
   found.size == dates.size and every i in 0..found.size {
-    is_visit_for(found[i], dates[i].booking, dates[i].date, given, local)
+    is_visit_for(found[i], dates[i].booking, dates[i].date, given, time_zone)
   }
 }
 
@@ -101,7 +101,12 @@ pub fn lay_out(given: District) -> Timetable {
 
   claim if succeeds {
     every site in result.sites {
-      are_visits_for(site.visits, booked_dates(given.bookings, site.building), given, result.clocks)
+      are_visits_for(
+        site.visits,
+        booked_dates(given.bookings, site.building),
+        given,
+        result.time_zone,
+      )
         and has_allowed_offers(site, result.regular, given.overtime.max_extension_minutes)
         and has_every_offer(site, result.regular, given.overtime.max_extension_minutes)
     }
@@ -115,35 +120,41 @@ pub fn lay_out(given: District) -> Timetable {
     }
   }
 
-  claim if succeeds { weekly.is_the_roster(result.regular, given, result.clocks) }
+  claim if succeeds {
+    weekly.is_the_roster(result.regular, given, result.time_zone)
+  }
+
   claim if succeeds {
     every site in result.sites {
-      weekly.are_the_premium_days(site.premium_days, given, result.clocks)
+      weekly.are_the_premium_days(site.premium_days, given, result.time_zone)
     }
   }
 
   // No group has one room twice at once, and no district is refused for that unless it's so.
-  claim if succeeds { double_booking.has_no_clash(given.bookings, result.clocks) }
+  claim if succeeds {
+    double_booking.has_no_clash(given.bookings, result.time_zone)
+  }
+
   claim if fails Problem.room_booked_twice(twice) {
     tzdata.load(given.time_zone) is some(named) and twice.is_true_of(given.bookings, named)
   }
 
-  local = tzdata.load(given.time_zone) else fail Problem.unknown_time_zone(given.time_zone)
-  booked = visits_by_building(given, local)
+  time_zone = tzdata.load(given.time_zone) else fail Problem.unknown_time_zone(given.time_zone)
+  booked = visits_by_building(given, time_zone)
 
   // The offers' order settles ties between custodians, so it mustn't depend on the bookings, or on
   // how a name is spelled.
-  regular = weekly.regular_shifts(given, local)
+  regular = weekly.regular_shifts(given, time_zone)
     .sorted_by(worked => (spellings.key(worked.custodian), worked.span.start))
   offered = offers_by_building(regular, given.overtime.max_extension_minutes)
 
   // Any other mistake in the district is reported before this one.
-  if double_booking.first(given.bookings, local) is some(twice) {
+  if double_booking.first(given.bookings, time_zone) is some(twice) {
     fail Problem.room_booked_twice(twice)
   }
 
   staffed = regular.group_by(worked => worked.building)
-  premium_days = weekly.premium_days(given, local)
+  premium_days = weekly.premium_days(given, time_zone)
   sites = given.buildings.keys().map(name => Site {
     building: name,
     visits: booked.get(name) else [],
@@ -152,10 +163,10 @@ pub fn lay_out(given: District) -> Timetable {
     premium_days,
   })
 
-  Timetable { clocks: local, sites, regular }
+  Timetable { time_zone, sites, regular }
 }
 
-fn visits_by_building(given: District, local: Zone) -> Map<Text, List<Visit>> {
+fn visits_by_building(given: District, time_zone: Zone) -> Map<Text, List<Visit>> {
   claim never fails Problem.room_booked_twice(_)
   claim if succeeds {
     every booking in given.bookings { given.buildings.has(booking.building) }
@@ -163,7 +174,7 @@ fn visits_by_building(given: District, local: Zone) -> Map<Text, List<Visit>> {
 
   claim if succeeds {
     every name: Text {
-      are_visits_for(result.get(name) else [], booked_dates(given.bookings, name), given, local)
+      are_visits_for(result.get(name) else [], booked_dates(given.bookings, name), given, time_zone)
     }
   }
 
@@ -174,11 +185,11 @@ fn visits_by_building(given: District, local: Zone) -> Map<Text, List<Visit>> {
         found.get(name) else [],
         booked_dates(given.bookings[..position], name),
         given,
-        local,
+        time_zone,
       )
     }
 
-    booked = visits(given, position, groups.usual(booking.group), local)
+    booked = visits(given, position, groups.usual(booking.group), time_zone)
     found.get_or_insert(booking.building, []) += booked
   }
 
@@ -245,7 +256,7 @@ spec fn are_allowed(offers: Map<Text, List<Shift>>, regular: [Worked], limit: In
   }
 }
 
-fn visits(given: District, position: Int, group: Str, local: Zone) -> List<Visit> {
+fn visits(given: District, position: Int, group: Str, time_zone: Zone) -> List<Visit> {
   require 0 <= position < given.bookings.size
 
   spec asked = given.bookings[position]
@@ -253,7 +264,9 @@ fn visits(given: District, position: Int, group: Str, local: Zone) -> List<Visit
   claim if succeeds {
     given.buildings.has(asked.building)
       and result.size == asked.dates.size
-      and every i in 0..result.size { is_visit_for(result[i], asked, asked.dates[i], given, local) }
+      and every i in 0..result.size {
+        is_visit_for(result[i], asked, asked.dates[i], given, time_zone)
+      }
   }
 
   booking = given.bookings[position]
@@ -264,7 +277,7 @@ fn visits(given: District, position: Int, group: Str, local: Zone) -> List<Visit
   var seen = Set<Date>(), found = List<Visit>()
   for date in booking.dates {
     if not seen.add(date) { fail Problem.repeated_date(position, date) }
-    event = clocks.span_on(date, booking.from, booking.to, local)
+    event = clocks.span_on(date, booking.from, booking.to, time_zone)
       else fail Problem.takes_no_time(position, date)
     stay = Span {
       start: event.start - building.opening_minutes,

@@ -28,18 +28,18 @@ pub spec fn Slot.listed_in(self, regular: [Worked]) -> Int {
   )
 }
 
-pub spec fn Slot.rostered_by(self, given: District, local: Zone) -> Int {
+pub spec fn Slot.rostered_by(self, given: District, time_zone: Zone) -> Int {
   building = given.buildings.get(@building) else return 0
   given.shifts_for(building, @date)
-    .count(shift => clocks.span_on(@date, shift.from, shift.to, local) == @span)
+    .count(shift => clocks.span_on(@date, shift.from, shift.to, time_zone) == @span)
 }
 
 // True if `regular` has each shift within a week of a booking once, and no others.
-pub spec fn is_the_roster(regular: [Worked], given: District, local: Zone) -> Bool {
+pub spec fn is_the_roster(regular: [Worked], given: District, time_zone: Zone) -> Bool {
   every slot: Slot {
     slot.listed_in(regular)
       == if is_within_a_week(slot.date, given.bookings) {
-        slot.rostered_by(given, local)
+        slot.rostered_by(given, time_zone)
       } else {
         0
       }
@@ -47,8 +47,8 @@ pub spec fn is_the_roster(regular: [Worked], given: District, local: Zone) -> Bo
 }
 
 // Lists every building's regular shifts on the dates that are near a booking.
-pub fn regular_shifts(given: District, local: Zone) -> List<Worked> {
-  claim is_the_roster(result, given, local)
+pub fn regular_shifts(given: District, time_zone: Zone) -> List<Worked> {
+  claim is_the_roster(result, given, time_zone)
 
   dates = nearby_dates(given.bookings)
   var found = List<Worked>(), custodians = Spellings()
@@ -56,7 +56,7 @@ pub fn regular_shifts(given: District, local: Zone) -> List<Worked> {
     invariant every slot: Slot {
       slot.listed_in(found)
         == if dates.has(slot.date) and not _rest.has(slot.building) {
-          slot.rostered_by(given, local)
+          slot.rostered_by(given, time_zone)
         } else {
           0
         }
@@ -68,13 +68,13 @@ pub fn regular_shifts(given: District, local: Zone) -> List<Worked> {
         slot.listed_in(found)
           == slot.listed_in(before)
             + if slot.building == name and dates.has(slot.date) and not _rest.has(slot.date) {
-              slot.rostered_by(given, local)
+              slot.rostered_by(given, time_zone)
             } else {
               0
             }
       }
 
-      found += worked_on(given, name, date, local, edit custodians)
+      found += worked_on(given, name, date, time_zone, edit custodians)
     }
   }
 
@@ -85,13 +85,13 @@ fn worked_on(
   given: District,
   name: Text,
   date: Date,
-  local: Zone,
+  time_zone: Zone,
   edit custodians: Spellings,
 ) -> List<Worked> {
   claim every slot: Slot {
     slot.listed_in(result)
       == if slot.building == name and slot.date == date {
-        slot.rostered_by(given, local)
+        slot.rostered_by(given, time_zone)
       } else {
         0
       }
@@ -105,7 +105,7 @@ fn worked_on(
       slot.listed_in(found)
         == if slot.building == name and slot.date == date {
           shifts[..i].count(
-            done => clocks.span_on(slot.date, done.from, done.to, local) == slot.span
+            done => clocks.span_on(slot.date, done.from, done.to, time_zone) == slot.span
           )
         } else {
           0
@@ -113,7 +113,7 @@ fn worked_on(
     }
 
     // A shift that falls wholly in an hour that the clocks skip isn't worked.
-    span = clocks.span_on(date, shift.from, shift.to, local) else continue
+    span = clocks.span_on(date, shift.from, shift.to, time_zone) else continue
     found.push(Worked { custodian: custodians.usual(shift.custodian), building: name, date, span })
   }
 
@@ -121,24 +121,24 @@ fn worked_on(
 }
 
 // True if `days` has each date with a premium within a week of a booking once, and no others.
-pub spec fn are_the_premium_days(days: [PremiumDay], given: District, local: Zone) -> Bool {
+pub spec fn are_the_premium_days(days: [PremiumDay], given: District, time_zone: Zone) -> Bool {
   (every day in days {
-    day.premium == given.premium_for(day.date) and clocks.whole_day(day.date, local) == day.span
+    day.premium == given.premium_for(day.date) and clocks.whole_day(day.date, time_zone) == day.span
   })
     and every date: Date {
       days.count(day => day.date == date)
-        == Int(is_within_a_week(date, given.bookings) and earns_a_premium(date, given, local))
+        == Int(is_within_a_week(date, given.bookings) and earns_a_premium(date, given, time_zone))
     }
 }
 
-spec fn earns_a_premium(date: Date, given: District, local: Zone) -> Bool {
-  given.premium_for(date) > 0 and clocks.whole_day(date, local) is not none
+spec fn earns_a_premium(date: Date, given: District, time_zone: Zone) -> Bool {
+  given.premium_for(date) > 0 and clocks.whole_day(date, time_zone) is not none
 }
 
 // Lists the dates near a booking that have a premium. No paid minute is further away, since a
 // minimum period is no longer than a day either.
-pub fn premium_days(given: District, local: Zone) -> List<PremiumDay> {
-  claim are_the_premium_days(result, given, local)
+pub fn premium_days(given: District, time_zone: Zone) -> List<PremiumDay> {
+  claim are_the_premium_days(result, given, time_zone)
 
   if given.overtime.premiums == Premiums {} { return [] }
 
@@ -146,7 +146,7 @@ pub fn premium_days(given: District, local: Zone) -> List<PremiumDay> {
   for date in nearby_dates(given.bookings) {
     premium = given.premium_on(date)
     if premium == 0 { continue }
-    span = clocks.whole_day(date, local) else continue
+    span = clocks.whole_day(date, time_zone) else continue
     days.push(PremiumDay { date, span, premium })
   }
 

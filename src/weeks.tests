@@ -61,7 +61,7 @@ fn random_school(edit rng: Rng) -> District {
 
 // Describes the shifts that start in a week, with times that count from its first midnight.
 fn shifts_in(week: Int, plan: Plan) -> List<Text> {
-  monday = clocks.whole_day(date_of(7 * week), plan.clocks) else panic("it isn't skipped")
+  monday = clocks.whole_day(date_of(7 * week), plan.time_zone) else panic("it isn't skipped")
   plan.extra_shifts().filter_map(extra => {
     start = extra.shift.span.start - monday.start
     if not (0 <= start < 7 * day) { return none }
