@@ -1,12 +1,12 @@
 // Converts between the district's wall clocks and spans of real minutes.
 import time { Date }
 import zone { Zone }
-import ./spans { Span }
+import ./spans { Span, minutes_a_day }
 
 // A time of day, written as HH:MM. The midnight at the end of a day is 24:00.
 pub data ClockTime { minutes: MinuteOfDay }
 
-type MinuteOfDay = Int where 0 <= it <= 1440
+type MinuteOfDay = Int where 0 <= it <= minutes_a_day
 
 pub ClockTime is Shown {
   fn text(self) -> Text {
@@ -45,17 +45,14 @@ spec fn is_written_as(clock: ClockTime, text: [u8]) -> Bool {
 // `from`. Returns none if no time passes, as when the clocks skip all of it.
 pub fn span_on(date: Date, from: ClockTime, to: ClockTime, time_zone: Zone) -> Span? {
   start = minute_at(date, from.minutes, time_zone)
-  end = minute_at(
-    date,
-    if to.minutes < from.minutes { to.minutes + 1440 } else { to.minutes },
-    time_zone,
-  )
+  overnight = if to.minutes < from.minutes { minutes_a_day } else { 0 }
+  end = minute_at(date, to.minutes + overnight, time_zone)
   if start < end { Span { start, end } } else { none }
 }
 
 // Returns the real time from a date's midnight to the next, or none if the clocks skip all of it.
 pub fn whole_day(date: Date, time_zone: Zone) -> Span? {
-  span_on(date, ClockTime { minutes: 0 }, ClockTime { minutes: 1440 }, time_zone)
+  span_on(date, ClockTime { minutes: 0 }, ClockTime { minutes: minutes_a_day }, time_zone)
 }
 
 // A time that the clocks show twice is the first, and one that they skip is the moment when they

@@ -46,11 +46,11 @@ test "a skipped time is the jump, and a repeated time is the first" {
 
 // Watches the clocks from well before, until they first show `minutes` after midnight or later.
 fn first_showing(date: Date, minutes: Int, time_zone: Zone) -> Int {
-  wanted = date.day_number() * 1440 + minutes
+  wanted = date.day_number() * minutes_a_day + minutes
   var minute = wanted - 15 * 60
   loop {
     wall = time_zone.to_local(Moment.from_seconds(minute * 60))
-    if wall.date.day_number() * 1440 + wall.time.hour * 60 + wall.time.minute >= wanted {
+    if wall.date.day_number() * minutes_a_day + wall.time.hour * 60 + wall.time.minute >= wanted {
       return minute
     }
 
@@ -80,7 +80,7 @@ test "a span runs between the minutes when the clocks first reach its times" (
       start = first_showing(date, from.minutes, time_zone)
       end = first_showing(
         date,
-        to.minutes + if to.minutes < from.minutes { 1440 } else { 0 },
+        to.minutes + if to.minutes < from.minutes { minutes_a_day } else { 0 },
         time_zone,
       )
       expected: Span? = if start < end { Span { start, end } } else { none }

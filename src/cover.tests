@@ -4,6 +4,7 @@ import ./money { Usd }
 import ./overtime { HourlyRate, LongestCallIn, Minutes }
 import ./premiums { Premium }
 import ./samples { hours, premium_day, span, usual_terms }
+import ./spans { minutes_a_day }
 
 fn short(when: Span, missing: Int = 1) -> Shortfall {
   Shortfall { span: when, visits: [], on_duty: 0, required: missing }
@@ -104,7 +105,10 @@ test "a tie that a premium has no part in goes as it does without one" (seed: u3
 
   // The premium is the same all along, and so only raises the one rate that's paid.
   midnight = rng.below(start)
-  days = [premium_day(span(-1440, midnight), 15.00), premium_day(span(midnight, 2880), 15.00)]
+  days = [
+    premium_day(span(-minutes_a_day, midnight), 15.00),
+    premium_day(span(midnight, 2 * minutes_a_day), 15.00),
+  ]
   expect cheapest(shortfalls, [], usual_terms, days) == cheapest(shortfalls, [], usual_terms, [])
 }
 

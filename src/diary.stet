@@ -1,6 +1,4 @@
-import ./spans { Span }
-
-const minutes_a_day = 1440
+import ./spans { Span, minutes_a_day }
 
 // A set of minutes. Each span is filed under every day that it touches, so that looking for an
 // overlap doesn't get slower as the year fills up.

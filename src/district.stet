@@ -6,6 +6,7 @@ import ./clocks { ClockTime }
 import ./need { Crowd }
 import ./overtime { Minutes, Terms }
 import ./premiums { Premium, Premiums }
+import ./spans
 
 pub data District {
   time_zone: Text,  // an IANA name, such as America/Chicago
@@ -33,7 +34,7 @@ pub data Room { cleaning_minutes: Minutes }
 
 // `days` are those on which the shift starts. It ends on the next day if `to` is before `from`.
 pub data RegularShift { custodian: Name, days: List<Weekday>, from: ClockTime, to: ClockTime }
-  where from.minutes - to.minutes is not 0 | 1440, "starts and ends at the same time"
+  where from.minutes - to.minutes is not 0 | spans.minutes_a_day, "starts and ends at the same time"
 
 pub type Weekday = mon | tue | wed | thu | fri | sat | sun
 

@@ -21,16 +21,17 @@ import ./spans { Span }
 // Bookings are on days 2 to 4 from this Wednesday, so they reach a weekend. The zone is UTC.
 const first_date = Date { year: 2027, month: 1, day: 6 }
 const day_count = 8
+const minutes_a_day = 1440
 
 fn date_of(day: Int) -> Date { first_date.plus_days(day) else panic("that's a date") }
 
-fn midnight(date: Date) -> Int { date.day_number() * 1440 }
+fn midnight(date: Date) -> Int { date.day_number() * minutes_a_day }
 
 fn pick<T: Copy>(edit rng: Rng, choices: [T]) -> T { choices[rng.below(choices.size)] }
 
 // Times are mostly on the hour, so that things often meet exactly.
 fn random_clock(edit rng: Rng, hour: Int) -> ClockTime {
-  ClockTime { minutes: (hour * 60 + pick(edit rng, [0, 0, 0, 30, 7])).floor_mod(1440) }
+  ClockTime { minutes: (hour * 60 + pick(edit rng, [0, 0, 0, 30, 7])).floor_mod(minutes_a_day) }
 }
 
 // Each custodian has two shifts with a short break, and each shift is in either building.
@@ -41,7 +42,7 @@ fn add_random_shifts(edit rng: Rng, edit rosters: [List<RegularShift>; 2]) {
       from = random_clock(edit rng, hour)
       hour += 1 + rng.below(5)
       days = Weekday.all.filter(_ => rng.below(4) > 0)
-      to = ClockTime { minutes: (hour * 60).floor_mod(1440) }
+      to = ClockTime { minutes: (hour * 60).floor_mod(minutes_a_day) }
       rosters[rng.below(2)].push(RegularShift { custodian, days, from, to })
       hour += rng.below(3)
     }
@@ -147,7 +148,7 @@ fn each_district(seed: u32) -> District {
 
 // In cents an hour.
 fn premium_at(given: District, minute: Int) -> Int {
-  day = (minute - midnight(first_date)) / 1440
+  day = (minute - midnight(first_date)) / minutes_a_day
   listed = given.overtime.premiums
   week = [listed.wed, listed.thu, listed.fri, listed.sat, listed.sun, listed.mon, listed.tue]
   max(week[day % 7].units, if date_of(day) == given.holidays[0] { listed.holiday.units } else { 0 })
@@ -155,7 +156,7 @@ fn premium_at(given: District, minute: Int) -> Int {
 
 fn between(date: Date, from: ClockTime, to: ClockTime) -> Span {
   start = midnight(date) + from.minutes
-  Span { start, end: start + (to.minutes - from.minutes).floor_mod(1440) }
+  Span { start, end: start + (to.minutes - from.minutes).floor_mod(minutes_a_day) }
 }
 
 fn has(span: Span, minute: Int) -> Bool { span.start <= minute < span.end }
@@ -438,9 +439,9 @@ fn random_parts(edit rng: Rng, booking: Booking) -> List<Booking> {
   cuts = Set.of(inside + [start, end]).keys().sorted()
   List.filled_by(cuts.size - 1, i => Booking {
     ..booking,
-    dates: [date_of((cuts[i] - midnight(first_date)) / 1440)],
-    from: ClockTime { minutes: cuts[i].floor_mod(1440) },
-    to: ClockTime { minutes: cuts[i + 1].floor_mod(1440) },
+    dates: [date_of((cuts[i] - midnight(first_date)) / minutes_a_day)],
+    from: ClockTime { minutes: cuts[i].floor_mod(minutes_a_day) },
+    to: ClockTime { minutes: cuts[i + 1].floor_mod(minutes_a_day) },
   })
 }
 

@@ -5,10 +5,9 @@ import ./need { Crowd }
 import ./overtime { Terms }
 import ./relays
 import ./sites { Site }
-import ./spans { Span }
+import ./spans { Span, minutes_a_day }
 
-const day = 1440
-const week = 7 * day
+const minutes_a_week = 7 * minutes_a_day
 
 // A building that has had a clash. `runs` has the span of each run of its shortfalls.
 type Contested { site: read Site, runs: List<Span>, clashes: List<Clash> }
@@ -52,7 +51,7 @@ fn Contested.affected_by(self, group: [Clash], reach: Int) -> Span? {
 fn Neighbors.tied_to(self, clash: Clash) -> List<Clash> {
   var others = List<Clash>()
   for building in @buildings {
-    affected = building.affected_by([copy clash], week) else continue
+    affected = building.affected_by([copy clash], minutes_a_week) else continue
     for other in building.clashes {
       if other.span().overlaps(affected) and other != clash { _ = others.push_unique(copy other) }
     }
@@ -79,8 +78,8 @@ fn minutes_between(a: Clash, b: Clash) -> Int {
 // have breaks every day, so where more than two are tied together it's only a day, unless the
 // longest call-in ties later needs to them.
 fn Neighbors.reach(self, group: [Clash]) -> Int {
-  if group.all(clash => @tied_to(clash).size <= 1) { return week }
-  (relays.reach(@terms) else week).clamp(day, week)
+  if group.all(clash => @tied_to(clash).size <= 1) { return minutes_a_week }
+  (relays.reach(@terms) else minutes_a_week).clamp(minutes_a_day, minutes_a_week)
 }
 
 // Returns what the breaks' buildings are short of near them, and what the `handovers` leave on

@@ -2,14 +2,14 @@
 import json { Json }
 import ./money { Usd }
 import ./premiums { PremiumDay, Premiums }
-import ./spans { Span }
+import ./spans { Span, minutes_a_day }
 
 pub type HourlyRate = Usd where 0.01 <= it <= 1000
 
 // A length of time that the district sets, up to a day.
-pub type Minutes = Int where 0 <= it <= 1440
+pub type Minutes = Int where 0 <= it <= minutes_a_day
 
-pub type LongestCallIn = Int where 60 <= it <= 1440
+pub type LongestCallIn = Int where 60 <= it <= minutes_a_day
 
 pub data Terms {
   extension_rate: HourlyRate,
@@ -19,7 +19,7 @@ pub data Terms {
   premiums: Premiums = Premiums {},
   max_call_in_minutes: LongestCallIn? = none,
 }
-  where (max_call_in_minutes else 1440) >= min_call_in_minutes,
+  where (max_call_in_minutes else minutes_a_day) >= min_call_in_minutes,
     "max_call_in_minutes is less than min_call_in_minutes"
 
 Terms is Json { null_is_none = false }

@@ -68,8 +68,9 @@ fn with_premiums(lines: Str, premiums: [Usd]) -> Text {
 fn when(span: Span, time_zone: Zone) -> Text {
   (start, end) = (clocks.moment(span.start), clocks.moment(span.end))
   is_one_day = time_zone.to_local(start).date == time_zone.to_local(end).date
+  start_date = time_zone.format("%a %F ", start)
   end_date = if is_one_day { "" } else { time_zone.format("%a %F ", end) }
-  "{time_zone.format("%a %F", start)} {clock(start, time_zone)} to {end_date}{clock(end, time_zone)}"
+  "{start_date}{clock(start, time_zone)} to {end_date}{clock(end, time_zone)}"
 }
 
 // A time that the clocks show twice says which one it is, as in "01:15 CST".

@@ -253,7 +253,9 @@ fn random_evening(edit rng: Rng) -> Evening {
   }
 
   midnight = quarters(edit rng, 0, 30)
-  days = [samples.premium_day(span(midnight, midnight + 1440), 30.00)].first_items(rng.below(2))
+  days = [samples.premium_day(span(midnight, midnight + spans.minutes_a_day), 30.00)].first_items(
+    rng.below(2)
+  )
   all_sites = List.filled_by(building_count, number => {
     visits = List.filled_by(1 + rng.below(4), _ => {
       start = pauses[rng.below(2)].span.start + quarters(edit rng, -12, 4)

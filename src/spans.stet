@@ -6,6 +6,9 @@ pub data Span { start: Int, end: Int } where start < end
 
 pub const all_time = Span { start: Int.min_value(), end: Int.max_value() }
 
+// On the clock. A date on which the clocks change has more real minutes, or fewer.
+pub const minutes_a_day = 1440
+
 pub fn Span.minutes(self) -> Int { @end - @start }
 
 pub fn Span.holds(self, minute: Int) -> Bool { @start <= minute < @end }

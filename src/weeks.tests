@@ -6,8 +6,7 @@ import ./district { Booking, BookingDate, District, Name, RegularShift }
 import ./need { Crowd }
 import ./overtime { LongestCallIn, Minutes }
 import ./samples
-
-const day = 1440
+import ./spans { minutes_a_day }
 
 // Day 0 is a Monday, and the example's term and this file's weeks have no change of the clocks.
 fn date_of(number: Int) -> BookingDate {
@@ -64,7 +63,7 @@ fn shifts_in(week: Int, plan: Plan) -> List<Text> {
   monday = clocks.whole_day(date_of(7 * week), plan.time_zone) else panic("it isn't skipped")
   plan.extra_shifts().filter_map(extra => {
     start = extra.shift.span.start - monday.start
-    if not (0 <= start < 7 * day) { return none }
+    if not (0 <= start < 7 * minutes_a_day) { return none }
     "{extra.shift.kind} at {start} for {extra.shift.span.minutes()}: {extra.shares}"
   })
 }
