@@ -1,5 +1,6 @@
 // Finds where it's cheapest to divide a short break between a late stay and an early start, or to
 // divide two breaks at once.
+import ./candidates
 import ./cover
 import ./need { Shortfall }
 import ./overtime { Kind, Shift, Terms }
@@ -66,7 +67,7 @@ pub fn cheapest_handovers(
 // Lists the minutes that are worth trying for each break, in order.
 fn handover_choices(group: [Clash], nearby: [Needs], terms: Terms) -> List<List<Int>> {
   alone = group.map(clash => nearby.flat_map(needs => {
-    cover.handover_times(clash.span(), needs.shortfalls, needs.offers, terms, needs.days)
+    candidates.times_within(clash.span(), needs.shortfalls, needs.offers, terms, needs.days)
   }))
 
   List.filled_by(group.size, i => {

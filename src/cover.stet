@@ -4,10 +4,10 @@
 // units flow from the first minute to the last. Where M are missing, only N - M units can pass for
 // free, so the other M have to take edges that stand for paid shifts.
 import graph
+import ./candidates
 import ./need { Shortfall }
 import ./overtime { Kind, Shift, Terms }
 import ./premiums { PremiumDay }
-import ./relays
 import ./spans { Span }
 
 // Edges cost sixtieths of a cent, which is cents an hour times minutes. Each shift adds a token
@@ -179,7 +179,7 @@ fn search(
 
   peak = run.map(shortfall => shortfall.missing()).max() else panic("a run isn't empty")
 
-  var network = Network.new(handover_times(window, run, offers, terms, days))
+  var network = Network.new(candidates.times_within(window, run, offers, terms, days))
   missing = network.missing_counts(run)
   network.add_free_edges(missing, peak)
   call_ins = network.add_call_ins(missing, terms, days)
@@ -195,115 +195,6 @@ fn search(
   flows = network.solve(peak)
   extended = extensions.filter(choice => flows[choice.edge] > 0).map(choice => choice.shift)
   extended + network.trimmed(chosen_call_ins(call_ins, flows), extended, missing)
-}
-
-spec fn missing_at(run: [Shortfall], minute: Int) -> Int {
-  run.sum(one => if one.span.start <= minute < one.span.end {
-    one.required - one.on_duty
-  } else {
-    0
-  })
-}
-
-// True if the number of missing custodians changes at `minute`, or an offer or a premium day starts
-// or ends there.
-spec fn is_edge(run: [Shortfall], offers: [Shift], days: [PremiumDay], minute: Int) -> Bool {
-  missing_at(run, minute) != missing_at(run, minute - 1)
-    or (any offer in offers { offer.span.start == minute or offer.span.end == minute })
-    or (any day in days { day.span.start == minute or day.span.end == minute })
-}
-
-spec fn is_handover_time(
-  run: [Shortfall],
-  offers: [Shift],
-  days: [PremiumDay],
-  minimum: Int,
-  time: Int,
-) -> Bool {
-  is_edge(run, offers, days, time)
-    or is_edge(run, offers, days, time - minimum)
-    or is_edge(run, offers, days, time + minimum)
-}
-
-// Lists the only times at which a cheapest shift has to start or end: where the need or the premium
-// changes, where an extension begins or runs out, and one minimum period before or after any of
-// those. With a longest call-in, a relay of several may also reach from one of those.
-pub fn handover_times(
-  window: Span,
-  run: [Shortfall],
-  offers: [Shift],
-  terms: Terms,
-  days: [PremiumDay],
-) -> List<Int> {
-  spec all_edges = edge_times(run, offers, days)
-  claim result.is_sorted()
-  claim result.has(window.start) and result.has(window.end)
-  claim every time in result { window.start <= time <= window.end }
-  claim every offer in offers {
-    if window.start <= offer.span.start <= window.end { result.has(offer.span.start) }
-  }
-
-  // These times settle ties between equally cheap plans. So they follow from how many custodians
-  // are missing at each minute, and not from where one booking ends and the next begins. `joins`
-  // only asks of the spans whether a minute is in any of them.
-  claim every time: Int {
-    if window.start < time < window.end {
-      result.has(time)
-        == (is_handover_time(run, offers, days, terms.min_call_in_minutes, time)
-          or any edge in all_edges {
-            relays.joins(edge, time, all_edges, run.map(shortfall => shortfall.span), terms)
-          })
-    }
-  }
-
-  minimum = terms.min_call_in_minutes
-  edges = edge_times(run, offers, days)
-  prove every offer in offers { edges.has(offer.span.start) }
-  shifted = edges.map(time => time - minimum) + edges.map(time => time + minimum)
-
-  candidates = edges + shifted
-  prove every time: Int {
-    candidates.has(time) == is_handover_time(run, offers, days, minimum, time)
-  }
-
-  var times = candidates.filter(time => window.is_split_by(time))
-  times += relays.times_within(window, edges, run.map(shortfall => shortfall.span), terms)
-  times += [window.start, window.end]
-
-  spec unsorted = times
-  times.sort()
-  times.dedup()
-  prove every time: Int { times.has(time) == unsorted.has(time) }
-  times
-}
-
-fn edge_times(run: [Shortfall], offers: [Shift], days: [PremiumDay]) -> List<Int> {
-  claim every time: Int { result.has(time) == is_edge(run, offers, days, time) }
-
-  changes_in_need(run)
-    + offers.flat_map(offer => [offer.span.start, offer.span.end])
-    + days.flat_map(day => [day.span.start, day.span.end])
-}
-
-// Lists the minutes at which the number of missing custodians changes. A shortfall also ends
-// wherever a booking comes or goes, so the next may be missing just as many.
-fn changes_in_need(run: [Shortfall]) -> List<Int> {
-  claim every minute: Int {
-    result.has(minute) == (missing_at(run, minute) != missing_at(run, minute - 1))
-  }
-
-  var steps = Map<Int, Int>()
-  for i, shortfall in run {
-    invariant every minute: Int {
-      (steps.get(minute) else 0) == missing_at(run[..i], minute) - missing_at(run[..i], minute - 1)
-    }
-
-    steps.get_or_insert(shortfall.span.start, 0) += shortfall.missing()
-    steps.get_or_insert(shortfall.span.end, 0) -= shortfall.missing()
-  }
-
-  steps.retain((_, step) => step != 0)
-  steps.keys()
 }
 
 // Node i stands for `times[i]`, and any other nodes come after those. An edge's number is its
