@@ -8,6 +8,7 @@ import ./candidates
 import ./need { Shortfall }
 import ./overtime { Kind, Shift, Terms }
 import ./premiums { PremiumDay }
+import ./ranks
 import ./spans { Span }
 
 // Edges cost sixtieths of a cent, which is cents an hour times minutes. Each shift adds a token
@@ -409,20 +410,13 @@ fn chosen_call_ins(edges: CallInEdges, flows: [u32]) -> List<Shift> {
   })
 }
 
-// Puts the shifts in the order in which they take their duties, which is longest first. So the
-// custodian who is there all day is the one who keeps the building open, and one who comes for a
-// peak is the one that its crowd pays for.
-pub fn ranked(shifts: [Shift]) -> List<Shift> {
-  shifts.sorted_by(shift => (-shift.span.minutes(), shift.kind is :call_in, shift.span.start))
-}
-
 // Cuts each call-in down to run from its first duty to its last. That can change its rank, and so
 // its duties, so this is repeated until nothing is cut.
 fn Network.trimmed(self, call_ins: [Shift], extensions: [Shift], missing: [Int]) -> List<Shift> {
   claim every shift in result { shift.kind is :call_in }
 
   var left = copy missing, shifts = List<Shift>(), is_cut = false
-  for shift in ranked(extensions + call_ins) {
+  for shift in ranks.in_order(extensions + call_ins) {
     var first = max(@node_at(shift.span.start), 0), last = @node_at(shift.span.end)
     if shift.kind is :call_in {
       while left[first] <= 0 { first += 1 }

@@ -5,6 +5,7 @@ import ./money { Usd }
 import ./need { Crowd, Shortfall, Visit }
 import ./overtime { Shift, Terms }
 import ./premiums { PremiumDay }
+import ./ranks
 import ./sharing
 import ./spans { Span }
 
@@ -86,7 +87,7 @@ pub fn Site.extra_shifts(self, crowd_limits: [Crowd], terms: Terms) -> List<Extr
   claim every i in 1..result.size { result[i - 1].shift.span.start <= result[i].shift.span.start }
 
   shortfalls = need.shortfalls(spans.all_time, @visits, crowd_limits, @regular)
-  chosen = cover.ranked(cover.cheapest(shortfalls, @offers, terms, @premium_days))
+  chosen = ranks.in_order(cover.cheapest(shortfalls, @offers, terms, @premium_days))
 
   var extras = List<ExtraShift>(), staff = copy @regular
   for shift in chosen {
