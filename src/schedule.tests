@@ -1,6 +1,6 @@
 import random { Rng }
-import ./cover
 import ./exhaustive { lowest_cost }
+import ./flow
 import ./money { Usd }
 import ./need { Visit }
 import ./overtime { HourlyRate, LongestCallIn, Minutes }
@@ -297,7 +297,7 @@ fn Evening.with_every_offer(self) -> List<Site> {
 const each_hundred: List<Crowd> = [100, 200, 300]
 
 fn Evening.price(self, extras: [ExtraShift]) -> Int {
-  cover.price(extras.map(extra => extra.shift), @terms, @sites[0].premium_days)
+  flow.price(extras.map(extra => extra.shift), @terms, @sites[0].premium_days)
 }
 
 // Plans the buildings for every pair of handovers. With those fixed, no offers overlap, and the
