@@ -1,16 +1,16 @@
 // Finds the needs and the other breaks that matter to how a short break is divided.
 import ./breaks { Anchor, Clash, Needs }
-import ./cover
 import ./need { Crowd }
 import ./overtime { Terms }
 import ./relays
+import ./runs
 import ./sites { Site }
 import ./spans { Span, minutes_a_day }
 
 const minutes_a_week = 7 * minutes_a_day
 
-// A building that has had a clash. `runs` has the span of each run of its shortfalls.
-type Contested { site: read Site, runs: List<Span>, clashes: List<Clash> }
+// A building that has had a clash, and the span of each of its runs of need.
+type Contested { site: read Site, run_spans: List<Span>, clashes: List<Clash> }
 
 pub type Neighbors { buildings: List<Contested>, crowd_limits: [Crowd], terms: Terms }
 
@@ -26,7 +26,8 @@ pub fn Neighbors.new(
     own = clashes.filter(clash => clash.buildings.has(site.building))
     if own.is_empty() { continue }
     shortfalls = need.shortfalls(spans.all_time, site.visits, crowd_limits, site.regular)
-    buildings.push(Contested { site, runs: cover.run_spans(shortfalls, terms), clashes: own })
+    run_spans = runs.divide(shortfalls, terms).map(run => runs.span_of(run))
+    buildings.push(Contested { site, run_spans, clashes: own })
   }
 
   Neighbors { buildings, crowd_limits, terms }
@@ -38,7 +39,7 @@ fn Contested.affected_by(self, group: [Clash], reach: Int) -> Span? {
   var starts = List<Int>(), ends = List<Int>()
   for clash in group {
     if not clash.buildings.has(@site.building) { continue }
-    for run in @runs.filter(run => run.overlaps(clash.span())) {
+    for run in @run_spans.filter(run => run.overlaps(clash.span())) {
       starts.push(max(run.start, clash.late.minute - reach))
       ends.push(min(run.end, clash.early.minute + reach))
     }
@@ -94,7 +95,7 @@ pub fn Neighbors.needs(self, group: [Clash], handovers: Map<Anchor, Int>) -> Lis
       offers: site.offers
         .filter(offer => offer.span.overlaps(affected))
         .filter_map(offer => breaks.narrowed(offer, handovers)),
-      days: cover.payable_days(affected, site.premium_days, @terms),
+      days: runs.payable_days(affected, site.premium_days, @terms),
     }
   })
 }
