@@ -25,69 +25,69 @@ pub fn anchor(extension: Shift) -> Anchor {
   Anchor { kind: extension.kind, minute }
 }
 
-// Cuts an offer short at its handover, if it has one. Returns none if that leaves nothing.
-pub fn narrowed(offer: Shift, handovers: Map<Anchor, Int>) -> Shift? {
+// Cuts an offer short at its boundary, if it has one. Returns none if that leaves nothing.
+pub fn narrowed(offer: Shift, boundaries: Map<Anchor, Int>) -> Shift? {
   claim if result is some(kept) { kept.is_part_of(offer) }
 
-  // It keeps every minute on its own side of the handover, and no others.
+  // It keeps every minute on its own side of the boundary, and no others.
   claim every minute: Int {
     (result is some(kept) and kept.span.holds(minute))
       == (offer.span.holds(minute)
-        and if handovers.get(anchor(offer)) is some(cut) {
+        and if boundaries.get(anchor(offer)) is some(cut) {
           if offer.kind is :come_early(_) { minute >= cut } else { minute < cut }
         } else {
           true
         })
   }
 
-  handover = handovers.get(anchor(offer)) else return offer
+  boundary = boundaries.get(anchor(offer)) else return offer
   (start, end) = if offer.kind is :come_early(_) {
-    (max(handover, offer.span.start), offer.span.end)
+    (max(boundary, offer.span.start), offer.span.end)
   } else {
-    (offer.span.start, min(handover, offer.span.end))
+    (offer.span.start, min(boundary, offer.span.end))
   }
 
   if start < end { Shift { kind: offer.kind, span: Span { start, end } } } else { none }
 }
 
-// Returns the cheapest handovers for a `group` of one break or two. The `current` ones are kept
+// Returns the cheapest boundaries for one break, or for two `together`. The `current` ones are kept
 // unless others are cheaper. Any other tie for one break goes to the latest minute.
-pub fn cheapest_handovers(
-  group: [Clash],
+pub fn cheapest_boundaries(
+  together: [Clash],
   current: [Int],
-  nearby: [Needs],
+  all_needs: [Needs],
   terms: Terms,
 ) -> List<Int> {
-  var search = Search { group, nearby, terms, best: current, lowest: 0 }
+  var search = Search { together, all_needs, terms, best: current, lowest: 0 }
   search.lowest = search.lower_bound(current.map(minute => [minute]))
-  search.try_all(handover_choices(group, nearby, terms))
+  search.try_all(boundary_choices(together, all_needs, terms))
   search.best
 }
 
 // Lists the minutes that are worth trying for each break, in order.
-fn handover_choices(group: [Clash], nearby: [Needs], terms: Terms) -> List<List<Int>> {
-  alone = group.map(clash => nearby.flat_map(needs => {
+fn boundary_choices(together: [Clash], all_needs: [Needs], terms: Terms) -> List<List<Int>> {
+  alone = together.map(clash => all_needs.flat_map(needs => {
     candidates.times_within(clash.span(), needs.shortfalls, needs.offers, terms, needs.days)
   }))
 
-  List.filled_by(group.size, i => {
+  List.filled_by(together.size, i => {
     others = (alone[..i] + alone[i + 1..]).flat_map(minutes => minutes)
-    Set.of(alone[i] + times_following(others, group[i].span(), nearby, terms)).keys().sorted()
+    Set.of(alone[i] + times_following(others, together[i].span(), all_needs, terms)).keys().sorted()
   })
 }
 
-// One break's late stay may hand over to the other's early start, directly or through call-ins.
-// This lists the times inside `window` that can follow in that way from the other's `handovers`.
-fn times_following(handovers: [Int], window: Span, nearby: [Needs], terms: Terms) -> List<Int> {
+// One break's late stay may end as the other's early start begins, or with call-ins between them.
+// This lists the times inside `window` that can follow in that way from the other's `boundaries`.
+fn times_following(boundaries: [Int], window: Span, all_needs: [Needs], terms: Terms) -> List<Int> {
   minimum = terms.min_call_in_minutes
-  near = handovers.flat_map(minute => [minute - minimum, minute, minute + minimum])
-  short = nearby.flat_map(needs => needs.shortfalls.map(shortfall => shortfall.span))
+  near = boundaries.flat_map(minute => [minute - minimum, minute, minute + minimum])
+  short = all_needs.flat_map(needs => needs.shortfalls.map(shortfall => shortfall.span))
   near.filter(minute => window.is_split_by(minute))
-    + relays.times_within(window, handovers, short, terms)
+    + relays.times_within(window, boundaries, short, terms)
 }
 
-// `best` has a handover for each of the `group`, and `lowest` is its price.
-type Search { group: [Clash], nearby: [Needs], terms: Terms, best: List<Int>, lowest: Int }
+// `best` has a boundary for each of the breaks, and `lowest` is its price.
+type Search { together: [Clash], all_needs: [Needs], terms: Terms, best: List<Int>, lowest: Int }
 
 // Tries every way to take a minute from each list of `choices`. It halves the longest list until
 // there's one way left, or it's plain that none of them beats the best so far.
@@ -122,7 +122,7 @@ fn Search.try_all(edit self, choices: [List<Int>]) {
 fn Search.lower_bound(self, choices: [List<Int>], toll: Int = 0) -> Int {
   var limits = Map<Anchor, Int>(), tolled = List<Anchor>(), refund = 0
   for i, minutes in choices {
-    clash = @group[i]
+    clash = @together[i]
     limits[clash.late] = minutes[minutes.size - 1]
     limits[clash.early] = minutes[0]
     if minutes.size > 1 {
@@ -131,7 +131,7 @@ fn Search.lower_bound(self, choices: [List<Int>], toll: Int = 0) -> Int {
     }
   }
 
-  prices = @nearby.map(needs => {
+  prices = @all_needs.map(needs => {
     offers = needs.offers.filter_map(offer => narrowed(offer, limits))
     cover.lowest_price(needs.shortfalls, offers, @terms, needs.days, extension => {
       if tolled.has(anchor(extension)) { toll * extension.span.minutes() } else { 0 }

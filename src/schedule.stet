@@ -2,11 +2,11 @@
 //
 // A custodian with a short break between two shifts could stay late after the first or come early
 // for the second, perhaps in another building. Both are on offer at first. If the plan takes both
-// and they overlap, the break is divided at a handover, which neither may pass, and it's planned
+// and they overlap, the break is divided at a boundary, which neither may pass, and it's planned
 // again. Two breaks that affect each other are divided together.
 import ./breaks { Anchor, Clash, anchor, narrowed }
 import ./need { Crowd }
-import ./neighbors { Neighbors }
+import ./neighbors { Neighborhood }
 import ./overtime { Shift, Terms }
 import ./roster
 import ./sites { ExtraShift, Site }
@@ -53,50 +53,66 @@ pub fn plan_buildings(
 
   // Each round divides at least one more break, and a divided break never clashes, so the rounds
   // come to an end.
-  var handovers = Map<Anchor, Int>(), all_found = List<Clash>()
+  var boundaries = Map<Anchor, Int>(), all_found = List<Clash>()
   loop {
-    plans = all_sites.map(site => plan_building(site, handovers, crowd_limits, terms))
+    plans = all_sites.map(site => plan_building(site, boundaries, crowd_limits, terms))
     if roster.is_workable(all_shifts(plans)) { return plans }
 
     found = clashes(plans)
     if found.is_empty() { panic("the extra shifts use one extension twice") }
     all_found += found
-    divide_all(found, edit handovers, Neighbors(all_found, all_sites, crowd_limits, terms), terms)
+    divide_all(
+      found,
+      edit boundaries,
+      Neighborhood(all_found, all_sites, crowd_limits, terms),
+      terms,
+    )
   }
 }
 
 // Divides each break by itself, and then again together with its partner, if it has one.
-fn divide_all(found: [Clash], edit handovers: Map<Anchor, Int>, nearby: Neighbors, terms: Terms) {
-  for clash in found { divide([copy clash], edit handovers, nearby, terms) }
+fn divide_all(
+  found: [Clash],
+  edit boundaries: Map<Anchor, Int>,
+  neighborhood: Neighborhood,
+  terms: Terms,
+) {
+  for clash in found { divide([copy clash], edit boundaries, neighborhood, terms) }
 
   var paired = Set<(Anchor, Anchor)>()
   for clash in found {
-    partner = nearby.partner(clash) else continue
+    partner = neighborhood.partner(clash) else continue
     if paired.has((partner.late, clash.late)) { continue }
     paired.add((clash.late, partner.late))
-    divide([copy clash, partner], edit handovers, nearby, terms)
+    divide([copy clash, partner], edit boundaries, neighborhood, terms)
   }
 }
 
-// Moves the handovers of a `group` of breaks to where they're cheapest, given all the others. A new
-// one starts out at the end of its break.
-fn divide(group: [Clash], edit handovers: Map<Anchor, Int>, nearby: Neighbors, terms: Terms) {
-  current = group.map(clash => handovers.get(clash.late) else clash.early.minute)
-  for clash in group {
-    _ = handovers.swap_remove(clash.late)
-    _ = handovers.swap_remove(clash.early)
+// Moves the boundaries of one break, or of two `together`, to where they're cheapest, given all the
+// others. A new one starts out at the end of its break.
+fn divide(
+  together: [Clash],
+  edit boundaries: Map<Anchor, Int>,
+  neighborhood: Neighborhood,
+  terms: Terms,
+) {
+  current = together.map(clash => boundaries.get(clash.late) else clash.early.minute)
+  for clash in together {
+    _ = boundaries.swap_remove(clash.late)
+    _ = boundaries.swap_remove(clash.early)
   }
 
-  best = breaks.cheapest_handovers(group, current, nearby.needs(group, handovers), terms)
+  best =
+    breaks.cheapest_boundaries(together, current, neighborhood.needs(together, boundaries), terms)
   for i, minute in best {
-    handovers[group[i].late] = minute
-    handovers[group[i].early] = minute
+    boundaries[together[i].late] = minute
+    boundaries[together[i].early] = minute
   }
 }
 
 fn plan_building(
   site: Site,
-  handovers: Map<Anchor, Int>,
+  boundaries: Map<Anchor, Int>,
   crowd_limits: [Crowd],
   terms: Terms,
 ) -> BuildingPlan {
@@ -105,7 +121,7 @@ fn plan_building(
   claim every extra in result.extra_shifts { extra.shift.is_on_offer(site.offers) }
   claim every extra in result.extra_shifts { terms.is_within_limit(extra.shift) }
 
-  offers = site.offers.filter_map(offer => narrowed(offer, handovers))
+  offers = site.offers.filter_map(offer => narrowed(offer, boundaries))
   BuildingPlan {
     building: site.building,
     extra_shifts: Site { ..site, offers }.extra_shifts(crowd_limits, terms),

@@ -138,7 +138,7 @@ fn offered(extension: Shift, start: Int, end: Int) -> List<Shift> {
 }
 
 // Every call-in is paid for just 8 hours. If Ana stays until 11:00, six of them cover the rest of
-// the camp, and any earlier handover takes a seventh. That saves more than Adams could, but only
+// the camp, and any earlier boundary takes a seventh. That saves more than Adams could, but only
 // shows two days later.
 test "a break is divided for the whole of a camp that a longest call-in ties to it" {
   terms = Terms { ..usual_terms, min_call_in_minutes: 480, max_call_in_minutes: 480 }
@@ -300,7 +300,7 @@ fn Evening.price(self, extras: [ExtraShift]) -> Int {
   flow.price(extras.map(extra => extra.shift), @terms, @sites[0].premium_days)
 }
 
-// Plans the buildings for every pair of handovers. With those fixed, no offers overlap, and the
+// Plans the buildings for every pair of boundaries. With those fixed, no offers overlap, and the
 // tests of `cover` check such plans against an exhaustive search.
 fn Evening.lowest_price(self) -> Int {
   var prices = List<Int>()

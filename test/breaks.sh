@@ -1,6 +1,6 @@
 #!/bin/sh
 # Divides two breaks that are as long as a night, in a camp that needs both custodians all through
-# them. Visits at odd minutes give hundreds of handovers for each, and nearly every pair of those
+# them. Visits at odd minutes give hundreds of boundaries for each, and nearly every pair of those
 # costs the same. Trying all of the pairs takes minutes.
 set -eu
 
