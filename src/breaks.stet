@@ -11,14 +11,23 @@ import ./spans { Span }
 // Identifies an extension whatever its length, by the minute at which it joins its regular shift.
 pub data Anchor { kind: Kind, minute: Int }
 
-// A late stay and an early start that overlap in one break, and the buildings that they're in.
-pub data Clash { late: Anchor, early: Anchor, buildings: List<Text> }
+// The custodian could stay late in the `building_before` the break, or come early in the one after.
+pub data ShortBreak { custodian: Text, span: Span, building_before: Text, building_after: Text }
 
 // What one building is short of near a break, the extensions on offer there, and the premium days.
 pub data Needs { shortfalls: List<Shortfall>, offers: List<Shift>, days: List<PremiumDay> }
 
-// The whole of the break.
-pub fn Clash.span(self) -> Span { Span { start: @late.minute, end: @early.minute } }
+pub fn ShortBreak.adjoins(self, building: Str) -> Bool {
+  @building_before == building or @building_after == building
+}
+
+pub fn ShortBreak.late_anchor(self) -> Anchor {
+  Anchor { kind: :stay_late(@custodian), minute: @span.start }
+}
+
+pub fn ShortBreak.early_anchor(self) -> Anchor {
+  Anchor { kind: :come_early(@custodian), minute: @span.end }
+}
 
 pub fn anchor(extension: Shift) -> Anchor {
   minute = if extension.kind is :come_early(_) { extension.span.end } else { extension.span.start }
@@ -53,7 +62,7 @@ pub fn narrowed(offer: Shift, boundaries: Map<Anchor, Int>) -> Shift? {
 // Returns the cheapest boundaries for one break, or for two `together`. The `current` ones are kept
 // unless others are cheaper. Any other tie for one break goes to the latest minute.
 pub fn cheapest_boundaries(
-  together: [Clash],
+  together: [ShortBreak],
   current: [Int],
   all_needs: [Needs],
   terms: Terms,
@@ -65,14 +74,14 @@ pub fn cheapest_boundaries(
 }
 
 // Lists the minutes that are worth trying for each break, in order.
-fn boundary_choices(together: [Clash], all_needs: [Needs], terms: Terms) -> List<List<Int>> {
-  alone = together.map(clash => all_needs.flat_map(needs => {
-    candidates.times_within(clash.span(), needs.shortfalls, needs.offers, terms, needs.days)
+fn boundary_choices(together: [ShortBreak], all_needs: [Needs], terms: Terms) -> List<List<Int>> {
+  alone = together.map(short_break => all_needs.flat_map(needs => {
+    candidates.times_within(short_break.span, needs.shortfalls, needs.offers, terms, needs.days)
   }))
 
   List.filled_by(together.size, i => {
     others = (alone[..i] + alone[i + 1..]).flat_map(minutes => minutes)
-    Set.of(alone[i] + times_following(others, together[i].span(), all_needs, terms)).keys().sorted()
+    Set.of(alone[i] + times_following(others, together[i].span, all_needs, terms)).keys().sorted()
   })
 }
 
@@ -87,7 +96,13 @@ fn times_following(boundaries: [Int], window: Span, all_needs: [Needs], terms: T
 }
 
 // `best` has a boundary for each of the breaks, and `lowest` is its price.
-type Search { together: [Clash], all_needs: [Needs], terms: Terms, best: List<Int>, lowest: Int }
+type Search {
+  together: [ShortBreak],
+  all_needs: [Needs],
+  terms: Terms,
+  best: List<Int>,
+  lowest: Int,
+}
 
 // Tries every way to take a minute from each list of `choices`. It halves the longest list until
 // there's one way left, or it's plain that none of them beats the best so far.
@@ -122,12 +137,12 @@ fn Search.try_all(edit self, choices: [List<Int>]) {
 fn Search.lower_bound(self, choices: [List<Int>], toll: Int = 0) -> Int {
   var limits = Map<Anchor, Int>(), tolled = List<Anchor>(), refund = 0
   for i, minutes in choices {
-    clash = @together[i]
-    limits[clash.late] = minutes[minutes.size - 1]
-    limits[clash.early] = minutes[0]
+    short_break = @together[i]
+    limits[short_break.late_anchor()] = minutes[minutes.size - 1]
+    limits[short_break.early_anchor()] = minutes[0]
     if minutes.size > 1 {
-      tolled += [clash.late, clash.early]
-      refund += toll * clash.span().minutes()
+      tolled += [short_break.late_anchor(), short_break.early_anchor()]
+      refund += toll * short_break.span.minutes()
     }
   }
 

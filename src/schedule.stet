@@ -4,7 +4,7 @@
 // for the second, perhaps in another building. Both are on offer at first. If the plan takes both
 // and they overlap, the break is divided at a boundary, which neither may pass, and it's planned
 // again. Two breaks that affect each other are divided together.
-import ./breaks { Anchor, Clash, anchor, narrowed }
+import ./breaks { Anchor, ShortBreak, narrowed }
 import ./need { Crowd }
 import ./neighbors { Neighborhood }
 import ./overtime { Shift, Terms }
@@ -51,14 +51,14 @@ pub fn plan_buildings(
   claim is_right_for(result, all_sites, crowd_limits, terms)
   claim roster.has_nobody_twice(all_shifts(result))
 
-  // Each round divides at least one more break, and a divided break never clashes, so the rounds
-  // come to an end.
-  var boundaries = Map<Anchor, Int>(), all_found = List<Clash>()
+  // Each round divides at least one more break, and the extensions in a divided break never
+  // overlap, so the rounds come to an end.
+  var boundaries = Map<Anchor, Int>(), all_found = List<ShortBreak>()
   loop {
     plans = all_sites.map(site => plan_building(site, boundaries, crowd_limits, terms))
     if roster.is_workable(all_shifts(plans)) { return plans }
 
-    found = clashes(plans)
+    found = overworked_breaks(plans)
     if found.is_empty() { panic("the extra shifts use one extension twice") }
     all_found += found
     divide_all(
@@ -72,41 +72,44 @@ pub fn plan_buildings(
 
 // Divides each break by itself, and then again together with its partner, if it has one.
 fn divide_all(
-  found: [Clash],
+  found: [ShortBreak],
   edit boundaries: Map<Anchor, Int>,
   neighborhood: Neighborhood,
   terms: Terms,
 ) {
-  for clash in found { divide([copy clash], edit boundaries, neighborhood, terms) }
+  for short_break in found {
+    divide([copy short_break], edit boundaries, neighborhood, terms)
+  }
 
-  var paired = Set<(Anchor, Anchor)>()
-  for clash in found {
-    partner = neighborhood.partner(clash) else continue
-    if paired.has((partner.late, clash.late)) { continue }
-    paired.add((clash.late, partner.late))
-    divide([copy clash, partner], edit boundaries, neighborhood, terms)
+  var paired = Set<(ShortBreak, ShortBreak)>()
+  for short_break in found {
+    partner = neighborhood.partner(short_break) else continue
+    if paired.has((partner, short_break)) { continue }
+    paired.add((short_break, partner))
+    divide([copy short_break, partner], edit boundaries, neighborhood, terms)
   }
 }
 
 // Moves the boundaries of one break, or of two `together`, to where they're cheapest, given all the
 // others. A new one starts out at the end of its break.
 fn divide(
-  together: [Clash],
+  together: [ShortBreak],
   edit boundaries: Map<Anchor, Int>,
   neighborhood: Neighborhood,
   terms: Terms,
 ) {
-  current = together.map(clash => boundaries.get(clash.late) else clash.early.minute)
-  for clash in together {
-    _ = boundaries.swap_remove(clash.late)
-    _ = boundaries.swap_remove(clash.early)
+  current =
+    together.map(short_break => boundaries.get(short_break.late_anchor()) else short_break.span.end)
+  for short_break in together {
+    _ = boundaries.swap_remove(short_break.late_anchor())
+    _ = boundaries.swap_remove(short_break.early_anchor())
   }
 
   best =
     breaks.cheapest_boundaries(together, current, neighborhood.needs(together, boundaries), terms)
   for i, minute in best {
-    boundaries[together[i].late] = minute
-    boundaries[together[i].early] = minute
+    boundaries[together[i].late_anchor()] = minute
+    boundaries[together[i].early_anchor()] = minute
   }
 }
 
@@ -128,23 +131,24 @@ fn plan_building(
   }
 }
 
-// Returns each late stay that overlaps the same custodian's early start, with that start. Their
-// order settles ties, so it goes by time and the building's name, and not by its place in the file.
-fn clashes(plans: [BuildingPlan]) -> List<Clash> {
+// Returns each break in which a late stay overlaps the same custodian's early start. Their order
+// settles ties, so it goes by time and the building's name, and not by its place in the file.
+fn overworked_breaks(plans: [BuildingPlan]) -> List<ShortBreak> {
   extras = plans.flat_map(plan => plan.extra_shifts)
   by_kind = extras.group_by(extra => extra.shift.kind)
 
-  var found = List<Clash>()
+  var found = List<ShortBreak>()
   for late in extras {
     :stay_late(custodian) = late.shift.kind else continue
     early_starts = by_kind.get(:come_early(custodian)) else continue
     early = early_starts.first_where(one => one.shift.span.overlaps(late.shift.span)) else continue
-    found.push(Clash {
-      late: anchor(late.shift),
-      early: anchor(early.shift),
-      buildings: [late.building, early.building],
+    found.push(ShortBreak {
+      custodian,
+      span: Span { start: late.shift.span.start, end: early.shift.span.end },
+      building_before: late.building,
+      building_after: early.building,
     })
   }
 
-  found.sorted_by(clash => (clash.late.minute, clash.buildings[0][..]))
+  found.sorted_by(one => (one.span.start, one.building_before[..]))
 }
