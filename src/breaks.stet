@@ -1,11 +1,9 @@
-// Finds where it's cheapest to divide a short break between a late stay and an early start, or to
-// divide two breaks at once.
-import ./candidates
-import ./cover
-import ./need { Shortfall }
-import ./overtime { Kind, Shift, Terms }
-import ./premiums { PremiumDay }
-import ./relays
+// Short breaks, and the boundaries that divide them.
+//
+// A custodian with a short break between two shifts could stay late after the first or come early
+// for the second, perhaps in another building. A plan overworks the break if it takes both and they
+// overlap. The break is then divided at a boundary, which is a minute that neither may pass.
+import ./overtime { Kind, Shift }
 import ./spans { Span }
 
 // Identifies an extension whatever its length, by the minute at which it joins its regular shift.
@@ -13,9 +11,6 @@ pub data Anchor { kind: Kind, minute: Int }
 
 // The custodian could stay late in the `building_before` the break, or come early in the one after.
 pub data ShortBreak { custodian: Text, span: Span, building_before: Text, building_after: Text }
-
-// What one building is short of near a break, the extensions on offer there, and the premium days.
-pub data Needs { shortfalls: List<Shortfall>, offers: List<Shift>, days: List<PremiumDay> }
 
 pub fn ShortBreak.adjoins(self, building: Str) -> Bool {
   @building_before == building or @building_after == building
@@ -57,101 +52,4 @@ pub fn narrowed(offer: Shift, boundaries: Map<Anchor, Int>) -> Shift? {
   }
 
   if start < end { Shift { kind: offer.kind, span: Span { start, end } } } else { none }
-}
-
-// Returns the cheapest boundaries for one break, or for two `together`. The `current` ones are kept
-// unless others are cheaper. Any other tie for one break goes to the latest minute.
-pub fn cheapest_boundaries(
-  together: [ShortBreak],
-  current: [Int],
-  all_needs: [Needs],
-  terms: Terms,
-) -> List<Int> {
-  var search = Search { together, all_needs, terms, best: current, lowest: 0 }
-  search.lowest = search.lower_bound(current.map(minute => [minute]))
-  search.try_all(boundary_choices(together, all_needs, terms))
-  search.best
-}
-
-// Lists the minutes that are worth trying for each break, in order.
-fn boundary_choices(together: [ShortBreak], all_needs: [Needs], terms: Terms) -> List<List<Int>> {
-  alone = together.map(short_break => all_needs.flat_map(needs => {
-    candidates.times_within(short_break.span, needs.shortfalls, needs.offers, terms, needs.days)
-  }))
-
-  List.filled_by(together.size, i => {
-    others = (alone[..i] + alone[i + 1..]).flat_map(minutes => minutes)
-    Set.of(alone[i] + times_following(others, together[i].span, all_needs, terms)).keys().sorted()
-  })
-}
-
-// One break's late stay may end as the other's early start begins, or with call-ins between them.
-// This lists the times inside `window` that can follow in that way from the other's `boundaries`.
-fn times_following(boundaries: [Int], window: Span, all_needs: [Needs], terms: Terms) -> List<Int> {
-  minimum = terms.min_call_in_minutes
-  near = boundaries.flat_map(minute => [minute - minimum, minute, minute + minimum])
-  short = all_needs.flat_map(needs => needs.shortfalls.map(shortfall => shortfall.span))
-  near.filter(minute => window.is_split_by(minute))
-    + relays.times_within(window, boundaries, short, terms)
-}
-
-// `best` has a boundary for each of the breaks, and `lowest` is its price.
-type Search {
-  together: [ShortBreak],
-  all_needs: [Needs],
-  terms: Terms,
-  best: List<Int>,
-  lowest: Int,
-}
-
-// Tries every way to take a minute from each list of `choices`. It halves the longest list until
-// there's one way left, or it's plain that none of them beats the best so far.
-fn Search.try_all(edit self, choices: [List<Int>]) {
-  price = @lower_bound(choices)
-  if price >= @lowest { return }
-
-  longest = choices.find_max_by(minutes => minutes.size) else panic("there's a break to divide")
-  minutes = choices[longest]
-  if minutes.size == 1 {
-    @best = choices.map(only => only[0])
-    @lowest = price
-    return
-  }
-
-  saving = @terms.call_in_rate.units - @terms.extension_rate.units
-  if saving > 0 and @lower_bound(choices, toll: saving) >= @lowest { return }
-
-  for half in [minutes[minutes.size / 2..], minutes[..minutes.size / 2]] {
-    var fewer = copy choices
-    fewer[longest] = half
-    @try_all(fewer)
-  }
-}
-
-// Lets each late stay run until the last of its break's `choices`, and each early start from the
-// first. So none of those has a lower price, and it's exact if each break has only one.
-//
-// Where every minute of a break saves a call-in's minute, any overlap makes that bound too low to
-// rule anything out. So each minute that's worked in an undecided break may be charged a `toll`,
-// with the break's whole length refunded. That's still a bound, since nobody can work for longer.
-fn Search.lower_bound(self, choices: [List<Int>], toll: Int = 0) -> Int {
-  var limits = Map<Anchor, Int>(), tolled = List<Anchor>(), refund = 0
-  for i, minutes in choices {
-    short_break = @together[i]
-    limits[short_break.late_anchor()] = minutes[minutes.size - 1]
-    limits[short_break.early_anchor()] = minutes[0]
-    if minutes.size > 1 {
-      tolled += [short_break.late_anchor(), short_break.early_anchor()]
-      refund += toll * short_break.span.minutes()
-    }
-  }
-
-  prices = @all_needs.map(needs => {
-    offers = needs.offers.filter_map(offer => narrowed(offer, limits))
-    cover.lowest_price(needs.shortfalls, offers, @terms, needs.days, extension => {
-      if tolled.has(anchor(extension)) { toll * extension.span.minutes() } else { 0 }
-    })
-  })
-
-  prices.sum() - refund
 }

@@ -1,5 +1,6 @@
 // Finds the needs and the other breaks that matter to how a short break is divided.
-import ./breaks { Anchor, Needs, ShortBreak }
+import ./boundary_search { Needs }
+import ./breaks { Anchor, ShortBreak }
 import ./need { Crowd }
 import ./overtime { Terms }
 import ./relays

@@ -1,9 +1,9 @@
 // Plans every building's extra shifts, so that no custodian is on two at once.
 //
-// A custodian with a short break between two shifts could stay late after the first or come early
-// for the second, perhaps in another building. Both are on offer at first. If the plan takes both
-// and they overlap, the break is divided at a boundary, which neither may pass, and it's planned
-// again. Two breaks that affect each other are divided together.
+// The whole of a short break is on offer from both ends at first. Each break that the plan
+// overworks is divided, and the buildings are planned again. Two breaks that affect each other are
+// divided together.
+import ./boundary_search
 import ./breaks { Anchor, ShortBreak, narrowed }
 import ./need { Crowd }
 import ./neighbors { Neighborhood }
@@ -106,7 +106,7 @@ fn divide(
   }
 
   best =
-    breaks.cheapest_boundaries(together, current, neighborhood.needs(together, boundaries), terms)
+    boundary_search.cheapest(together, current, neighborhood.needs(together, boundaries), terms)
   for i, minute in best {
     boundaries[together[i].late_anchor()] = minute
     boundaries[together[i].early_anchor()] = minute
