@@ -1,5 +1,5 @@
 // Finds the cheapest boundary for a short break, or for two breaks at once.
-import ./breaks { Anchor, ShortBreak, anchor, narrowed }
+import ./breaks { ShortBreak }
 import ./candidates
 import ./cover
 import ./need { Shortfall }
@@ -80,6 +80,16 @@ fn Search.try_all(edit self, choices: [List<Int>]) {
   }
 }
 
+// A break's boundary is still to be chosen, from the `earliest` minute to the `latest`.
+data Leeway { short_break: read ShortBreak, earliest: Int, latest: Int }
+
+fn Leeway.is_undecided(self) -> Bool { @earliest < @latest }
+
+// The boundary that leaves one of the break's extensions the most time.
+fn Leeway.furthest_for(self, extension: Shift) -> Int {
+  if extension.kind is :come_early(_) { @earliest } else { @latest }
+}
+
 // Lets each late stay run until the last of its break's `choices`, and each early start from the
 // first. So none of those has a lower price, and it's exact if each break has only one.
 //
@@ -87,23 +97,25 @@ fn Search.try_all(edit self, choices: [List<Int>]) {
 // rule anything out. So each minute that's worked in an undecided break may be charged a `toll`,
 // with the break's whole length refunded. That's still a bound, since nobody can work for longer.
 fn Search.lower_bound(self, choices: [List<Int>], toll: Int = 0) -> Int {
-  var limits = Map<Anchor, Int>(), tolled = List<Anchor>(), refund = 0
-  for i, minutes in choices {
-    short_break = @together[i]
-    limits[short_break.late_anchor()] = minutes[minutes.size - 1]
-    limits[short_break.early_anchor()] = minutes[0]
-    if minutes.size > 1 {
-      tolled += [short_break.late_anchor(), short_break.early_anchor()]
-      refund += toll * short_break.span.minutes()
-    }
-  }
+  leeways = List.filled_by(choices.size, i => Leeway {
+    short_break: @together[i],
+    earliest: choices[i][0],
+    latest: choices[i][choices[i].size - 1],
+  })
 
-  prices = @all_needs.map(needs => {
-    offers = needs.offers.filter_map(offer => narrowed(offer, limits))
+  undecided = leeways.filter(leeway => leeway.is_undecided())
+  price = @all_needs.sum(needs => {
+    offers = needs.offers.filter_map(offer => {
+      own = leeways.first_where(leeway => leeway.short_break.is_worked_by(offer))
+      breaks.narrowed(offer, own?.furthest_for(offer))
+    })
+
     cover.lowest_price(needs.shortfalls, offers, @terms, needs.days, extension => {
-      if tolled.has(anchor(extension)) { toll * extension.span.minutes() } else { 0 }
+      is_tolled = undecided.any(leeway => leeway.short_break.is_worked_by(extension))
+      if is_tolled { toll * extension.span.minutes() } else { 0 }
     })
   })
 
-  prices.sum() - refund
+  refund = toll * undecided.sum(leeway => leeway.short_break.span.minutes())
+  price - refund
 }

@@ -1,6 +1,6 @@
 // Finds the needs and the other breaks that matter to how a short break is divided.
 import ./boundary_search { Needs }
-import ./breaks { Anchor, ShortBreak }
+import ./breaks { Boundaries, ShortBreak }
 import ./need { Crowd }
 import ./overtime { Terms }
 import ./relays
@@ -88,11 +88,7 @@ fn Neighborhood.reach(self, together: [ShortBreak]) -> Int {
 
 // Returns what the breaks' buildings are short of near them, and what the `boundaries` leave on
 // offer there.
-pub fn Neighborhood.needs(
-  self,
-  together: [ShortBreak],
-  boundaries: Map<Anchor, Int>,
-) -> List<Needs> {
+pub fn Neighborhood.needs(self, together: [ShortBreak], boundaries: Boundaries) -> List<Needs> {
   reach = @reach(together)
   @buildings.filter_map(building => {
     affected = try building.affected_by(together, reach)
@@ -101,7 +97,7 @@ pub fn Neighborhood.needs(
       shortfalls: need.shortfalls(affected, site.visits, @crowd_limits, site.regular),
       offers: site.offers
         .filter(offer => offer.span.overlaps(affected))
-        .filter_map(offer => breaks.narrowed(offer, boundaries)),
+        .filter_map(offer => breaks.narrowed(offer, boundaries.for_extension(offer))),
       days: runs.payable_days(affected, site.premium_days, @terms),
     }
   })

@@ -4,7 +4,7 @@
 // overworks is divided, and the buildings are planned again. Two breaks that affect each other are
 // divided together.
 import ./boundary_search
-import ./breaks { Anchor, ShortBreak, narrowed }
+import ./breaks { Boundaries, ShortBreak }
 import ./need { Crowd }
 import ./neighbors { Neighborhood }
 import ./overtime { Shift, Terms }
@@ -53,7 +53,7 @@ pub fn plan_buildings(
 
   // Each round divides at least one more break, and the extensions in a divided break never
   // overlap, so the rounds come to an end.
-  var boundaries = Map<Anchor, Int>(), all_found = List<ShortBreak>()
+  var boundaries = Boundaries(), all_found = List<ShortBreak>()
   loop {
     plans = all_sites.map(site => plan_building(site, boundaries, crowd_limits, terms))
     if roster.is_workable(all_shifts(plans)) { return plans }
@@ -61,19 +61,15 @@ pub fn plan_buildings(
     found = overworked_breaks(plans)
     if found.is_empty() { panic("the extra shifts use one extension twice") }
     all_found += found
-    divide_all(
-      found,
-      edit boundaries,
-      Neighborhood(all_found, all_sites, crowd_limits, terms),
-      terms,
-    )
+    neighborhood = Neighborhood(all_found, all_sites, crowd_limits, terms)
+    divide_all(found, edit boundaries, neighborhood, terms)
   }
 }
 
 // Divides each break by itself, and then again together with its partner, if it has one.
 fn divide_all(
   found: [ShortBreak],
-  edit boundaries: Map<Anchor, Int>,
+  edit boundaries: Boundaries,
   neighborhood: Neighborhood,
   terms: Terms,
 ) {
@@ -94,28 +90,20 @@ fn divide_all(
 // others. A new one starts out at the end of its break.
 fn divide(
   together: [ShortBreak],
-  edit boundaries: Map<Anchor, Int>,
+  edit boundaries: Boundaries,
   neighborhood: Neighborhood,
   terms: Terms,
 ) {
-  current =
-    together.map(short_break => boundaries.get(short_break.late_anchor()) else short_break.span.end)
-  for short_break in together {
-    _ = boundaries.swap_remove(short_break.late_anchor())
-    _ = boundaries.swap_remove(short_break.early_anchor())
-  }
-
-  best =
-    boundary_search.cheapest(together, current, neighborhood.needs(together, boundaries), terms)
-  for i, minute in best {
-    boundaries[together[i].late_anchor()] = minute
-    boundaries[together[i].early_anchor()] = minute
+  current = together.map(short_break => boundaries.remove(short_break) else short_break.span.end)
+  all_needs = neighborhood.needs(together, boundaries)
+  for i, minute in boundary_search.cheapest(together, current, all_needs, terms) {
+    boundaries.put(together[i], minute)
   }
 }
 
 fn plan_building(
   site: Site,
-  boundaries: Map<Anchor, Int>,
+  boundaries: Boundaries,
   crowd_limits: [Crowd],
   terms: Terms,
 ) -> BuildingPlan {
@@ -124,7 +112,7 @@ fn plan_building(
   claim every extra in result.extra_shifts { extra.shift.is_on_offer(site.offers) }
   claim every extra in result.extra_shifts { terms.is_within_limit(extra.shift) }
 
-  offers = site.offers.filter_map(offer => narrowed(offer, boundaries))
+  offers = site.offers.filter_map(offer => breaks.narrowed(offer, boundaries.for_extension(offer)))
   BuildingPlan {
     building: site.building,
     extra_shifts: Site { ..site, offers }.extra_shifts(crowd_limits, terms),
