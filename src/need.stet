@@ -214,7 +214,13 @@ pub proof fn small_group_is_no_cause(
   }
 }
 
-// Visits that haven't begun, or are over, make no difference to who causes a shortfall.
+// Visits that haven't begun, or are over, make no difference to how many custodians are needed.
+pub proof fn same_need(visits: [Visit], crowd_limits: [Crowd], minute: Int) {
+  claim required_at(present_at(visits, minute), crowd_limits, minute)
+    == required_at(visits, crowd_limits, minute)
+}
+
+// They make no difference to who causes a shortfall either.
 pub proof fn only_those_present_matter(
   group: Text,
   visits: [Visit],
@@ -223,13 +229,11 @@ pub proof fn only_those_present_matter(
   minute: Int,
 ) {
   require on_duty >= 0
-
-  spec present = present_at(visits, minute)
-  claim required_at(present, crowd_limits, minute) == required_at(visits, crowd_limits, minute)
-  claim if is_cause_at(group, present, crowd_limits, on_duty, minute) {
+  claim if is_cause_at(group, present_at(visits, minute), crowd_limits, on_duty, minute) {
     is_cause_at(group, visits, crowd_limits, on_duty, minute)
   }
 
+  same_need(visits, crowd_limits, minute)
   same_need_alone(group, visits, crowd_limits, minute)
 }
 

@@ -129,7 +129,7 @@ fn Site.charge(
   ordinary = terms.cost(shift, [])
   premium = cost - ordinary
   prove every duty in duties { sharing.is_needed(duty, crowd_limits) } by {
-    need.only_those_present_matter("", @visits, crowd_limits, duty.on_duty, duty.span.start)
+    need.same_need(@visits, crowd_limits, duty.span.start)
   }
 
   shares = sharing.shares(ordinary, premium, duties, crowd_limits, @premium_days)
