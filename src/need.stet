@@ -138,10 +138,6 @@ pub fn shortfalls(
     }
   }
 
-  claim every found in result {
-    every visit in found.visits { visits.has(visit) and visit.stay.holds(found.span.start) }
-  }
-
   claim every found in result { found.visits == present_at(visits, found.span.start) }
 
   claim every i in 1..result.size { result[i - 1].span.end <= result[i].span.start }

@@ -48,7 +48,8 @@ fn unique_names(take names: List<Text>) -> List<Text> {
 // The groups that would need the custodian on their own share a duty equally. If there are none,
 // it's the combined crowd that needs one, and the groups in that crowd share by head count.
 fn stakes(duty: Shortfall, weight: Int, crowd_limits: [Crowd]) -> List<Stake> {
-  claim every stake in result { duty.visits.any(visit => visit.group == stake.group) }
+  proved require is_needed(duty, crowd_limits)
+  claim every stake in result { causes(stake.group, duty, crowd_limits) }
 
   // A group that the others on duty are enough for never pays for a group that they aren't enough
   // for.
@@ -56,12 +57,8 @@ fn stakes(duty: Shortfall, weight: Int, crowd_limits: [Crowd]) -> List<Stake> {
     every stake in result { needs_alone(stake.group, duty, crowd_limits) }
   }
 
-  claim if is_needed(duty, crowd_limits) {
-    every stake in result { causes(stake.group, duty, crowd_limits) }
-  }
-
   // The duty is divided in full.
-  claim if is_needed(duty, crowd_limits) { not result.is_empty() }
+  claim not result.is_empty()
   claim every stake in result { result.sum(other => other.parts) == weight * stake.divisor }
 
   minute = duty.span.start
@@ -94,9 +91,7 @@ proof fn head_counts_add_up(visits: [Visit], minute: Int, weight: Int) {
 fn premium_stakes(duty: Shortfall, crowd_limits: [Crowd], days: [PremiumDay]) -> List<Stake> {
   proved require is_needed(duty, crowd_limits)
   claim result.is_empty() == not premiums.falls_on(days, duty.span)
-  claim every stake in result {
-    duty.visits.any(visit => visit.group == stake.group) and causes(stake.group, duty, crowd_limits)
-  }
+  claim every stake in result { causes(stake.group, duty, crowd_limits) }
 
   earned = premiums.earned(days, duty.span.start, duty.span.minutes())
   if earned > 0 { stakes(duty, earned, crowd_limits) } else { [] }
@@ -145,12 +140,7 @@ pub fn shares(
   claim result.sum(share => share.amount.units) == ordinary.units + premium.units
   claim result.sum(share => share.premium.units) == premium.units
   claim every share in result { 0 <= share.premium <= share.amount }
-  claim every share in result {
-    duties.any(duty => {
-      duty.visits.any(visit => visit.group == share.group)
-        and causes(share.group, duty, crowd_limits)
-    })
-  }
+  claim every share in result { duties.any(duty => causes(share.group, duty, crowd_limits)) }
 
   // If anybody needed the shift on a premium day, only those who did pay any of its premium.
   claim if duties.any(duty => premiums.falls_on(days, duty.span)) {

@@ -44,14 +44,6 @@ pub spec fn Site.is_covered_by(self, extras: [ExtraShift], crowd_limits: [Crowd]
   }
 }
 
-// True if the group has the building at some minute of `span` when the regular staff are too few.
-pub spec fn Site.is_short_for(self, group: Text, span: Span, crowd_limits: [Crowd]) -> Bool {
-  any minute in span.start..span.end {
-    need.is_short_at(@visits, crowd_limits, @regular, minute)
-      and @visits.any(visit => visit.group == group and visit.stay.start <= minute < visit.stay.end)
-  }
-}
-
 // True if, at some minute of `span`, the group is a reason for a custodian beyond the regular
 // staff. `others` counts the custodians who come before that one, so the regular staff are all
 // among them.
@@ -74,7 +66,6 @@ pub spec fn Site.is_rightly_charged(
   extra.building == @building
     and terms.is_pay_for(extra.shift, @premium_days, extra.cost)
     and terms.is_pay_for(extra.shift, [], Usd.units(extra.cost.units - extra.premium.units))
-    and every share in extra.shares { @is_short_for(share.group, extra.shift.span, crowd_limits) }
     and every share in extra.shares { @is_caused_by(share.group, extra.shift.span, crowd_limits) }
 }
 
