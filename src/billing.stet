@@ -36,12 +36,17 @@ pub spec fn Bill.is_itemized_from(self, extras: [ExtraShift]) -> Bool {
     and @premium.units == @lines.sum(line => line.premium.units)
 }
 
+// True if each bill is its group's own shares, and the bills add up to what the shifts cost.
+pub spec fn are_right_for(all_bills: [Bill], extras: [ExtraShift]) -> Bool {
+  all_bills.sum(bill => bill.total.units) == extras.sum(extra => extra.cost.units)
+    and every bill in all_bills {
+      bill.total.units == cents_owed(bill.group, extras) and bill.is_itemized_from(extras)
+    }
+}
+
 // Returns the bills in order of name. Each of the `groups` gets one, even if it owes nothing.
 pub fn bills(groups: [Text], extras: [ExtraShift]) -> List<Bill> {
-  // A bill is the group's own shares, and the bills add up to what the shifts cost.
-  claim every bill in result { bill.total.units == cents_owed(bill.group, extras) }
-  claim result.sum(bill => bill.total.units) == extras.sum(extra => extra.cost.units)
-  claim every bill in result { bill.is_itemized_from(extras) }
+  claim are_right_for(result, extras)
   claim every group in groups { result.count(bill => bill.group == group) == 1 }
   claim every bill in result { not bill.lines.is_empty() or groups.has(bill.group) }
 

@@ -46,23 +46,13 @@ pub fn plan(given: District) -> Plan fails timetable.Problem uses nothing {
     roster.has_nobody_twice(schedule.all_shifts(result.buildings))
   }
 
-  claim if succeeds {
-    every bill in result.bills {
-      bill.total.units == billing.cents_owed(bill.group, result.extra_shifts())
-        and bill.is_itemized_from(result.extra_shifts())
-    }
-  }
+  claim if succeeds { billing.are_right_for(result.bills, result.extra_shifts()) }
 
   // Every group that's in a timetable gets one bill.
   claim if timetable.lay_out(given) returns laid_out {
     succeeds and every site in laid_out.sites {
       every visit in site.visits { result.bills.count(bill => bill.group == visit.group) == 1 }
     }
-  }
-
-  claim if succeeds {
-    result.bills.sum(bill => bill.total.units)
-      == result.extra_shifts().sum(extra => extra.cost.units)
   }
 
   table = timetable.lay_out(given)
@@ -93,17 +83,7 @@ pub fn plan_month(given: District, month: BillingMonth) -> Plan fails timetable.
   // A mistake is refused whichever month is asked for.
   claim if timetable.lay_out(given) returns _ { succeeds } else { fails }
 
-  claim if succeeds {
-    every bill in result.bills {
-      bill.total.units == billing.cents_owed(bill.group, result.extra_shifts())
-        and bill.is_itemized_from(result.extra_shifts())
-    }
-  }
-
-  claim if succeeds {
-    result.bills.sum(bill => bill.total.units)
-      == result.extra_shifts().sum(extra => extra.cost.units)
-  }
+  claim if succeeds { billing.are_right_for(result.bills, result.extra_shifts()) }
 
   // Nobody is billed for a shift that's wholly in another month.
   claim if succeeds {
