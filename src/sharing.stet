@@ -23,6 +23,15 @@ pub spec fn causes(group: Text, duty: Shortfall, crowd_limits: [Crowd]) -> Bool 
   need.is_cause_at(group, duty.visits, crowd_limits, duty.on_duty, duty.span.start)
 }
 
+pub spec fn needs_on_premium_day(
+  group: Text,
+  duties: [Shortfall],
+  crowd_limits: [Crowd],
+  days: [PremiumDay],
+) -> Bool {
+  duties.any(duty => premiums.falls_on(days, duty.span) and causes(group, duty, crowd_limits))
+}
+
 // True if the duty's visits do need more custodians than are there.
 pub spec fn is_needed(duty: Shortfall, crowd_limits: [Crowd]) -> Bool {
   duty.on_duty < need.required_at(duty.visits, crowd_limits, duty.span.start)
@@ -113,6 +122,20 @@ fn weights(all_stakes: [Stake]) -> List<Weight> {
     .map(group => Weight { group, size: weight_of(group, all_stakes, common) })
 }
 
+// Returns no weights if none of the duties is on a day with a premium.
+fn premium_weights(duties: [Shortfall], crowd_limits: [Crowd], days: [PremiumDay]) -> List<Weight> {
+  proved require every duty in duties { is_needed(duty, crowd_limits) }
+  claim every duty in duties {
+    if premiums.falls_on(days, duty.span) { not result.is_empty() }
+  }
+
+  claim every weight in result {
+    needs_on_premium_day(weight.group, duties, crowd_limits, days)
+  }
+
+  weights(duties.flat_map(duty => premium_stakes(duty, crowd_limits, days)))
+}
+
 fn weight_of(group: Text, all_stakes: [Stake], common: Nat) -> Nat {
   var total = Nat.zero()
   for stake in all_stakes {
@@ -145,17 +168,24 @@ pub fn shares(
   // If anybody needed the shift on a premium day, only those who did pay any of its premium.
   claim if duties.any(duty => premiums.falls_on(days, duty.span)) {
     every share in result {
-      share.premium == 0 or duties.any(duty => {
-        premiums.falls_on(days, duty.span) and causes(share.group, duty, crowd_limits)
-      })
+      share.premium == 0 or needs_on_premium_day(share.group, duties, crowd_limits, days)
     }
   }
 
   by_minute = weights(duties.flat_map(duty => stakes(duty, duty.span.minutes(), crowd_limits)))
+  prove every weight in by_minute { duties.any(duty => causes(weight.group, duty, crowd_limits)) }
   of_ordinary = cents.split(ordinary, by_minute)
+  prove every share in of_ordinary { duties.any(duty => causes(share.group, duty, crowd_limits)) }
   if premium == 0 { return of_ordinary }
 
-  by_premium = weights(duties.flat_map(duty => premium_stakes(duty, crowd_limits, days)))
+  by_premium = premium_weights(duties, crowd_limits, days)
   of_premium = cents.split(premium, if by_premium.is_empty() { by_minute } else { by_premium })
+  prove every share in of_premium { duties.any(duty => causes(share.group, duty, crowd_limits)) }
+  prove if not by_premium.is_empty() {
+    every share in of_premium {
+      needs_on_premium_day(share.group, duties, crowd_limits, days)
+    }
+  }
+
   cents.with_premiums(of_ordinary, of_premium)
 }
