@@ -79,16 +79,8 @@ pub fn bills(groups: [Text], extras: [ExtraShift]) -> List<Bill> {
   (owing + clear).sorted_by(bill => spellings.key(bill.group))
 }
 
-proof fn one_bill_each(all_bills: [Bill], names: [Text], group: Text) {
-  require all_bills.map(bill => bill.group) == names
-  require every i in 0..names.size {
-    every j in 0..i { names[i] != names[j] }
-  }
-
-  claim all_bills.count(bill => bill.group == group) == Int(names.has(group))
-}
-
 fn bill_of(group: Text, lines: [Line]) -> Bill {
+  // These are only steps toward the claims of `bills`.
   claim result.group == group and result.lines == lines
   claim result.total.units == lines.sum(line => line.amount.units)
   claim result.premium.units == lines.sum(line => line.premium.units)
@@ -101,12 +93,8 @@ fn bill_of(group: Text, lines: [Line]) -> Bill {
   }
 }
 
-proof fn total_of_own_lines(lines: [Line], group: Text) {
-  claim lines.filter(line => line.group == group).sum(line => line.amount.units)
-    == lines.sum(line => if line.group == group { line.amount.units } else { 0 })
-}
-
 fn lines_of(extras: [ExtraShift]) -> List<Line> {
+  // These are only steps toward the claims of `bills`.
   claim result == every_line(extras)
   claim result.sum(line => line.amount.units) == extras.sum(extra => extra.cost.units)
   claim every group: Text {
@@ -126,4 +114,20 @@ fn lines_of(extras: [ExtraShift]) -> List<Line> {
   }
 
   lines
+}
+
+// The rest of this file is only steps in the proof of `bills`.
+
+proof fn one_bill_each(all_bills: [Bill], names: [Text], group: Text) {
+  require all_bills.map(bill => bill.group) == names
+  require every i in 0..names.size {
+    every j in 0..i { names[i] != names[j] }
+  }
+
+  claim all_bills.count(bill => bill.group == group) == Int(names.has(group))
+}
+
+proof fn total_of_own_lines(lines: [Line], group: Text) {
+  claim lines.filter(line => line.group == group).sum(line => line.amount.units)
+    == lines.sum(line => if line.group == group { line.amount.units } else { 0 })
 }

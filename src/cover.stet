@@ -21,6 +21,8 @@ pub fn cheapest(
   days: [PremiumDay],
 ) -> List<Shift> {
   require every offer in offers { offer.span.minutes() <= terms.max_extension_minutes }
+
+  // The same claim on the functions below, and in flow.stet, is only a step toward this one.
   claim every shift in result { shift.is_on_offer(offers) }
 
   runs.divide(shortfalls, terms)

@@ -174,25 +174,8 @@ pub fn shortfalls(
     + shortfalls(Span { ..window, start: middle }, present, crowd_limits, working)
 }
 
-proof fn nothing_changes(
-  window: Span,
-  visits: [Visit],
-  crowd_limits: [Crowd],
-  staff: [Span],
-  minute: Int,
-) {
-  require window.start <= minute < window.end
-  require every visit in visits {
-    is_steady(visit.stay, window) and is_steady(visit.event, window)
-  }
-
-  require every shift in staff { is_steady(shift, window) and shift.overlaps(window) }
-  claim required_at(visits, crowd_limits, minute) == required_at(visits, crowd_limits, window.start)
-  claim on_duty_at(staff, minute) == staff.size
-}
-
 // A small group that the regular staff are enough for is never the cause of a custodian whom a
-// large group would need anyway.
+// large group would need anyway. This is a rule in its own right, and no other proof uses it.
 pub proof fn small_group_is_no_cause(
   small: Text,
   large: Visit,
@@ -208,6 +191,25 @@ pub proof fn small_group_is_no_cause(
   claim every others: Int {
     if others >= regular { not is_cause_at(small, visits, crowd_limits, others, minute) }
   }
+}
+
+// The rest of this file is only steps in the proofs of `shortfalls` and `Site.charge`.
+
+proof fn nothing_changes(
+  window: Span,
+  visits: [Visit],
+  crowd_limits: [Crowd],
+  staff: [Span],
+  minute: Int,
+) {
+  require window.start <= minute < window.end
+  require every visit in visits {
+    is_steady(visit.stay, window) and is_steady(visit.event, window)
+  }
+
+  require every shift in staff { is_steady(shift, window) and shift.overlaps(window) }
+  claim required_at(visits, crowd_limits, minute) == required_at(visits, crowd_limits, window.start)
+  claim on_duty_at(staff, minute) == staff.size
 }
 
 // Visits that haven't begun, or are over, make no difference to how many custodians are needed.

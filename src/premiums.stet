@@ -50,34 +50,6 @@ pub fn earned(days: [PremiumDay], start: Int, minutes: Int) -> Int {
   })
 }
 
-spec fn earned_on(day: PremiumDay, start: Int, minutes: Int) -> Int {
-  day.premium.units * max(0, min(start + minutes, day.span.end) - max(start, day.span.start))
-}
-
-// Adding up the minutes gives the same as adding up the days.
-proof fn same_by_day(days: [PremiumDay], start: Int, minutes: Int) {
-  claim earned_from(days, start, minutes) == days.sum(day => earned_on(day, start, minutes))
-
-  if minutes > 0 {
-    same_by_day(days, start, minutes - 1)
-    one_more_minute(days, start, minutes)
-  }
-}
-
-proof fn one_more_minute(days: [PremiumDay], start: Int, minutes: Int) {
-  require minutes > 0
-  claim days.sum(day => earned_on(day, start, minutes))
-    == days.sum(day => earned_on(day, start, minutes - 1)) + premium_at(days, start + minutes - 1)
-}
-
-proof fn earns_on_some_minute(days: [PremiumDay], start: Int, minutes: Int) {
-  claim earned_from(days, start, minutes) >= 0
-  claim (earned_from(days, start, minutes) > 0)
-    == any minute in start..start + minutes { premium_at(days, minute) > 0 }
-
-  if minutes > 0 { earns_on_some_minute(days, start, minutes - 1) }
-}
-
 // True if `amount` is the least that an unbroken period of `paid` minutes earns, when it includes
 // the `listed` time.
 pub spec fn is_least_earned(amount: Int, days: [PremiumDay], listed: Span, paid: Int) -> Bool {
@@ -120,6 +92,36 @@ pub fn least_earned(days: [PremiumDay], listed: Span, paid: Int) -> Int {
   }
 
   least
+}
+
+// The rest of this file is only steps in the proofs of `earned` and `least_earned`.
+
+spec fn earned_on(day: PremiumDay, start: Int, minutes: Int) -> Int {
+  day.premium.units * max(0, min(start + minutes, day.span.end) - max(start, day.span.start))
+}
+
+// Adding up the minutes gives the same as adding up the days.
+proof fn same_by_day(days: [PremiumDay], start: Int, minutes: Int) {
+  claim earned_from(days, start, minutes) == days.sum(day => earned_on(day, start, minutes))
+
+  if minutes > 0 {
+    same_by_day(days, start, minutes - 1)
+    one_more_minute(days, start, minutes)
+  }
+}
+
+proof fn one_more_minute(days: [PremiumDay], start: Int, minutes: Int) {
+  require minutes > 0
+  claim days.sum(day => earned_on(day, start, minutes))
+    == days.sum(day => earned_on(day, start, minutes - 1)) + premium_at(days, start + minutes - 1)
+}
+
+proof fn earns_on_some_minute(days: [PremiumDay], start: Int, minutes: Int) {
+  claim earned_from(days, start, minutes) >= 0
+  claim (earned_from(days, start, minutes) > 0)
+    == any minute in start..start + minutes { premium_at(days, minute) > 0 }
+
+  if minutes > 0 { earns_on_some_minute(days, start, minutes - 1) }
 }
 
 proof fn longer_earns_no_less(days: [PremiumDay], listed: Span, start: Int, minutes: Int) {

@@ -127,6 +127,7 @@ fn are_apart(shifts: [Shift]) -> Bool {
   true
 }
 
+// This is only a step in the proof that a timetable's offers are allowed.
 pub proof fn other_custodians_dont_matter(
   regular: [Worked],
   custodian: Text,

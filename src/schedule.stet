@@ -107,6 +107,7 @@ fn plan_building(
   crowd_limits: [Crowd],
   terms: Terms,
 ) -> BuildingPlan {
+  // These are only steps toward `is_right_for`, which states the rule.
   claim result.building == site.building and site.is_covered_by(result.extra_shifts, crowd_limits)
   claim every extra in result.extra_shifts { site.is_rightly_charged(extra, crowd_limits, terms) }
   claim every extra in result.extra_shifts { extra.shift.is_on_offer(site.offers) }

@@ -89,6 +89,7 @@ fn stakes(duty: Shortfall, weight: Int, crowd_limits: [Crowd]) -> List<Stake> {
     .map(visit => Stake { group: visit.group, parts: weight * visit.crowd, divisor: people })
 }
 
+// This is only a step in the proof of `stakes`.
 proof fn head_counts_add_up(visits: [Visit], minute: Int, weight: Int) {
   claim visits
       .filter(visit => visit.event.start <= minute < visit.event.end)
@@ -99,6 +100,8 @@ proof fn head_counts_add_up(visits: [Visit], minute: Int, weight: Int) {
 // Nobody has a stake in the premium for a duty that's wholly on days without one.
 fn premium_stakes(duty: Shortfall, crowd_limits: [Crowd], days: [PremiumDay]) -> List<Stake> {
   proved require is_needed(duty, crowd_limits)
+
+  // These are only steps toward the claims of `shares`.
   claim result.is_empty() == not premiums.falls_on(days, duty.span)
   claim every stake in result { causes(stake.group, duty, crowd_limits) }
 
@@ -109,6 +112,7 @@ fn premium_stakes(duty: Shortfall, crowd_limits: [Crowd], days: [PremiumDay]) ->
 // Adds up each group's stakes, in order of name. They're brought to a common divisor first, since
 // any rounding here could move an odd cent to the wrong group.
 fn weights(all_stakes: [Stake]) -> List<Weight> {
+  // These are only steps toward the claims of `shares`.
   claim every weight in result { all_stakes.any(stake => stake.group == weight.group) }
   claim result.is_empty() == all_stakes.is_empty()
 
@@ -125,6 +129,8 @@ fn weights(all_stakes: [Stake]) -> List<Weight> {
 // Returns no weights if none of the duties is on a day with a premium.
 fn premium_weights(duties: [Shortfall], crowd_limits: [Crowd], days: [PremiumDay]) -> List<Weight> {
   proved require every duty in duties { is_needed(duty, crowd_limits) }
+
+  // These are only steps toward the claims of `shares`.
   claim every duty in duties {
     if premiums.falls_on(days, duty.span) { not result.is_empty() }
   }

@@ -113,6 +113,7 @@ fn Site.charge(
     need.on_duty_at(staff, minute) >= need.on_duty_at(@regular, minute)
   }
 
+  // This is only a step toward the claims of `extra_shifts`.
   claim result.shift == shift and @is_rightly_charged(result, crowd_limits, terms)
 
   duties = need.shortfalls(shift.span, @visits, crowd_limits, staff)
