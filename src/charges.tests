@@ -3,19 +3,7 @@ import ./overtime
 import ./premiums
 import ./report
 import ./samples { booking, contract_of, example, example_of, example_with, regular_shift }
-
-fn totals(given: District) -> List<Text> {
-  plan(given).bills.map(bill => "{bill.group} {bill.total}")
-}
-
-fn shifts(given: District) -> List<Text> {
-  planned = plan(given)
-  planned.extra_shifts().map(extra => {
-    ends = [extra.shift.span.start, extra.shift.span.end]
-    times = ends.map(minute => planned.time_zone.format("%H:%M", clocks.moment(minute)))
-    "{extra.shift.kind.custodian() else "call-in"} {times.join("-")}"
-  })
-}
+import ./summaries { costs, owed, shifts, totals }
 
 // Tuesday: Ben stays 45 minutes to clean the gym, for 27.00.
 // Saturday: a call-in of 5 hours, of which the troop shares 2, and one of 4 hours for the crowd.
@@ -49,7 +37,7 @@ test "the first and last dates can be booked, with the longest times that are al
     given.overtime.premiums = premiums.Premiums { mon: 1000, thu: 1000, sun: 1000, holiday: 1000 }
   }
 
-  edit building = given.buildings.get("Lincoln") else panic("the example has it")
+  edit building = samples.lincoln(edit given)
   building.opening_minutes = 1440
   for _, edit room in building.rooms { room.cleaning_minutes = 1440 }
   for edit booking in given.bookings { booking.crowd = 1_000_000 }
@@ -170,19 +158,6 @@ test "writing the scouts' afternoon in two parts doesn't change the choir's even
   expect whole.bills[2].group == "Scouts" and whole.bills[2].total == 202.50
 }
 
-// Each extra shift's times, paid minutes, cost and premium.
-fn costs(given: District) -> List<Text> {
-  times = shifts(given)
-  extras = plan(given).extra_shifts()
-  List.filled_by(extras.size, i => {
-    "{times[i]} {extras[i].paid_minutes} {extras[i].cost} {extras[i].premium}"
-  })
-}
-
-fn owed(given: District) -> List<Text> {
-  plan(given).bills.map(bill => "{bill.group} {bill.total} {bill.premium}")
-}
-
 test "the example's call-in on the holiday earns a premium, and its shifts stay as they were" {
   given = contract_of(example().bookings)
   expect shifts(given) == shifts(example())
@@ -229,8 +204,7 @@ test "a wait through a night that has a premium gives way to two call-ins, or to
   expect shifts(given) == ["call-in 23:00-00:00", "call-in 03:45-04:45"]
   expect owed(given) == ["Choir 135.00 0.00", "Runners 180.00 45.00"]
 
-  edit building = given.buildings.get("Lincoln") else panic("the example has it")
-  building.term_shifts.push(regular_shift("Cy", [:sun], "01:00", "09:00"))
+  samples.lincoln(edit given).term_shifts.push(regular_shift("Cy", [:sun], "01:00", "09:00"))
   expect shifts(given) == ["Cy 23:00-01:00"]
   expect owed(given) == ["Choir 87.00 15.00", "Runners 0.00 0.00"]
 }

@@ -2,9 +2,7 @@ import ./samples { example_with }
 
 fn custodians_on(date: Str) -> List<Text> {
   given = samples.example()
-  building = given.buildings.get("Lincoln") else panic("the example has it")
-  given.shifts_on(building, Date.parse(date) else panic("that's a date"))
-    .map(shift => shift.custodian)
+  given.shifts_on(samples.lincoln(given), samples.date(date)).map(shift => shift.custodian)
 }
 
 test "a day's shifts go by the term, the weekday and the holidays" {

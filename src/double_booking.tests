@@ -1,15 +1,10 @@
 import random { Rng }
 import tzdata
-import ./charges
 import ./clocks { ClockTime }
 import ./district { BookingDate, District, Name }
 import ./need { Crowd }
 import ./samples { example_of }
-
-fn answer(given: District) -> Text {
-  _ = charges.plan(given) catch e { return "{e}" }
-  "planned"
-}
+import ./summaries { answer, totals }
 
 fn in_gym(group: Name, days: [Int], from: Str, to: Str, crowd: Crowd = 60) -> Booking {
   samples.booking(group, "Gym", days, from, to, crowd)
@@ -29,26 +24,22 @@ fn troop(name: Name, day: Int) -> Booking {
   samples.booking(name, "Library", [day], "10:00", "12:00", 60)
 }
 
-fn totals(bookings: [Booking]) -> List<Text> {
-  charges.plan(example_of(bookings)).bills.map(bill => "{bill.group} {bill.total}")
-}
-
 test "a group is the same whatever white space is between its words" {
   respaced = Name(each("Troop\u{a0}12", "Troop  12", "Troop\t12"))
   expect answer(example_of([troop("Troop 12", 16), troop(respaced, 16)]))
     == "bookings[1]: its group already has that room on 2027-01-16, in bookings[0]"
-  expect totals([troop("Troop 12", 16), troop(respaced, 9)]) == ["Troop 12 270.00"]
-  expect totals([troop(respaced, 16), troop("Troop 12", 9)]) == ["{respaced} 270.00"]
+  expect totals(example_of([troop("Troop 12", 16), troop(respaced, 9)])) == ["Troop 12 270.00"]
+  expect totals(example_of([troop(respaced, 16), troop("Troop 12", 9)])) == ["{respaced} 270.00"]
 }
 
 test "a name with no space between its words is another group" {
-  expect totals([troop("Troop 12", 16), troop("Troop12", 9)])
+  expect totals(example_of([troop("Troop 12", 16), troop("Troop12", 9)]))
     == ["Troop 12 135.00", "Troop12 135.00"]
 }
 
 test "a custodian is the same whatever white space is between their names" {
   var given = example_of([troop("Troop 12", 16)])
-  edit building = given.buildings.get("Lincoln") else panic("the example has it")
+  edit building = samples.lincoln(edit given)
   building.term_shifts[0].custodian = "Mary Lee"
   building.term_shifts[1].custodian = "Mary  Lee"
   expect answer(given) == "Mary Lee has two shifts at once on 2027-01-11"
@@ -145,7 +136,7 @@ fn expected_answer(bookings: [Booking], time_zone: Zone) -> Text {
 test "a district is refused just when a group has one room twice at some minute" (seed: u32) {
   var rng = random.new(seed), given = samples.example()
   given.buildings["Adams"] = district.Building {
-    ..given.buildings.get("Lincoln") else panic("the example has it"),
+    ..samples.lincoln(given),
     term_shifts: [],
     vacation_shifts: [],
   }

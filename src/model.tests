@@ -17,6 +17,7 @@ import ./premiums { Premium, Premiums }
 import ./samples
 import ./sites { ExtraShift }
 import ./spans { Span }
+import ./summaries { accounts }
 
 // Bookings are on days 2 to 4 from this Wednesday, so they reach a weekend. The zone is UTC.
 const first_date = Date { year: 2027, month: 1, day: 6 }
@@ -492,7 +493,8 @@ test "the way that names are typed changes nothing but their spelling on the bil
     }
   }
 
-  expect accounts(retyped).lower_ascii() == accounts(given).lower_ascii()
+  expect accounts(retyped).map(row => row.lower_ascii())
+    == accounts(given).map(row => row.lower_ascii())
 }
 
 // Puts "The" before a name, with any run of white space between them or with one plain space. So
@@ -522,33 +524,15 @@ fn with_articles(seed: u32, is_plain: Bool) -> District {
   given
 }
 
-// Each bill and its lines, and then the order of each shift's shares, without any white space.
-fn unspaced_accounts(given: District) -> List<Text> {
-  plan = charges.plan(given)
-  var rows = List<Text>()
-  for bill in plan.bills {
-    rows.push("{bill.group} {bill.total}")
-    rows += bill.lines.map(line => {
-      "{line.building} {line.shift.kind.custodian() else ""} {line.shift.span} {line.amount}"
-    })
-  }
-
-  rows += plan.extra_shifts().flat_map(extra => extra.shares.map(share => share.group))
-  rows.map(row => unicode.words(row).join(""))
-}
+fn unspaced(text: Text) -> Text { unicode.words(text).join("") }
 
 test "nor does the white space inside them" (seed: u32) {
   (spaced, plain) = (with_articles(seed, is_plain: false), with_articles(seed, is_plain: true))
-  expect unspaced_accounts(spaced) == unspaced_accounts(plain)
+  expect accounts(spaced).map(unspaced) == accounts(plain).map(unspaced)
   if plain.bookings.first() is some(again) {
     twice = District { ..spaced, bookings: spaced.bookings + [again] }
     expect charges.plan(twice) fails :room_booked_twice(_)
   }
-}
-
-fn accounts(given: District) -> Text {
-  plan = charges.plan(given)
-  "{plan.bills} {plan.extra_shifts().map(extra => extra.shares)}"
 }
 
 test "each share is the size that README.md and NOTES.md give it" (seed: u32) {

@@ -1,12 +1,7 @@
 import ./charges
 import ./district { Booking, District }
 import ./samples { contract_of, example_of, library_booking }
-
-// Each of the month's bills, with its total and its premium.
-fn owed(given: District, month: Str) -> List<Text> {
-  charges.plan_month(given, samples.month(month)).bills
-    .map(bill => "{bill.group} {bill.total} {bill.premium}")
-}
+import ./summaries { owed }
 
 test "a month's last evening and first morning go by the district's clocks" {
   given = District {

@@ -1,6 +1,6 @@
 import ./samples { example, example_with }
 
-fn lincoln(given: District) -> Site { lay_out(given).sites[0] }
+fn only_site(given: District) -> Site { lay_out(given).sites[0] }
 
 // The span between two times in the example's zone, on a day in January 2027.
 fn on(day: Int, from: Str, to: Str) -> Span {
@@ -12,11 +12,11 @@ fn minute(day: Int, clock: Str) -> Int {
 }
 
 fn offers_on(day: Int, given: District) -> List<Shift> {
-  lincoln(given).offers.filter(offer => offer.span.overlaps(on(day, "00:00", "23:59")))
+  only_site(given).offers.filter(offer => offer.span.overlaps(on(day, "00:00", "23:59")))
 }
 
 test "a visit adds the building's opening time and the room's cleaning time" {
-  found = lincoln(example()).visits
+  found = only_site(example()).visits
   expect found.size == 5
   expect found[1] == Visit {
     group: "Basketball League",
@@ -38,8 +38,7 @@ test "each end of a regular shift is offered up to the limit" {
 
 test "an offer stops at the same custodian's next shift" {
   var given = example_with(`"Ben"`, `"ana "`)
-  edit building = given.buildings.get("Lincoln") else panic("the example has it")
-  building.term_shifts[0].to = clocks.ClockTime { minutes: 12 * 60 }
+  samples.lincoln(edit given).term_shifts[0].to = clocks.ClockTime { minutes: 12 * 60 }
   expect offers_on(12, given)[1..3] == [
     Shift { kind: :stay_late("Ana"), span: on(12, "12:00", "13:00") },
     Shift { kind: :come_early("Ana"), span: on(12, "12:00", "13:00") },
@@ -48,11 +47,11 @@ test "an offer stops at the same custodian's next shift" {
 
 test "a night shift from the day before is on duty" {
   given = example_with(`"from": "13:00", "to": "21:00"`, `"from": "23:00", "to": "11:00"`)
-  expect lincoln(given).regular.has(Span { start: minute(15, "23:00"), end: minute(16, "11:00") })
+  expect only_site(given).regular.has(Span { start: minute(15, "23:00"), end: minute(16, "11:00") })
 }
 
 test "two spellings of a group's name are one group" {
-  found = lincoln(example_with("Troop 12", " chess CLUB")).visits
+  found = only_site(example_with("Troop 12", " chess CLUB")).visits
   expect found.count(visit => visit.group == "Chess Club") == 3
 }
 
@@ -78,12 +77,12 @@ test "a refusal says what's wrong and where" {
 
 test "a premium day runs from one local midnight to the next" {
   var given = samples.example_adding(`"premiums": {"sun": 15, "holiday": 30}`)
-  days = lincoln(given).premium_days.sorted_by(day => day.date)
+  days = only_site(given).premium_days.sorted_by(day => day.date)
   expect days.map(day => "{day.date} {day.premium}")
     == ["2027-01-10 15.00", "2027-01-17 15.00", "2027-01-18 30.00", "2027-01-24 15.00"]
   expect days[1].span == Span { start: minute(17, "00:00"), end: minute(18, "00:00") }
 
   given.bookings.truncate(1)
   given.bookings[0].dates = [samples.date("2027-03-15"), samples.date("2027-11-08")]
-  expect lincoln(given).premium_days.map(day => day.span.minutes() / 60) == [23, 24, 25, 24]
+  expect only_site(given).premium_days.map(day => day.span.minutes() / 60) == [23, 24, 25, 24]
 }

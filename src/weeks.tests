@@ -53,8 +53,7 @@ fn random_school(edit rng: Rng) -> District {
     }
   }
 
-  edit building = given.buildings.get("Lincoln") else panic("the example has it")
-  building.term_shifts = roster
+  samples.lincoln(edit given).term_shifts = roster
   given
 }
 
