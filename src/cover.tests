@@ -1,8 +1,7 @@
 import random
-import ./exhaustive { lowest_cost }
+import ./exhaustive { lowest_cost, lowest_cost_by_hour }
 import ./money { Usd }
 import ./overtime { HourlyRate, LongestCallIn, Minutes }
-import ./premiums { Premium }
 import ./samples { hours, premium_day, span, usual_terms }
 import ./spans { minutes_a_day }
 
@@ -181,15 +180,15 @@ test "a steady need gets the fewest call-ins, and no more pay than their minimum
   expect shifts.sum(shift => terms.cost(shift, [])) == Usd(max(length, shifts.size * minimum))
 }
 
-// The search is given an hour for each of its minutes, at 60 times the rates.
 test "no other choice is cheaper with a longest call-in" (seed: u32, has_premiums: Bool) {
   var rng = random.new(seed)
   longest = 1 + rng.below(5)
-  small = Terms {
-    extension_rate: HourlyRate(Usd(60 * (1 + rng.below(4)))),
-    max_extension_minutes: 4,
-    call_in_rate: HourlyRate(Usd(60 * (1 + rng.below(4)))),
-    min_call_in_minutes: Minutes(max(0, longest - rng.below(4))),
+  terms = Terms {
+    extension_rate: HourlyRate(Usd(1 + rng.below(4))),
+    max_extension_minutes: 240,
+    call_in_rate: HourlyRate(Usd(1 + rng.below(4))),
+    min_call_in_minutes: Minutes(60 * max(0, longest - rng.below(4))),
+    max_call_in_minutes: LongestCallIn(60 * longest),
   }
 
   var missing = List<Int>(), shortfalls = List<Shortfall>(), offers = List<Shift>()
@@ -204,31 +203,17 @@ test "no other choice is cheaper with a longest call-in" (seed: u32, has_premium
 
   for _ in 0..rng.below(4) {
     start = rng.below(missing.size + 3) - 3
-    reach = span(start, start + 1 + rng.below(4))
+    reach = hours(start, start + 1 + rng.below(4))
     offers.push(if rng.below(2) == 0 { late(reach) } else { early(reach) })
   }
 
-  days = samples.random_days(edit rng, missing.size).filter(_ => has_premiums)
-  terms = Terms {
-    extension_rate: HourlyRate(small.extension_rate.div(60, :half_up)),
-    max_extension_minutes: 240,
-    call_in_rate: HourlyRate(small.call_in_rate.div(60, :half_up)),
-    min_call_in_minutes: Minutes(small.min_call_in_minutes * 60),
-    max_call_in_minutes: LongestCallIn(longest * 60),
-  }
-
-  real_offers =
-    offers.map(offer => Shift { ..offer, span: hours(offer.span.start, offer.span.end) })
-  real_days = days.map(day => {
-    premium_day(hours(day.span.start, day.span.end), Premium(day.premium.div(60, :half_up)))
-  })
-
-  shifts = cheapest(shortfalls, real_offers, terms, real_days)
+  days = samples.random_days(edit rng, missing.size, step_minutes: 60).filter(_ => has_premiums)
+  shifts = cheapest(shortfalls, offers, terms, days)
   for minute in 0..missing.size * 60 {
     expect shifts.count(shift => shift.span.holds(minute)) >= missing[minute / 60]
   }
 
   expect shifts.all(shift => shift.kind is not :call_in or shift.span.minutes() <= longest * 60)
-  expect shifts.sum(shift => terms.cost(shift, real_days)).units
-    == lowest_cost(missing, offers, small, days, longest)
+  expect shifts.sum(shift => terms.cost(shift, days)).units
+    == lowest_cost_by_hour(missing, offers, terms, days)
 }

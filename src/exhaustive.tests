@@ -1,23 +1,48 @@
 // Finds the lowest cost by trying everything, for tests to compare the library's choices with.
 import ./money { Usd }
-import ./overtime { Shift, Terms }
-import ./premiums { PremiumDay }
-import ./samples { span }
+import ./overtime { HourlyRate, Minutes, Shift, Terms }
+import ./premiums { Premium, PremiumDay }
+import ./samples { premium_day, span }
 import ./spans { Span }
 
 // The lowest cost in cents of covering `missing`, which has a count for each minute. The rates and
-// premiums have to be whole cents a minute. `longest` stands in for the longest call-in, which the
-// terms can't make short enough to search.
-pub fn lowest_cost(
+// premiums have to be whole cents a minute.
+pub fn lowest_cost(missing: [Int], offers: [Shift], terms: Terms, days: [PremiumDay] = []) -> Int {
+  var known = Map<Text, Int>()
+  search(missing, offers, terms, days, terms.max_call_in_minutes, edit known)
+}
+
+// The same, where `missing` has a count for each hour, and all the other times are whole hours. The
+// search is given a minute for each hour, at 60 times the rates.
+pub fn lowest_cost_by_hour(
   missing: [Int],
   offers: [Shift],
   terms: Terms,
   days: [PremiumDay] = [],
-  longest: Int? = none,
 ) -> Int {
+  small_terms = Terms {
+    extension_rate: HourlyRate(terms.extension_rate * 60),
+    max_extension_minutes: Minutes(whole_hours(terms.max_extension_minutes)),
+    call_in_rate: HourlyRate(terms.call_in_rate * 60),
+    min_call_in_minutes: Minutes(whole_hours(terms.min_call_in_minutes)),
+  }
+
+  small_offers = offers.map(offer => Shift { ..offer, span: in_hours(offer.span) })
+  small_days = days.map(day => premium_day(in_hours(day.span), Premium(day.premium * 60)))
+
+  // Terms can't hold a longest call-in that's this short, so it's passed beside them.
+  longest = terms.max_call_in_minutes.map(minutes => whole_hours(minutes))
   var known = Map<Text, Int>()
-  search(missing, offers, terms, days, longest, edit known)
+  search(missing, small_offers, small_terms, small_days, longest, edit known)
 }
+
+fn whole_hours(minutes: Int) -> Int {
+  require minutes % 60 == 0
+
+  minutes / 60
+}
+
+fn in_hours(real: Span) -> Span { span(whole_hours(real.start), whole_hours(real.end)) }
 
 // Tries every shift that could cover the first minute that's short.
 fn search(

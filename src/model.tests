@@ -8,7 +8,7 @@ import ./cents { Share }
 import ./charges
 import ./clocks { ClockTime }
 import ./district { Booking, Building, District, Name, RegularShift, Room, SchoolTerm, Weekday }
-import ./exhaustive { lowest_cost }
+import ./exhaustive { lowest_cost_by_hour }
 import ./money { Usd }
 import ./months { BillingMonth }
 import ./need { Crowd }
@@ -620,7 +620,6 @@ fn random_hourly_district(seed: u32) -> District {
   })
 }
 
-// The search is given an hour for each of its minutes, at 60 times the rates.
 test "no other plan for a district is cheaper" (seed: u32) {
   given = random_hourly_district(seed)
   building = given.buildings.get("0") else panic("that's the only building")
@@ -631,9 +630,9 @@ test "no other plan for a district is cheaper" (seed: u32) {
   })
 
   var offers = List<Shift>()
-  limit = given.overtime.max_extension_minutes / 60
+  limit = given.overtime.max_extension_minutes
   for work in regular.filter(_ => limit > 0) {
-    (start, end) = ((work.span.start - day) / 60, (work.span.end - day) / 60)
+    (start, end) = (work.span.start - day, work.span.end - day)
     offers.push(Shift {
       kind: :come_early(work.custodian),
       span: Span { start: start - limit, end: start },
@@ -645,14 +644,7 @@ test "no other plan for a district is cheaper" (seed: u32) {
     })
   }
 
-  terms = Terms {
-    extension_rate: HourlyRate(given.overtime.extension_rate * 60),
-    max_extension_minutes: Minutes(limit),
-    call_in_rate: HourlyRate(given.overtime.call_in_rate * 60),
-    min_call_in_minutes: Minutes(given.overtime.min_call_in_minutes / 60),
-  }
-
-  expect charges.plan(given).cost().units == lowest_cost(missing, offers, terms)
+  expect charges.plan(given).cost().units == lowest_cost_by_hour(missing, offers, given.overtime)
 }
 
 // Moves a district by whole weeks, so that one of its nights is the end of a month. Its times are

@@ -32,14 +32,15 @@ pub fn premium_day(when: Span, premium: Premium) -> PremiumDay {
   PremiumDay { date: date("2027-01-17"), span: when, premium }
 }
 
-// Days of a few minutes each, on both sides of `0..minutes`. Half of them have a premium, which is
-// whole dollars a minute.
-pub fn random_days(edit rng: Rng, minutes: Int) -> List<PremiumDay> {
+// Days of a few steps each, on both sides of `0..steps`. A step is a minute unless it's given. Half
+// of the days have a premium, which is whole dollars a step.
+pub fn random_days(edit rng: Rng, steps: Int, step_minutes: Int = 1) -> List<PremiumDay> {
   var days = List<PremiumDay>(), start = -6
-  while start < minutes + 6 {
+  while start < steps + 6 {
     end = start + 1 + rng.below(9)
     if rng.below(2) == 0 {
-      days.push(premium_day(span(start, end), Premium(Usd(60 * (1 + rng.below(6))))))
+      premium = Premium(Usd(60 / step_minutes * (1 + rng.below(6))))
+      days.push(premium_day(span(start * step_minutes, end * step_minutes), premium))
     }
 
     start = end

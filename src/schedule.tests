@@ -1,11 +1,11 @@
 import random { Rng }
-import ./exhaustive { lowest_cost }
+import ./exhaustive { lowest_cost, lowest_cost_by_hour }
 import ./flow
 import ./money { Usd }
 import ./need { Visit }
 import ./overtime { HourlyRate, LongestCallIn, Minutes }
-import ./samples { hours, span, usual_terms, visit }
 import ./premiums
+import ./samples { hours, span, usual_terms, visit }
 
 // Ana works until 10:00 and again from 12:00.
 const late = Shift { kind: :stay_late("Ana"), span: Span { start: 600, end: 720 } }
@@ -153,20 +153,12 @@ test "a break is divided for the whole of a camp that a longest call-in ties to 
   expect planned.sum(shift => terms.cost(shift, [])) == 2916.00
 }
 
-// Ana's break is from hour 30 to hour 34, in needs that run for days. The search is given an hour
-// for each of its minutes, at 60 times the rates.
+// Ana's break is from hour 30 to hour 34, in needs that run for days.
 test "no other way to divide a break is cheaper with a longest call-in" (seed: u32) {
   var rng = random.new(seed)
   longest = 2 + rng.below(7)
   (minimum, extension_rate, call_in_rate) =
     (longest - rng.below(3), 1 + rng.below(3), 2 + rng.below(3))
-  small = Terms {
-    extension_rate: HourlyRate(Usd(60 * extension_rate)),
-    max_extension_minutes: 4,
-    call_in_rate: HourlyRate(Usd(60 * call_in_rate)),
-    min_call_in_minutes: Minutes(minimum),
-  }
-
   terms = Terms {
     extension_rate: HourlyRate(Usd(extension_rate)),
     max_extension_minutes: 240,
@@ -194,8 +186,9 @@ test "no other way to divide a break is cheaper with a longest call-in" (seed: u
 
   missing = camps.map(camp => List.filled_by(camp.end, hour => Int(camp.holds(hour))))
   costs = List.filled_by(5, i => {
-    lowest_cost(missing[0], offered(late, 30, 30 + i), small, [], longest)
-      + lowest_cost(missing[1], offered(early, 30 + i, 34), small, [], longest)
+    boundary = 1800 + 60 * i
+    lowest_cost_by_hour(missing[0], offered(late, 1800, boundary), terms)
+      + lowest_cost_by_hour(missing[1], offered(early, boundary, 2040), terms)
   })
 
   expect costs.min() == planned.sum(shift => terms.cost(shift, []).units)
