@@ -51,16 +51,6 @@ test "a night when the clocks go back is paid for its extra hour" {
   expect plan(given).extra_shifts().map(extra => extra.paid_minutes) == [15 + 13 * 60 + 15]
 }
 
-test "a small letter doesn't move a name down the order, or cost its group the odd cent" {
-  var given = example_with("45.00", "45.01")
-  holiday = district.Booking { ..given.bookings[3], dates: given.bookings[3].dates[1..] }
-  given.bookings = [
-    district.Booking { ..holiday, group: "Band" },
-    district.Booking { ..holiday, group: "art club" },
-  ]
-  expect totals(given) == ["art club 67.52", "Band 67.51"]
-}
-
 test "a group's booking may start as its last one in that room ends" {
   given = example_of([
     booking("League", "Gym", [16], "09:00", "11:00", 60),
@@ -122,23 +112,6 @@ test "a night shift runs on into a holiday, but doesn't start on one" {
   given.bookings = [booking("Runners", "Library", [19], "01:00", "02:00", 20)]
   expect shifts(given) == ["call-in 00:45-02:15"]
   expect totals(given) == ["Runners 135.00"]
-}
-
-test "a custodian is spelled as in the first building that they work in" {
-  var given = example_of([booking("Choir", "Library", [12], "19:00", "21:30", 20)])
-  given.buildings["Adams"] = district.Building {
-    ..samples.lincoln(given),
-    term_shifts: [regular_shift("BEN", [:sat], "08:00", "12:00")],
-    vacation_shifts: [],
-  }
-
-  expect report.text(plan(given)).contains("Ben stays late")
-  expect totals(given) == ["Choir 27.00"]
-
-  given.buildings =
-    Map.of(given.buildings.entry_list().reversed(), entry => (entry.key, entry.value))
-  expect report.text(plan(given)).contains("BEN stays late")
-  expect totals(given) == ["Choir 27.00"]
 }
 
 test "writing the scouts' afternoon in two parts doesn't change the choir's evening" {

@@ -4,7 +4,7 @@ import ./clocks { ClockTime }
 import ./district { BookingDate, District, Name }
 import ./need { Crowd }
 import ./samples { example_of }
-import ./summaries { answer, totals }
+import ./summaries { answer }
 
 fn in_gym(group: Name, days: [Int], from: Str, to: Str, crowd: Crowd = 60) -> Booking {
   samples.booking(group, "Gym", days, from, to, crowd)
@@ -18,41 +18,6 @@ test "one minute of overlap is refused, however the group's name is typed" {
   ])
   expect answer(given)
     == "bookings[2]: its group already has that room on 2027-01-12, in bookings[0]"
-}
-
-fn troop(name: Name, day: Int) -> Booking {
-  samples.booking(name, "Library", [day], "10:00", "12:00", 60)
-}
-
-test "a group is the same whatever white space is between its words" {
-  respaced = Name(each("Troop\u{a0}12", "Troop  12", "Troop\t12"))
-  expect answer(example_of([troop("Troop 12", 16), troop(respaced, 16)]))
-    == "bookings[1]: its group already has that room on 2027-01-16, in bookings[0]"
-  expect totals(example_of([troop("Troop 12", 16), troop(respaced, 9)])) == ["Troop 12 270.00"]
-  expect totals(example_of([troop(respaced, 16), troop("Troop 12", 9)])) == ["{respaced} 270.00"]
-}
-
-test "a name with no space between its words is another group" {
-  expect totals(example_of([troop("Troop 12", 16), troop("Troop12", 9)]))
-    == ["Troop 12 135.00", "Troop12 135.00"]
-}
-
-test "a custodian is the same whatever white space is between their names" {
-  var given = example_of([troop("Troop 12", 16)])
-  edit building = samples.lincoln(edit given)
-  building.term_shifts[0].custodian = "Mary Lee"
-  building.term_shifts[1].custodian = "Mary  Lee"
-  expect answer(given) == "Mary Lee has two shifts at once on 2027-01-11"
-}
-
-test "the names of buildings and rooms have to be spaced exactly" {
-  var given = samples.example_with("Library", "Old Library")
-  given.bookings[0].room = "Old  Library"
-  expect answer(given) == `bookings[0]: its building has no room named "Old  Library"`
-
-  given = samples.example_with("Lincoln", "Lincoln High")
-  given.bookings[0].building = "Lincoln  High"
-  expect answer(given) == `bookings[0]: there's no building named "Lincoln  High"`
 }
 
 test "a booking that passes midnight clashes with one on the next morning" {

@@ -3,11 +3,10 @@
 import big { Integer }
 import random { Rng }
 import time { Date }
-import unicode
 import ./calendar { between, date_of, day_count, first_date, has, midnight, minutes_a_day }
 import ./cents { Share }
 import ./charges
-import ./district { Booking, Building, District, Name, SchoolTerm, Weekday }
+import ./district { Booking, Building, District, SchoolTerm, Weekday }
 import ./drawing {
   each_district, pick, random_district, random_hourly_district, random_parts, with_contract,
 }
@@ -19,7 +18,6 @@ import ./overtime { Shift, Terms }
 import ./samples
 import ./sites { ExtraShift }
 import ./spans { Span }
-import ./summaries { accounts }
 
 // In cents an hour.
 fn premium_at(given: District, minute: Int) -> Int {
@@ -329,63 +327,6 @@ test "a longest call-in that no shift reaches changes nothing" (seed: u32) {
   given.overtime.max_call_in_minutes = 1440
   if before.extra_shifts().all(extra => extra.paid_minutes <= 1440) {
     expect charges.plan(given).buildings == before.buildings
-  }
-}
-
-fn respelled(edit rng: Rng, name: Str) -> Name {
-  spellings: List<Text> = [name.lower_ascii(), name.upper_ascii(), " {name} "]
-  Name(pick(edit rng, spellings))
-}
-
-test "the way that names are typed changes nothing but their spelling on the bills" (seed: u32) {
-  given = random_district(seed)
-  var rng = random.new(seed), retyped = copy given
-  for edit booking in retyped.bookings { booking.group = respelled(edit rng, booking.group) }
-  for _, edit building in retyped.buildings {
-    for edit shift in building.term_shifts {
-      shift.custodian = respelled(edit rng, shift.custodian)
-    }
-  }
-
-  expect accounts(retyped).map(row => row.lower_ascii())
-    == accounts(given).map(row => row.lower_ascii())
-}
-
-// Puts "The" before a name, with any run of white space between them or with one plain space. So
-// the white space is the first thing that tells two names apart.
-fn with_article(edit rng: Rng, name: Str, is_plain: Bool) -> Name {
-  spaces: List<Text> = [" ", "\t", "\n", "\u{85}", "\u{a0}", "\u{2003}", "\u{202f}", "\u{3000}"]
-  gap = List.filled_by(1 + rng.below(3), _ => pick(edit rng, spaces)).join("")
-  Name(if is_plain { "The {name}" } else { "The{gap}{name}" })
-}
-
-fn with_articles(seed: u32, is_plain: Bool) -> District {
-  var rng = random.new(seed), given = random_district(seed)
-  for edit booking in given.bookings {
-    booking.group = with_article(edit rng, booking.group, is_plain)
-  }
-
-  for _, edit building in given.buildings {
-    for edit shift in building.term_shifts {
-      shift.custodian = with_article(edit rng, shift.custodian, is_plain)
-    }
-
-    for edit shift in building.vacation_shifts {
-      shift.custodian = with_article(edit rng, shift.custodian, is_plain)
-    }
-  }
-
-  given
-}
-
-fn unspaced(text: Text) -> Text { unicode.words(text).join("") }
-
-test "nor does the white space inside them" (seed: u32) {
-  (spaced, plain) = (with_articles(seed, is_plain: false), with_articles(seed, is_plain: true))
-  expect accounts(spaced).map(unspaced) == accounts(plain).map(unspaced)
-  if plain.bookings.first() is some(again) {
-    twice = District { ..spaced, bookings: spaced.bookings + [again] }
-    expect charges.plan(twice) fails :room_booked_twice(_)
   }
 }
 

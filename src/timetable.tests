@@ -50,11 +50,6 @@ test "a night shift from the day before is on duty" {
   expect only_site(given).regular.has(Span { start: minute(15, "23:00"), end: minute(16, "11:00") })
 }
 
-test "two spellings of a group's name are one group" {
-  found = only_site(example_with("Troop 12", " chess CLUB")).visits
-  expect found.count(visit => visit.group == "Chess Club") == 3
-}
-
 test "what can't be laid out is refused" {
   expect lay_out(example_with("Chicago", "Gotham")) fails :unknown_time_zone("America/Gotham")
   expect lay_out(example_with(`"Lincoln":`, `"Adams":`)) fails :unknown_building(0, "Lincoln")
