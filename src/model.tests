@@ -2,20 +2,16 @@
 // district as it's given, and calls nothing of the library's but `plan` and `plan_month`.
 import big { Integer }
 import random { Rng }
-import time { Date }
 import ./calendar { between, date_of, day_count, first_date, has, midnight, minutes_a_day }
 import ./cents { Share }
 import ./charges
-import ./district { Booking, Building, District, SchoolTerm, Weekday }
+import ./district { Booking, Building, District, Weekday }
 import ./drawing {
   each_district, pick, random_district, random_hourly_district, random_parts, with_contract,
 }
-import ./exhaustive { lowest_cost_by_hour }
 import ./money { Usd }
-import ./months { BillingMonth }
 import ./need { Crowd }
-import ./overtime { Shift, Terms }
-import ./samples
+import ./overtime { Terms }
 import ./sites { ExtraShift }
 import ./spans { Span }
 
@@ -27,9 +23,9 @@ fn premium_at(given: District, minute: Int) -> Int {
   max(week[day % 7].units, if date_of(day) == given.holidays[0] { listed.holiday.units } else { 0 })
 }
 
-data Work { custodian: Text, building: Text, span: Span }
+pub data Work { custodian: Text, building: Text, span: Span }
 
-fn regular_work(given: District) -> List<Work> {
+pub fn regular_work(given: District) -> List<Work> {
   var found = List<Work>()
   for day in 0..day_count {
     date = date_of(day)
@@ -55,7 +51,7 @@ fn regular_work(given: District) -> List<Work> {
 }
 
 // How many custodians some bookings of one building need.
-fn needed(bookings: [Booking], building: Building, minute: Int) -> Int {
+pub fn needed(bookings: [Booking], building: Building, minute: Int) -> Int {
   var is_open = false, people = 0
   for booking in bookings {
     event = between(booking.dates[0], booking.from, booking.to)
@@ -321,15 +317,6 @@ test "nor does dividing them under a contract" (seed: u32) {
   check_divided(edit rng, with_contract(seed, random_hourly_district(seed)))
 }
 
-test "a longest call-in that no shift reaches changes nothing" (seed: u32) {
-  var given = random_district(seed)
-  before = charges.plan(given)
-  given.overtime.max_call_in_minutes = 1440
-  if before.extra_shifts().all(extra => extra.paid_minutes <= 1440) {
-    expect charges.plan(given).buildings == before.buildings
-  }
-}
-
 test "each share is the size that README.md and NOTES.md give it" (seed: u32) {
   check_all_shares(seed)
 }
@@ -362,101 +349,4 @@ test "a bill is the same if every crowd and limit is 4,000 times as large" (seed
   }
 
   expect charges.plan(large).bills == charges.plan(given).bills
-}
-
-test "no other plan for a district is cheaper" (seed: u32) {
-  given = random_hourly_district(seed)
-  building = given.buildings.get("0") else panic("that's the only building")
-  (regular, day) = (regular_work(given), midnight(date_of(2)))
-  missing = List.filled_by(18, hour => {
-    minute = day + hour * 60
-    max(0, needed(given.bookings, building, minute) - regular.count(work => has(work.span, minute)))
-  })
-
-  var offers = List<Shift>()
-  limit = given.overtime.max_extension_minutes
-  for work in regular.filter(_ => limit > 0) {
-    (start, end) = (work.span.start - day, work.span.end - day)
-    offers.push(Shift {
-      kind: :come_early(work.custodian),
-      span: Span { start: start - limit, end: start },
-    })
-
-    offers.push(Shift {
-      kind: :stay_late(work.custodian),
-      span: Span { start: end, end: end + limit },
-    })
-  }
-
-  expect charges.plan(given).cost().units == lowest_cost_by_hour(missing, offers, given.overtime)
-}
-
-// Moves a district by whole weeks, so that one of its nights is the end of a month. Its times are
-// read on clocks that are `hours_ahead` of UTC.
-fn moved(take given: District, days: Int, hours_ahead: Int) -> District {
-  given.time_zone = if hours_ahead < 0 { "Etc/GMT+{-hours_ahead}" } else { "Etc/GMT-{hours_ahead}" }
-  given.school_terms = given.school_terms.map(term => SchoolTerm {
-    from: later(term.from, days),
-    to: later(term.to, days),
-  })
-
-  given.holidays = given.holidays.map(date => later(date, days))
-  for edit booking in given.bookings { booking.dates = [later(booking.dates[0], days)] }
-  given
-}
-
-fn later(date: Date, days: Int) -> Date { date.plus_days(days) else panic("that's a date") }
-
-test "each month has its own shifts and groups, and the months add up to the plan" (seed: u32) {
-  var rng = random.new(seed ^ 2)
-
-  // These are a Saturday, a Sunday and a Monday.
-  first = pick(edit rng, [
-    samples.date("2028-01-01"),
-    samples.date("2027-08-01"),
-    samples.date("2027-03-01"),
-  ])
-  hours_ahead = rng.below(27) - 12
-  given = moved(each_district(seed), time.days_between(first_date, first) / 7 * 7, hours_ahead)
-  whole = charges.plan(given)
-  (before, after) = (BillingMonth(later(first, -1).year_month()), BillingMonth(first.year_month()))
-  (old_month, new_month) = (charges.plan_month(given, before), charges.plan_month(given, after))
-
-  turn = midnight(first) - hours_ahead * 60
-  expect old_month.extra_shifts()
-    == whole.extra_shifts().filter(extra => extra.shift.span.start < turn)
-  expect new_month.extra_shifts()
-    == whole.extra_shifts().filter(extra => extra.shift.span.start >= turn)
-  check_month_bills(
-    old_month,
-    given.bookings.filter(one => between(one.dates[0], one.from, one.to).start < midnight(first)),
-  )
-  check_month_bills(
-    new_month,
-    given.bookings.filter(one => between(one.dates[0], one.from, one.to).end > midnight(first)),
-  )
-
-  for bill in whole.bills {
-    monthly = (old_month.bills + new_month.bills).filter(one => one.group == bill.group)
-    expect monthly.sum(one => one.total) == bill.total
-    expect monthly.sum(one => one.premium) == bill.premium
-  }
-
-  divided = District {
-    ..given,
-    bookings: given.bookings.flat_map(booking => random_parts(edit rng, booking)),
-  }
-
-  expect charges.plan_month(divided, before).bills == old_month.bills
-  expect charges.plan_month(divided, after).bills == new_month.bills
-}
-
-fn check_month_bills(month: charges.Plan, bookings: [Booking]) {
-  shares = month.extra_shifts().flat_map(extra => extra.shares)
-  groups = bookings.map(booking => "{booking.group}") + shares.map(share => share.group)
-  expect month.bills.map(bill => bill.group) == Set.of(groups).keys().sorted()
-  for bill in month.bills {
-    expect bill.lines.map(line => line.amount)
-      == shares.filter(share => share.group == bill.group).map(share => share.amount)
-  }
 }

@@ -1,5 +1,9 @@
+import random
+import time { Date }
+import ./calendar { between, first_date, midnight }
 import ./charges
-import ./district { Booking, District }
+import ./district { Booking, BookingDate, District, SchoolTerm }
+import ./drawing { each_district, pick, random_parts }
 import ./samples { contract_of, example_of, library_booking }
 import ./summaries { owed }
 
@@ -27,12 +31,9 @@ test "a shift that runs on into the next month is billed in full in the one wher
 }
 
 test "a call-in that lasts for 40 days is all billed in its first month" {
-  first = samples.date("2027-06-28")
   shelter = Booking {
     ..samples.booking("Shelter", "Gym", [], "00:00", "24:00", 20),
-    dates: List.filled_by(40, days => {
-      district.BookingDate(first.plus_days(days) else panic("that's a date"))
-    }),
+    dates: List.filled_by(40, days => BookingDate(later(samples.date("2027-06-28"), days))),
   }
 
   var given = example_of([shelter])
@@ -41,9 +42,9 @@ test "a call-in that lasts for 40 days is all billed in its first month" {
   expect june.size == 1 and june[0].shift.kind is :call_in and june[0].paid_minutes == 961 * 60
   expect owed(given, "2027-06") == ["Shelter 43245.00 0.00"]
 
-  later = each("2027-07", "2027-08")
-  expect charges.plan_month(given, samples.month(later)).extra_shifts().is_empty()
-  expect owed(given, later) == ["Shelter 0.00 0.00"]
+  month = each("2027-07", "2027-08")
+  expect charges.plan_month(given, samples.month(month)).extra_shifts().is_empty()
+  expect owed(given, month) == ["Shelter 0.00 0.00"]
 }
 
 test "each call-in of a relay is billed in its own month" {
@@ -114,4 +115,74 @@ test "the first and last months can be asked for" {
   expect owed(given, "9998-12") == ["Runners 135.00 0.00"]
   expect owed(given, "9999-01") == ["Runners 0.00 0.00"]
   expect owed(given, "9999-12").is_empty()
+}
+
+// Moves a district by whole weeks, so that one of its nights is the end of a month. Its times are
+// read on clocks that are `hours_ahead` of UTC.
+fn moved(take given: District, days: Int, hours_ahead: Int) -> District {
+  given.time_zone = if hours_ahead < 0 { "Etc/GMT+{-hours_ahead}" } else { "Etc/GMT-{hours_ahead}" }
+  given.school_terms = given.school_terms.map(term => SchoolTerm {
+    from: later(term.from, days),
+    to: later(term.to, days),
+  })
+
+  given.holidays = given.holidays.map(date => later(date, days))
+  for edit booking in given.bookings { booking.dates = [later(booking.dates[0], days)] }
+  given
+}
+
+fn later(date: Date, days: Int) -> Date { date.plus_days(days) else panic("that's a date") }
+
+test "each month has its own shifts and groups, and the months add up to the plan" (seed: u32) {
+  var rng = random.new(seed ^ 2)
+
+  // These are a Saturday, a Sunday and a Monday.
+  first = pick(edit rng, [
+    samples.date("2028-01-01"),
+    samples.date("2027-08-01"),
+    samples.date("2027-03-01"),
+  ])
+  hours_ahead = rng.below(27) - 12
+  given = moved(each_district(seed), time.days_between(first_date, first) / 7 * 7, hours_ahead)
+  whole = charges.plan(given)
+  (before, after) = (BillingMonth(later(first, -1).year_month()), BillingMonth(first.year_month()))
+  (old_month, new_month) = (charges.plan_month(given, before), charges.plan_month(given, after))
+
+  turn = midnight(first) - hours_ahead * 60
+  expect old_month.extra_shifts()
+    == whole.extra_shifts().filter(extra => extra.shift.span.start < turn)
+  expect new_month.extra_shifts()
+    == whole.extra_shifts().filter(extra => extra.shift.span.start >= turn)
+  check_month_bills(
+    old_month,
+    given.bookings.filter(one => between(one.dates[0], one.from, one.to).start < midnight(first)),
+  )
+  check_month_bills(
+    new_month,
+    given.bookings.filter(one => between(one.dates[0], one.from, one.to).end > midnight(first)),
+  )
+
+  for bill in whole.bills {
+    monthly = (old_month.bills + new_month.bills).filter(one => one.group == bill.group)
+    expect monthly.sum(one => one.total) == bill.total
+    expect monthly.sum(one => one.premium) == bill.premium
+  }
+
+  divided = District {
+    ..given,
+    bookings: given.bookings.flat_map(booking => random_parts(edit rng, booking)),
+  }
+
+  expect charges.plan_month(divided, before).bills == old_month.bills
+  expect charges.plan_month(divided, after).bills == new_month.bills
+}
+
+fn check_month_bills(month: charges.Plan, bookings: [Booking]) {
+  shares = month.extra_shifts().flat_map(extra => extra.shares)
+  groups = bookings.map(booking => "{booking.group}") + shares.map(share => share.group)
+  expect month.bills.map(bill => bill.group) == Set.of(groups).keys().sorted()
+  for bill in month.bills {
+    expect bill.lines.map(line => line.amount)
+      == shares.filter(share => share.group == bill.group).map(share => share.amount)
+  }
 }
