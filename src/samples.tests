@@ -7,7 +7,7 @@ import ./district { Booking, BookingDate, Building, District, Name, RegularShift
 import ./money { Usd }
 import ./months { BillingMonth }
 import ./need { Crowd, Visit }
-import ./overtime { Terms }
+import ./overtime { Kind, Shift, Terms }
 import ./premiums { Premium, PremiumDay }
 import ./spans { Span }
 
@@ -25,6 +25,11 @@ pub fn hours(start: Int, end: Int) -> Span { span(start * 60, end * 60) }
 // A visit that takes no time to open up for or to clean after.
 pub fn visit(group: Str, crowd: Crowd, event: Span) -> Visit {
   Visit { group, crowd, event, stay: event }
+}
+
+// An offer to extend a shift from `start` to `end`, or no offer if that leaves no time.
+pub fn offered(kind: Kind, start: Int, end: Int) -> List<Shift> {
+  if start < end { [Shift { kind, span: span(start, end) }] } else { [] }
 }
 
 // Only the timetable looks at a premium day's date, so any will do.

@@ -1,11 +1,12 @@
 import random { Rng }
+import ./evenings { Break, Evening, each_hundred, random_evening }
 import ./exhaustive { lowest_cost, lowest_cost_by_hour }
 import ./flow
 import ./money { Usd }
 import ./need { Visit }
 import ./overtime { HourlyRate, LongestCallIn, Minutes }
 import ./premiums
-import ./samples { hours, span, usual_terms, visit }
+import ./samples { hours, offered, span, usual_terms, visit }
 
 // Ana works until 10:00 and again from 12:00.
 const late = Shift { kind: :stay_late("Ana"), span: Span { start: 600, end: 720 } }
@@ -109,7 +110,7 @@ test "no other way to divide a break is cheaper, in one building or in two" (
   }
 
   (lincoln, adams) = (random_need(edit rng), random_need(edit rng))
-  (stay, start) = (offered(late, 2, 2 + limit), offered(early, 6 - limit, 6))
+  (stay, start) = (offered(late.kind, 2, 2 + limit), offered(early.kind, 6 - limit, 6))
   days: List<premiums.PremiumDay> = if has_premiums { samples.random_days(edit rng, 8) } else { [] }
   var all_sites: List<Site> = if is_one_building {
     [site("Lincoln", visits_for(lincoln), stay + start)]
@@ -121,8 +122,8 @@ test "no other way to divide a break is cheaper, in one building or in two" (
 
   // The late stay may use the break before each minute, and the early start the rest.
   costs = List.filled_by(5, i => {
-    before = offered(late, 2, 2 + min(i, limit))
-    after = offered(early, max(2 + i, 6 - limit), 6)
+    before = offered(late.kind, 2, 2 + min(i, limit))
+    after = offered(early.kind, max(2 + i, 6 - limit), 6)
     if is_one_building {
       lowest_cost(lincoln, before + after, terms, days)
     } else {
@@ -131,10 +132,6 @@ test "no other way to divide a break is cheaper, in one building or in two" (
   })
 
   expect costs.min() == shifts(all_sites, terms).sum(shift => terms.cost(shift, days).units)
-}
-
-fn offered(extension: Shift, start: Int, end: Int) -> List<Shift> {
-  if start < end { [Shift { ..extension, span: span(start, end) }] } else { [] }
 }
 
 // Every call-in is paid for just 8 hours. If Ana stays until 11:00, six of them cover the rest of
@@ -173,12 +170,12 @@ test "no other way to divide a break is cheaper with a longest call-in" (seed: u
       site(
         "Lincoln",
         [visit("Scouts", 10, hours(camps[0].start, camps[0].end))],
-        offered(late, 1800, 2040),
+        offered(late.kind, 1800, 2040),
       ),
       site(
         "Adams",
         [visit("Choir", 10, hours(camps[1].start, camps[1].end))],
-        offered(early, 1800, 2040),
+        offered(early.kind, 1800, 2040),
       ),
     ],
     terms,
@@ -187,8 +184,8 @@ test "no other way to divide a break is cheaper with a longest call-in" (seed: u
   missing = camps.map(camp => List.filled_by(camp.end, hour => Int(camp.holds(hour))))
   costs = List.filled_by(5, i => {
     boundary = 1800 + 60 * i
-    lowest_cost_by_hour(missing[0], offered(late, 1800, boundary), terms)
-      + lowest_cost_by_hour(missing[1], offered(early, boundary, 2040), terms)
+    lowest_cost_by_hour(missing[0], offered(late.kind, 1800, boundary), terms)
+      + lowest_cost_by_hour(missing[1], offered(early.kind, boundary, 2040), terms)
   })
 
   expect costs.min() == planned.sum(shift => terms.cost(shift, []).units)
@@ -205,89 +202,6 @@ test "a break is divided for the whole of a row of visits that shared call-ins t
   expect planned[0] == Shift { ..late, span: span(600, 610) }
   expect planned.sum(shift => usual_terms.cost(shift, [])) == 816.00
 }
-
-// The custodian works in the building numbered `before` until the break, and in `after` from its
-// end.
-data Break { custodian: Text, span: Span, before: Int, after: Int }
-
-// Three buildings, of which the breaks use some. Every time in it is a quarter of an hour.
-data Evening { sites: List<Site>, breaks: List<Break>, terms: Terms }
-
-fn quarters(edit rng: Rng, least: Int, most: Int) -> Int {
-  15 * (least + rng.below(most - least + 1))
-}
-
-fn random_terms(edit rng: Rng) -> Terms {
-  minimum = quarters(edit rng, 0, 12)
-  longest = max(60, minimum + quarters(edit rng, 0, 4))
-  Terms {
-    extension_rate: HourlyRate(Usd(24 + 6 * rng.below(5))),
-    max_extension_minutes: Minutes(quarters(edit rng, 4, 8)),
-    call_in_rate: 45.00,
-    min_call_in_minutes: Minutes(minimum),
-    max_call_in_minutes: if rng.below(2) == 0 { LongestCallIn(longest) } else { none },
-  }
-}
-
-// There are two breaks, which are one custodian's or two custodians'.
-fn random_evening(edit rng: Rng) -> Evening {
-  terms = random_terms(edit rng)
-  building_count = 1 + rng.below(3)
-  var pauses = List<Break>()
-  for i in 0..2 {
-    is_same_custodian = i == 1 and rng.below(3) == 0
-    start = quarters(edit rng, 1, 10) + if is_same_custodian { pauses[0].span.end } else { 120 }
-    pauses.push(Break {
-      custodian: if i == 0 or is_same_custodian { "Ana" } else { "Ben" },
-      span: span(start, start + quarters(edit rng, 2, 8)),
-      before: rng.below(building_count),
-      after: rng.below(building_count),
-    })
-  }
-
-  midnight = quarters(edit rng, 0, 30)
-  days = [samples.premium_day(span(midnight, midnight + spans.minutes_a_day), 30.00)].first_items(
-    rng.below(2)
-  )
-  all_sites = List.filled_by(building_count, number => {
-    visits = List.filled_by(1 + rng.below(4), _ => {
-      start = pauses[rng.below(2)].span.start + quarters(edit rng, -12, 4)
-      visit("Fair", Crowd(100), span(start, start + quarters(edit rng, 2, 20)))
-    })
-
-    Site { ..site("School {number}", visits, []), premium_days: days }
-  })
-
-  Evening { sites: all_sites, breaks: pauses, terms }
-}
-
-// Offers each late stay until its break's minute in `until`, and each early start from its minute
-// in `from`.
-fn Evening.offering(self, until: [Int], from: [Int]) -> List<Site> {
-  limit = @terms.max_extension_minutes
-  var all_sites = copy @sites
-  for i, pause in @breaks {
-    Span { start, end } = pause.span
-    all_sites[pause.before].offers += offered(
-      Shift { ..late, kind: :stay_late(pause.custodian) },
-      start,
-      min(until[i], start + limit),
-    )
-    all_sites[pause.after].offers += offered(
-      Shift { ..early, kind: :come_early(pause.custodian) },
-      max(from[i], end - limit),
-      end,
-    )
-  }
-
-  all_sites
-}
-
-fn Evening.with_every_offer(self) -> List<Site> {
-  @offering(@breaks.map(pause => pause.span.end), @breaks.map(pause => pause.span.start))
-}
-
-const each_hundred: List<Crowd> = [100, 200, 300]
 
 fn Evening.price(self, extras: [ExtraShift]) -> Int {
   flow.price(extras.map(extra => extra.shift), @terms, @sites[0].premium_days)
