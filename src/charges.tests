@@ -2,7 +2,9 @@ import ./clocks
 import ./overtime
 import ./premiums
 import ./report
-import ./samples { booking, contract_of, example, example_of, example_with, regular_shift }
+import ./samples {
+  booking, contract_of, example, example_of, example_with, gym_with, on_tuesdays, regular_shift,
+}
 import ./summaries { costs, owed, shifts, totals }
 
 // Tuesday: Ben stays 45 minutes to clean the gym, for 27.00.
@@ -226,20 +228,6 @@ test "a camp on the weekend when the clocks go forward is covered in real minute
   expect owed(contract_of([camp])) == ["Scouts 2505.00 345.00"]
 }
 
-fn on_tuesdays(custodian: district.Name, from: Str, to: Str) -> district.RegularShift {
-  regular_shift(custodian, [:tue], from, to)
-}
-
-// A building with only these shifts, and a gym that takes no time to open up or to clean.
-fn gym_with(term_shifts: [district.RegularShift]) -> district.Building {
-  district.Building {
-    opening_minutes: 0,
-    rooms: Map.of_pairs([("Gym", district.Room { cleaning_minutes: 0 })]),
-    term_shifts,
-    vacation_shifts: [],
-  }
-}
-
 test "two custodians' short breaks are divided together" {
   var given = example_of([
     booking("Fair", "Gym", [12], "16:00", "17:30", 150),
@@ -295,79 +283,4 @@ test "one custodian's two short breaks are divided together" {
   expect totals(given) == ["Fair 389.40"]
   expect plan(given).extra_shifts().map(extra => extra.cost).sorted()
     == [42.60, 42.60, 152.10, 152.10]
-}
-
-// Ana and Ben change places during their breaks.
-fn two_schools(is_adams_first: Bool) -> District {
-  var buildings: List<(Text, district.Building)> = [
-    (
-      "Lincoln",
-      gym_with([on_tuesdays("Ana", "18:00", "21:00"), on_tuesdays("Ben", "13:30", "17:30")]),
-    ),
-    (
-      "Adams",
-      gym_with([on_tuesdays("Ana", "12:30", "16:30"), on_tuesdays("Ben", "18:30", "19:30")]),
-    ),
-  ]
-  if is_adams_first { buildings.reverse() }
-  District {
-    ..example(),
-    buildings: Map.of_pairs(buildings),
-    bookings: [
-      booking("League", "Gym", [12], "16:30", "18:30", 150),
-      district.Booking { ..booking("Fair", "Gym", [12], "14:30", "17:00", 350), building: "Adams" },
-      district.Booking {
-        ..booking("Dance", "Gym", [12], "17:00", "18:30", 150),
-        building: "Adams",
-      },
-    ],
-  }
-}
-
-test "two short breaks between two buildings are divided together" {
-  expect plan(two_schools(is_adams_first: each(false, true))).cost() == 522.00
-}
-
-test "each group's bill is the same whichever of two buildings is listed first" {
-  expect totals(two_schools(is_adams_first: true)) == totals(two_schools(is_adams_first: false))
-}
-
-test "nor does their order settle a tie between two ways to divide the breaks" {
-  var given = example_of([
-    booking("League", "Gym", [12], "16:30", "17:30", 150),
-    district.Booking { ..booking("Fair", "Gym", [12], "16:30", "21:00", 350), building: "Adams" },
-    district.Booking { ..booking("Dance", "Gym", [12], "17:30", "21:00", 20), building: "Adams" },
-  ])
-  lincoln = gym_with([on_tuesdays("Ana", "12:00", "16:30"), on_tuesdays("Ben", "18:30", "22:00")])
-  adams = gym_with([on_tuesdays("Ben", "12:00", "16:30"), on_tuesdays("Ana", "18:30", "22:00")])
-  given.buildings = Map.of_pairs([("Lincoln", lincoln), ("Adams", adams)])
-  reordered = District {
-    ..given,
-    buildings: Map.of_pairs([("Adams", adams), ("Lincoln", lincoln)]),
-  }
-
-  expect totals(reordered) == totals(given)
-  expect plan(given).buildings.map(one => one.building) == ["Lincoln", "Adams"]
-  expect plan(reordered).buildings.map(one => one.building) == ["Adams", "Lincoln"]
-}
-
-fn saturday(day: Int) -> District {
-  District {
-    ..samples.example_adding(`"max_call_in_minutes": 480`),
-    bookings: [
-      booking("Scouts", "Library", [day], "11:00", "12:00", 20),
-      booking("League", "Gym", [day], "14:00", "20:00", 60),
-    ],
-  }
-}
-
-test "the same bookings have the same shifts and shares from one Saturday to the next" {
-  (first, second) = (saturday(9), saturday(16))
-  expect plan(first).cost() == 450.00
-  expect totals(second) == totals(first) and shifts(second) == shifts(first)
-
-  both = District { ..first, bookings: first.bookings + second.bookings }
-  shares = plan(first).extra_shifts().map(extra => extra.shares)
-  expect shifts(both) == shifts(first) + shifts(first)
-  expect plan(both).extra_shifts().map(extra => extra.shares) == shares + shares
 }

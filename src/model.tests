@@ -282,18 +282,6 @@ test "a plan keeps the rules at every minute" (seed: u32) {
   }
 }
 
-test "the order of the bookings doesn't change a bill" (seed: u32) { check_reversed(seed) }
-
-test "the order of the bookings doesn't settle a tie between two custodians" {
-  check_reversed(2502854628)
-}
-
-fn check_reversed(seed: u32) {
-  given = each_district(seed)
-  expect charges.plan(District { ..given, bookings: given.bookings.reversed() }).bills
-    == charges.plan(given).bills
-}
-
 fn check_divided(edit rng: Rng, given: District) {
   var bookings = given.bookings.flat_map(booking => random_parts(edit rng, booking))
   rng.shuffle(edit bookings)

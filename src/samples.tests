@@ -3,7 +3,7 @@ import json
 import random { Rng }
 import time { Date, YearMonth }
 import ./clocks { ClockTime }
-import ./district { Booking, BookingDate, Building, District, Name, RegularShift, Weekday }
+import ./district { Booking, BookingDate, Building, District, Name, RegularShift, Room, Weekday }
 import ./money { Usd }
 import ./months { BillingMonth }
 import ./need { Crowd, Visit }
@@ -89,6 +89,20 @@ pub fn library_booking(group: Name, dates: [Str], from: Str, to: Str) -> Booking
 
 pub fn regular_shift(custodian: Name, days: [Weekday], from: Str, to: Str) -> RegularShift {
   RegularShift { custodian, days, from: clock(from), to: clock(to) }
+}
+
+pub fn on_tuesdays(custodian: Name, from: Str, to: Str) -> RegularShift {
+  regular_shift(custodian, [:tue], from, to)
+}
+
+// A building with only these shifts, and a gym that takes no time to open up or to clean.
+pub fn gym_with(term_shifts: [RegularShift]) -> Building {
+  Building {
+    opening_minutes: 0,
+    rooms: Map.of_pairs([("Gym", Room { cleaning_minutes: 0 })]),
+    term_shifts,
+    vacation_shifts: [],
+  }
 }
 
 pub fn month(text: Str) -> BillingMonth {

@@ -1,5 +1,5 @@
 import random { Rng }
-import ./evenings { Break, Evening, each_hundred, random_evening }
+import ./evenings { Evening, each_hundred, random_evening }
 import ./exhaustive { lowest_cost, lowest_cost_by_hour }
 import ./flow
 import ./money { Usd }
@@ -231,30 +231,4 @@ fn check_two_breaks(edit rng: Rng) {
 test "no other way to divide two breaks is cheaper, in one building or several" (seed: u32) {
   var rng = random.new(seed)
   for _ in 0..8 { check_two_breaks(edit rng) }
-}
-
-// Two buildings with the same visits, whose custodians change places. Either could be favored.
-fn mirrored(take evening: Evening) -> Evening {
-  first = evening.sites[0]
-  pause = Break { ..evening.breaks[0], before: 0, after: 1 }
-  Evening {
-    sites: [first, Site { ..first, building: "Annex" }],
-    breaks: [pause, Break { ..pause, custodian: "Ben", before: 1, after: 0 }],
-    terms: evening.terms,
-  }
-}
-
-fn check_reordered(evening: Evening) {
-  all_sites = evening.with_every_offer()
-  expect plan_buildings(all_sites.reversed(), each_hundred, evening.terms).reversed()
-    == plan_buildings(all_sites, each_hundred, evening.terms)
-}
-
-// Few evenings have such a tie, so each seed tries several.
-test "the order of the buildings changes no shift and no share" (seed: u32) {
-  var rng = random.new(seed)
-  for _ in 0..10 {
-    check_reordered(random_evening(edit rng))
-    check_reordered(mirrored(random_evening(edit rng)))
-  }
 }

@@ -7,6 +7,7 @@ import ./need { Crowd }
 import ./overtime { LongestCallIn, Minutes }
 import ./samples
 import ./spans { minutes_a_day }
+import ./summaries { shifts, totals }
 
 // Day 0 is a Monday, and the example's term and this file's weeks have no change of the clocks.
 fn date_of(number: Int) -> BookingDate {
@@ -100,7 +101,9 @@ fn check_busy_weeks(seed: u32) {
   expect shifts_in(2, plan) == shifts_in(1, plan)
 }
 
-test "so they do in a school that's busy from morning to night every day" (seed: u32) {
+test "a school that's busy from morning to night has the same shifts and shares each week" (
+  seed: u32,
+) {
   set_time_limit(120s)
   check_busy_weeks(seed)
 }
@@ -108,10 +111,31 @@ test "so they do in a school that's busy from morning to night every day" (seed:
 test "a relay from another week doesn't settle a tie" { check_busy_weeks(43) }
 
 // In some of these schools, no other call-in reaches the limit.
-test "nor does a booking in another week that's too long for one call-in" {
+test "a booking in another week that's too long for one call-in doesn't settle a tie" {
   var given = busy_school(u32(each(100..120)))
   given.overtime.max_call_in_minutes = 720
   before = charges.plan(given)
   given.bookings.push(booked("Fair", [27], 12, 44, 20))
   expect shifts_in(1, charges.plan(given)) == shifts_in(1, before)
+}
+
+fn saturday(day: Int) -> District {
+  District {
+    ..samples.example_adding(`"max_call_in_minutes": 480`),
+    bookings: [
+      samples.booking("Scouts", "Library", [day], "11:00", "12:00", 20),
+      samples.booking("League", "Gym", [day], "14:00", "20:00", 60),
+    ],
+  }
+}
+
+test "the same bookings have the same shifts and shares from one Saturday to the next" {
+  (first, second) = (saturday(9), saturday(16))
+  expect charges.plan(first).cost() == 450.00
+  expect totals(second) == totals(first) and shifts(second) == shifts(first)
+
+  both = District { ..first, bookings: first.bookings + second.bookings }
+  shares = charges.plan(first).extra_shifts().map(extra => extra.shares)
+  expect shifts(both) == shifts(first) + shifts(first)
+  expect charges.plan(both).extra_shifts().map(extra => extra.shares) == shares + shares
 }
