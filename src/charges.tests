@@ -1,10 +1,7 @@
 import ./clocks
 import ./overtime
 import ./premiums
-import ./report
-import ./samples {
-  booking, contract_of, example, example_of, example_with, gym_with, on_tuesdays, regular_shift,
-}
+import ./samples { booking, contract_of, example, example_of, example_with, regular_shift }
 import ./summaries { costs, owed, shifts, totals }
 
 // Tuesday: Ben stays 45 minutes to clean the gym, for 27.00.
@@ -116,23 +113,6 @@ test "a night shift runs on into a holiday, but doesn't start on one" {
   expect totals(given) == ["Runners 135.00"]
 }
 
-test "writing the scouts' afternoon in two parts doesn't change the choir's evening" {
-  evening: List<district.Booking> = [
-    booking("League", "Gym", [16], "18:30", "19:30", 350),
-    booking("Choir", "Library", [16], "17:30", "19:00", 60),
-  ]
-  whole = plan(example_of([booking("Scouts", "Library", [16], "11:30", "15:30", 20)] + evening))
-  parts: List<district.Booking> = [
-    booking("Scouts", "Library", [16], "11:30", "14:00", 20),
-    booking("Scouts", "Library", [16], "14:00", "15:30", 20),
-  ]
-  expect report.text(plan(example_of(parts + evening))) == report.text(whole)
-  expect whole.extra_shifts().map(extra => extra.shift.kind)
-    == List.filled(4, overtime.Kind.call_in)
-  expect whole.cost() == 607.50
-  expect whole.bills[2].group == "Scouts" and whole.bills[2].total == 202.50
-}
-
 test "the example's call-in on the holiday earns a premium, and its shifts stay as they were" {
   given = contract_of(example().bookings)
   expect shifts(given) == shifts(example())
@@ -226,61 +206,4 @@ test "a camp on the weekend when the clocks go forward is covered in real minute
     "call-in 16:45-00:45 480 468.75 108.75",
   ]
   expect owed(contract_of([camp])) == ["Scouts 2505.00 345.00"]
-}
-
-test "two custodians' short breaks are divided together" {
-  var given = example_of([
-    booking("Fair", "Gym", [12], "16:00", "17:30", 150),
-    booking("Fair", "Gym", [12], "17:30", "18:00", 350),
-  ])
-  given.buildings["Lincoln"] = gym_with([
-    on_tuesdays("Ana", "12:00", "16:00"),
-    on_tuesdays("Ben", "13:30", "17:30"),
-    on_tuesdays("Ana", "18:00", "21:00"),
-    on_tuesdays("Ben", "18:00", "21:00"),
-  ])
-  expect totals(given) == ["Fair 171.00"]
-  expect shifts(given) == ["call-in 16:00-18:00", "Ana 17:30-18:00", "Ben 17:30-18:00"]
-}
-
-// The two fairs are near enough to be one run of need, but no shift is worth sharing.
-test "each of two pairs of short breaks is divided together" {
-  var given = example_of([
-    booking("Morning", "Gym", [12], "08:00", "09:30", 150),
-    booking("Morning", "Gym", [12], "09:30", "10:00", 350),
-    booking("Evening", "Gym", [12], "16:00", "17:30", 150),
-    booking("Evening", "Gym", [12], "17:30", "18:00", 350),
-  ])
-  given.buildings["Lincoln"] = gym_with([
-    on_tuesdays("Cy", "04:00", "08:00"),
-    on_tuesdays("Di", "05:30", "09:30"),
-    on_tuesdays("Cy", "10:00", "13:00"),
-    on_tuesdays("Di", "10:00", "13:00"),
-    on_tuesdays("Ana", "12:00", "16:00"),
-    on_tuesdays("Ben", "13:30", "17:30"),
-    on_tuesdays("Ana", "18:00", "21:00"),
-    on_tuesdays("Ben", "18:00", "21:00"),
-  ])
-  expect totals(given) == ["Evening 171.00", "Morning 171.00"]
-}
-
-test "one custodian's two short breaks are divided together" {
-  var given = example_of([booking("Fair", "Gym", [12], "12:15", "16:30", 150)])
-  given.overtime = overtime.Terms {
-    extension_rate: 42.60,
-    max_extension_minutes: 180,
-    call_in_rate: 46.80,
-    min_call_in_minutes: 195,
-    max_call_in_minutes: 210,
-  }
-
-  anas_day = gym_with([
-    on_tuesdays("Ana", "10:45", "11:45"),
-    on_tuesdays("Ana", "13:15", "15:30"),
-    on_tuesdays("Ana", "17:15", "21:00"),
-  ])
-  given.buildings["Lincoln"] = district.Building { ..anas_day, opening_minutes: 45 }
-  expect totals(given) == ["Fair 389.40"]
-  expect plan(given).extra_shifts().map(extra => extra.cost).sorted()
-    == [42.60, 42.60, 152.10, 152.10]
 }

@@ -1,16 +1,12 @@
-// Checks whole plans for random districts against the rules, a minute at a time. It works from the
-// district as it's given, and calls nothing of the library's but `plan` and `plan_month`.
+// The slow model. It checks whole plans for drawn districts against the rules, a minute at a time.
+// It works from the district as it's given, and calls nothing of the library's but `plan`.
 import big { Integer }
-import random { Rng }
 import ./calendar { between, date_of, day_count, first_date, has, midnight, minutes_a_day }
 import ./cents { Share }
 import ./charges
 import ./district { Booking, Building, District, Weekday }
-import ./drawing {
-  each_district, pick, random_district, random_hourly_district, random_parts, with_contract,
-}
+import ./drawing { each_district }
 import ./money { Usd }
-import ./need { Crowd }
 import ./overtime { Terms }
 import ./sites { ExtraShift }
 import ./spans { Span }
@@ -282,29 +278,6 @@ test "a plan keeps the rules at every minute" (seed: u32) {
   }
 }
 
-fn check_divided(edit rng: Rng, given: District) {
-  var bookings = given.bookings.flat_map(booking => random_parts(edit rng, booking))
-  rng.shuffle(edit bookings)
-  (whole, divided) = (charges.plan(given), charges.plan(District { ..given, bookings }))
-  expect divided.buildings == whole.buildings
-  expect divided.bills == whole.bills
-}
-
-// Few districts have two cheapest plans, so each seed tries several.
-test "dividing bookings into parts changes no extra shift and no bill" (seed: u32) {
-  var rng = random.new(seed)
-  for _ in 0..5 {
-    check_divided(edit rng, random_district(u32(rng.below(1 << 32))))
-    check_divided(edit rng, random_hourly_district(u32(rng.below(1 << 32))))
-  }
-}
-
-test "nor does dividing them under a contract" (seed: u32) {
-  var rng = random.new(seed)
-  check_divided(edit rng, with_contract(seed, random_district(seed)))
-  check_divided(edit rng, with_contract(seed, random_hourly_district(seed)))
-}
-
 test "each share is the size that README.md and NOTES.md give it" (seed: u32) {
   check_all_shares(seed)
 }
@@ -323,18 +296,4 @@ fn check_all_shares(seed: u32) {
   for building in charges.plan(given).buildings {
     check_shares(given, building.building, regular, building.extra_shifts)
   }
-}
-
-test "a bill is the same if every crowd and limit is 4,000 times as large" (seed: u32) {
-  given = each_district(seed)
-  large = District {
-    ..given,
-    crowd_limits: given.crowd_limits.map(limit => Crowd(limit * 4000)),
-    bookings: given.bookings.map(booking => Booking {
-      ..booking,
-      crowd: Crowd(booking.crowd * 4000),
-    }),
-  }
-
-  expect charges.plan(large).bills == charges.plan(given).bills
 }

@@ -1,3 +1,6 @@
+import ./charges
+import ./district { Booking, District }
+import ./drawing { each_district }
 import ./samples { hours, premium_day, visit }
 import ./spans { Span }
 
@@ -94,4 +97,18 @@ test "a premium that only a wait earned is divided as the ordinary part is" {
 test "each part has its own odd cent" {
   visits = ["A", "B", "C"].map(name => visit(name, 5, hours(25, 26)))
   expect divide_both(100.00, 10.00, visits) == "A 36.68 (3.34), B 36.66 (3.33), C 36.66 (3.33)"
+}
+
+test "a bill is the same if every crowd and limit is 4,000 times as large" (seed: u32) {
+  given = each_district(seed)
+  large = District {
+    ..given,
+    crowd_limits: given.crowd_limits.map(limit => Crowd(limit * 4000)),
+    bookings: given.bookings.map(booking => Booking {
+      ..booking,
+      crowd: Crowd(booking.crowd * 4000),
+    }),
+  }
+
+  expect charges.plan(large).bills == charges.plan(given).bills
 }
