@@ -3,32 +3,34 @@
 # them. Visits at odd minutes give hundreds of boundaries for each, and nearly every pair of those
 # costs the same. Trying all of the pairs takes minutes.
 set -eu
+. "$(dirname "$0")/helpers.sh"
 
-awk '
-function book(day, group, from, to, crowd) {
-  printf "%s{\"group\": \"%s\", \"building\": \"Lincoln\", \"room\": \"Gym\",", count++ ? "," : "", group
-  printf "\"dates\": [\"2027-01-%02d\"], \"crowd\": %d,", day, crowd
-  printf "\"from\": \"%02d:%02d\", \"to\": \"%02d:%02d\"}\n", from / 60, from % 60, to / 60, to % 60
-}
+write_district > camp.json <<'AWK'
 BEGIN {
-  print "{\"time_zone\": \"America/Chicago\", \"crowd_limits\": [10, 50, 100, 300],"
-  print "\"school_terms\": [{\"from\": \"2027-01-01\", \"to\": \"2027-06-11\"}],"
-  print "\"overtime\": {\"extension_rate\": 36, \"max_extension_minutes\": 1440,"
-  print "\"call_in_rate\": 45, \"min_call_in_minutes\": 180, \"max_call_in_minutes\": 480},"
-  print "\"buildings\": {\"Lincoln\": {\"opening_minutes\": 15, \"vacation_shifts\": [],"
-  print "\"rooms\": {\"Gym\": {\"cleaning_minutes\": 40}}, \"term_shifts\": ["
-  print "{\"custodian\": \"Ana\", \"days\": [\"mon\", \"tue\"], \"from\": \"11:00\", \"to\": \"18:20\"},"
-  print "{\"custodian\": \"Ben\", \"days\": [\"mon\", \"tue\"], \"from\": \"11:07\", \"to\": \"18:20\"}"
-  print "]}}, \"bookings\": ["
+  crowd_limits("10 50 100 300")
+  school_term("2027-01-01", "2027-06-11")
+  overtime("extension_rate", 36)
+  overtime("max_extension_minutes", 1440)
+  overtime("call_in_rate", 45)
+  overtime("min_call_in_minutes", 180)
+  overtime("max_call_in_minutes", 480)
+
+  building("Lincoln", 15)
+  room("Lincoln", "Gym", 40)
+  term_shift("Lincoln", "Ana", "mon tue", "11:00", "18:20")
+  term_shift("Lincoln", "Ben", "mon tue", "11:07", "18:20")
+
   for (day = 1; day <= 7; day++) {
-    book(day, "Camp", 0, 1440, 150)
+    date = date_in_2027(1, day)
+    book("Lincoln", "Gym", "Camp", date, "00:00", "24:00", 150)
     for (i = day * 4; i < day * 4 + 4; i++) {
       from = 480 + i * 197 % 700
-      book(day, "Group " i, from, from + 60 + i * 53 % 190, 1 + i * 37 % 220)
+      to = from + 60 + i * 53 % 190
+      book("Lincoln", "Gym", "Group " i, date, clock(from), clock(to), 1 + i * 37 % 220)
     }
   }
-  print "]}"
-}' > camp.json
+}
+AWK
 
 timeout 10 "$PROGRAM" camp.json > out
 

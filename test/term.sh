@@ -2,54 +2,52 @@
 # Plans a term for 20 busy schools, where every call-in is four hours and four custodians share a
 # dinner break.
 set -eu
+. "$(dirname "$0")/helpers.sh"
 
 # Takes the number of schools, the first day and the day after the last, counted from 2027-01-04,
 # and the shortest and longest call-ins.
 district() {
-  awk -v schools="$1" -v first="$2" -v end="$3" -v shortest="$4" -v longest="$5" '
-  function date(day, month) {
-    day += 4
-    for (month = 1; day > days_in[month]; month++) day -= days_in[month]
-    return sprintf("\"2027-%02d-%02d\"", month, day)
+  write_district -v schools="$1" -v first="$2" -v end="$3" -v shortest="$4" -v longest="$5" <<'AWK'
+function date_of(day,   month, days_in) {
+  split("31 28 31 30 31", days_in)
+  day += 4
+  for (month = 1; day > days_in[month]; month++) day -= days_in[month]
+  return date_in_2027(month, day)
+}
+
+BEGIN {
+  crowd_limits("100 200 300 400 500")
+  school_term("2027-01-04", "2027-12-31")
+  holidays("2027-01-18")
+  overtime("extension_rate", 36)
+  overtime("max_extension_minutes", 120)
+  overtime("call_in_rate", 45)
+  overtime("min_call_in_minutes", shortest)
+  overtime("max_call_in_minutes", longest)
+
+  for (day = first; day < end; day++) {
+    daily = daily " " date_of(day)
+    weekly[day % 7] = weekly[day % 7] " " date_of(day)
   }
-  function times(from, to) {
-    printf "\"from\": \"%02d:%02d\", \"to\": \"%02d:%02d\"}\n", from / 60, from % 60, to / 60, to % 60
+
+  for (number = 0; number < schools; number++) {
+    school = "School " number
+    building(school, 15)
+    room(school, "Gym", 45)
+    room(school, "Library", 15)
+    for (i = 0; i < 4; i++) {
+      term_shift(school, "Custodian " i " of " number, "mon tue wed thu fri", "13:00", "17:00")
+      term_shift(school, "Custodian " i " of " number, "mon tue wed thu fri", "18:00", "22:00")
+    }
+
+    book(school, "Library", "Day Care", daily, "06:00", "18:00", 40)
+    book(school, "Gym", "League", daily, "16:00", "22:00", 450)
+    for (i = 0; i < 7; i++) {
+      book(school, "Library", "Club " i, weekly[i], clock(900 + 5 * i), clock(1020 + 10 * i), 70)
+    }
   }
-  function book(school, group, room, weekday, from, to, crowd, day, listed) {
-    printf "%s{\"group\": \"%s\", \"building\": \"School %d\",", count++ ? "," : "", group, school
-    printf "\"room\": \"%s\", \"crowd\": %d, \"dates\": [", room, crowd
-    for (day = first; day < end; day++) {
-      if (weekday == "any" || day % 7 == weekday) printf "%s%s", listed++ ? "," : "", date(day)
-    }
-    printf "],"
-    times(from, to)
-  }
-  BEGIN {
-    split("31 28 31 30 31", days_in)
-    print "{\"time_zone\": \"America/Chicago\", \"crowd_limits\": [100, 200, 300, 400, 500],"
-    print "\"school_terms\": [{\"from\": \"2027-01-04\", \"to\": \"2027-12-31\"}],"
-    print "\"holidays\": [\"2027-01-18\"], \"overtime\": {\"extension_rate\": 36, \"call_in_rate\": 45,"
-    printf "\"max_extension_minutes\": 120, \"min_call_in_minutes\": %d,", shortest
-    printf "\"max_call_in_minutes\": %d}, \"buildings\": {\n", longest
-    for (school = 0; school < schools; school++) {
-      printf "%s\"School %d\": {\"opening_minutes\": 15,", school ? "," : "", school
-      printf "\"rooms\": {\"Gym\": {\"cleaning_minutes\": 45}, \"Library\": {\"cleaning_minutes\": 15}},"
-      print "\"vacation_shifts\": [], \"term_shifts\": ["
-      for (i = 0; i < 8; i++) {
-        printf "%s{\"custodian\": \"Custodian %d of %d\",", i ? "," : "", i / 2, school
-        printf "\"days\": [\"mon\", \"tue\", \"wed\", \"thu\", \"fri\"],"
-        times(780 + i % 2 * 300, 1020 + i % 2 * 300)
-      }
-      print "]}"
-    }
-    print "}, \"bookings\": ["
-    for (school = 0; school < schools; school++) {
-      book(school, "Day Care", "Library", "any", 360, 1080, 40)
-      book(school, "League", "Gym", "any", 960, 1320, 450)
-      for (i = 0; i < 7; i++) book(school, "Club " i, "Library", i, 900 + 5 * i, 1020 + 10 * i, 70)
-    }
-    print "]}"
-  }'
+}
+AWK
 }
 
 district 20 0 120 240 240 > term.json
