@@ -8,6 +8,11 @@ cp "$examples/district.json" .
 "$PROGRAM" district.json > out
 diff "$examples/district.out" out
 
+# README.md shows that district and its report.
+shown_as() { sed -n "/^\`\`\`$1\$/,/^\`\`\`\$/p" "$examples/../README.md" | sed '1d;$d'; }
+shown_as json | diff district.json -
+shown_as text | diff out -
+
 code=0
 sed 's/"Gym":/"Pool":/' district.json | "$PROGRAM" > out 2> err || code=$?
 test "$code" = 1
