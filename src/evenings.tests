@@ -47,9 +47,8 @@ pub fn random_evening(edit rng: Rng) -> Evening {
   }
 
   midnight = quarters(edit rng, 0, 30)
-  days = [samples.premium_day(span(midnight, midnight + spans.minutes_a_day), 30.00)].first_items(
-    rng.below(2)
-  )
+  next_day = samples.premium_day(span(midnight, midnight + spans.minutes_a_day), 30.00)
+  days = [next_day].first_items(rng.below(2))
   all_sites = List.filled_by(building_count, number => {
     visits = List.filled_by(1 + rng.below(4), _ => {
       start = pauses[rng.below(2)].span.start + quarters(edit rng, -12, 4)

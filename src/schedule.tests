@@ -41,7 +41,7 @@ test "a custodian isn't in two buildings at once" {
     == [Shift { ..late, span: span(600, 690) }, Shift { kind: :call_in, span: span(630, 720) }]
 }
 
-test "an early start that clashes still works what the late stay leaves of the break" {
+test "an early start still works what the late stay leaves of a divided break" {
   terms = Terms { ..usual_terms, min_call_in_minutes: 0 }
   planned = shifts(
     [

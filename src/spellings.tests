@@ -6,7 +6,7 @@ import ./district { Booking, Building, District, Name }
 import ./drawing { pick, random_district }
 import ./report
 import ./samples { booking, example_of, example_with, regular_shift }
-import ./summaries { accounts, answer, shifts, totals }
+import ./summaries { accounts, answer, totals }
 import ./timetable
 
 test "two spellings of a group's name are one group" {
