@@ -2,7 +2,7 @@
 import ./cents { Share }
 import ./cover
 import ./money { Usd }
-import ./need { Crowd, Shortfall, Visit }
+import ./need { Crowd, Visit }
 import ./overtime { Shift, Terms }
 import ./premiums { PremiumDay }
 import ./ranks
